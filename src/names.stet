@@ -1,0 +1,19 @@
+// The kinds of text that callers send.
+
+const name_bytes =
+  ascii_set_where(c => c is 'a'..='z' | 'A'..='Z' | '0'..='9' | '-' | '_' | '.' | '@' | '+')
+
+// The media system's id for a person, a room or a recording. Names are compared exactly. They need
+// no escaping in a path, and have no colon, so a person can't be taken for another kind of caller.
+pub type Name = Text
+  where is_name(it), "must be 1 to 100 letters, digits or any of -_.@+, and not begin with a dot"
+
+pub fn is_name(text: Str) -> Bool {
+  1 <= text.size <= 100 and text[0] != '.' and text.bytes.all(byte => name_bytes.has(byte))
+}
+
+expect is_name("ann+guest@example.com") and is_name("a".repeat(100))
+expect not is_name(each("", "..", "a/b", "media:sfu", "ann "))
+expect not is_name("a".repeat(101))
+
+pub type Title = Text where 1 <= it.size <= 500

@@ -1,0 +1,13 @@
+// Helpers for the tests that run the real server on a simulated network, disk and clock.
+import server/scenarios { TestClient, as_user }
+import ./main
+
+const media_token = "a-media-token-for-the-tests"
+
+pub fn with_server(scene: fn()) {
+  scenarios.run(main.main, settings: ["MEDIA_TOKENS=sfu:{media_token}"], scene)
+}
+
+pub fn media() -> TestClient {
+  as_user("media").with_header("authorization", "Bearer {media_token}")
+}

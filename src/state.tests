@@ -1,0 +1,29 @@
+// These tests break each rule in `State.rules` on purpose. The routes never do, so nothing else
+// would notice if a rule were weakened.
+
+const media = "media:sfu"
+
+fn sample_state() -> State {
+  var state = State {}
+  state.calls.insert("call", Call { title: "Board", forgiven_drop_ms: 0 })
+  state
+}
+
+// Returns whether the rules let `caller` make this edit to the sample state.
+fn is_allowed(caller: Str, make_edit: fn(edit State)) -> Bool {
+  before = sample_state()
+  role = if caller == media { media_role } else { 0 }
+  var after = copy before, tx = saved_state.fake_tx(caller, Moment.epoch(), role)
+  make_edit(edit after)
+  saved_state.run_rules(before, after, edit tx)
+  tx.broken_rule is none
+}
+
+fn who_may(make_edit: fn(edit State)) -> Text {
+  [media, "host", "ann", "stranger"].filter(caller => is_allowed(caller, make_edit)).join(" ")
+}
+
+test "only the media system changes calls" {
+  expect who_may(state => state.calls.put("call", Call { title: "Board", forgiven_drop_ms: 9 }))
+    == media
+}
