@@ -1,0 +1,140 @@
+// Playlists, and the ways to narrow one without moving a frame.
+import ./passages { Passage, Time, are_parts_of, covers }
+
+// A number of milliseconds from the start of a recording.
+pub type Position = Int where 0 <= it <= 253_402_300_800_000
+
+// A passage that a recording holds with no pause in it, starting at `position`.
+pub data Piece { recording: Text, position: Position, passage: Passage }
+  where position <= passage.from
+
+pub fn Piece.end_position(self) -> Position { @position + (@passage.to - @passage.from) }
+
+// One millisecond of a recording, and the room and the clock time that it shows.
+pub spec data Frame { recording: Text, position: Int, room: Text, time: Int }
+
+pub spec fn Piece.has(self, frame: Frame) -> Bool {
+  frame.recording == @recording
+    and @passage.has(frame.room, frame.time)
+    and frame.position - @position == frame.time - @passage.from
+}
+
+pub spec fn plays(pieces: [Piece], frame: Frame) -> Bool {
+  any piece in pieces { piece.has(frame) }
+}
+
+pub spec fn shows(pieces: [Piece], room: Str, time: Int) -> Bool {
+  any piece in pieces { piece.passage.has(room, time) }
+}
+
+spec fn never_overlap(pieces: [Piece]) -> Bool {
+  every later in 0..pieces.size {
+    every earlier in 0..later { not pieces[earlier].passage.overlaps(pieces[later].passage) }
+  }
+}
+
+pub type Playlist { pub readonly pieces: List<Piece> }
+  // The pieces are in clock order, and no moment of a room is in two of them.
+  claim every i in 1..@pieces.size { @pieces[i - 1].passage.from <= @pieces[i].passage.from }
+  claim never_overlap(@pieces)
+
+// Returns a playlist of all that `takes` show. If several of them show a room at the same moment,
+// the one that comes first in the list is played.
+pub fn Playlist.of(takes: [Piece]) -> Playlist {
+  claim every frame: Frame {
+    if plays(result.pieces, frame) { plays(takes, frame) }
+  }
+
+  claim every room: Text {
+    every time: Int { shows(result.pieces, room, time) == shows(takes, room, time) }
+  }
+
+  passages = takes.map(piece => piece.passage)
+  var pieces = List<Piece>()
+  for at, piece in takes {
+    invariant never_overlap(pieces)
+    invariant every frame: Frame {
+      if plays(pieces, frame) { plays(takes, frame) }
+    }
+
+    invariant every room: Text {
+      every time: Int {
+        shows(pieces, room, time) == covers(passages[..at], room, time)
+      }
+    }
+
+    parts = piece.passage.outside(passages[..at])
+
+    // If two passages overlapped, both would have the later of their starts.
+    prove every kept in pieces {
+      every part in parts { not kept.passage.overlaps(part) }
+    } by {
+      prove covers(parts, part.room, max(kept.passage.from, part.from))
+        or not kept.passage.overlaps(part)
+      prove shows(pieces, part.room, max(kept.passage.from, part.from))
+        or not kept.passage.overlaps(part)
+    }
+
+    pieces.append(piece.cut_to(parts))
+  }
+
+  in_order(pieces)
+}
+
+// Keeps just the moments that `passages` cover.
+pub fn Playlist.inside(self, passages: [Passage]) -> Playlist { @narrowed(passages, keeps: true) }
+
+// Cuts out the moments that `passages` cover.
+pub fn Playlist.outside(self, passages: [Passage]) -> Playlist { @narrowed(passages, keeps: false) }
+
+fn Playlist.narrowed(self, passages: [Passage], keeps: Bool) -> Playlist {
+  claim every frame: Frame {
+    plays(result.pieces, frame)
+      == (plays(@pieces, frame) and covers(passages, frame.room, frame.time) == keeps)
+  }
+
+  var pieces = List<Piece>()
+  for at, piece in @pieces {
+    invariant never_overlap(pieces)
+    invariant every kept in pieces {
+      every left in at..@pieces.size { not kept.passage.overlaps(@pieces[left].passage) }
+    }
+
+    invariant every frame: Frame {
+      plays(pieces, frame)
+        == (plays(@pieces[..at], frame) and covers(passages, frame.room, frame.time) == keeps)
+    }
+
+    parts = if keeps { piece.passage.inside(passages) } else { piece.passage.outside(passages) }
+    pieces.append(piece.cut_to(parts))
+  }
+
+  in_order(pieces)
+}
+
+// This is where a clock time becomes a position in a recording.
+fn Piece.cut_to(self, parts: [Passage]) -> List<Piece> {
+  proved require are_parts_of(parts, @passage)
+  claim result.size == parts.size and every i, piece in result { piece.passage == parts[i] }
+  claim every frame: Frame {
+    plays(result, frame) == (@has(frame) and covers(parts, frame.room, frame.time))
+  }
+
+  parts.map(part => Piece {
+    recording: @recording,
+    position: @position + (part.from - @passage.from),
+    passage: part,
+  })
+}
+
+fn in_order(pieces: [Piece]) -> Playlist {
+  proved require never_overlap(pieces)
+  claim every frame: Frame { plays(result.pieces, frame) == plays(pieces, frame) }
+  claim every room: Text {
+    every time: Int {
+      shows(result.pieces, room, time) == shows(pieces, room, time)
+    }
+  }
+
+  Playlist { pieces: pieces.sorted_by(piece => piece.passage.from) }
+}
