@@ -1,6 +1,6 @@
 // Which clock times a recording holds, and where in it they are.
 import ./passages { Passage, Time, covers }
-import ./playlists { Piece, shows }
+import ./playlists { Frame, Piece, plays, shows }
 import ./timelines { Timeline }
 
 pub type Control = pause | resume | stop
@@ -25,32 +25,58 @@ pub spec fn Recording.is_rolling(self, time: Int) -> Bool {
   }
 }
 
-// The first take starts the recording, and each of the others starts where the last one ended.
-spec fn are_back_to_back(takes: [Piece]) -> Bool {
-  every i, piece in takes {
-    if i == 0 {
-      piece.position == 0
-    } else {
-      last = takes[i - 1]
-      last.passage.to <= piece.passage.from
-        and piece.position == last.position + last.passage.to - last.passage.from
-    }
-  }
+// How many milliseconds were recorded before this time, counted one by one.
+pub spec fn Recording.length_at(self, time: Int) -> Int {
+  decreases time - @started
+
+  if time <= @started { 0 } else { @length_at(time - 1) + Int(@is_rolling(time - 1)) }
 }
 
-// Returns the stretches between pauses.
+// This recording really has the frame, at the position that the frame gives.
+pub spec fn Recording.holds(self, frame: Frame) -> Bool {
+  frame.recording == @id
+    and frame.room == @room
+    and @is_rolling(frame.time)
+    and frame.position == @length_at(frame.time)
+}
+
+// A recording grows with the clock while it rolls, and not at all while it doesn't.
+proof fn grows_steadily(recording: Recording, from: Int, to: Int, is_rolling: Bool) {
+  require every time in from..to { recording.is_rolling(time) == is_rolling }
+  claim every time in from..to + 1 {
+    recording.length_at(time)
+      == recording.length_at(from) + if is_rolling { time - from } else { 0 }
+  }
+
+  decreases to - from
+
+  if from < to { grows_steadily(recording, from, to - 1, is_rolling) }
+}
+
+// Returns the stretches between pauses, each with its position.
 pub fn Recording.takes(self) -> List<Piece> {
-  claim every time: Int { shows(result, @room, time) == @is_rolling(time) }
-  claim every piece in result { piece.recording == @id and piece.passage.room == @room }
-  claim are_back_to_back(result)
+  claim every room: Text, time: Int {
+    shows(result, room, time) == (room == @room and @is_rolling(time))
+  }
+
+  claim every frame: Frame {
+    if plays(result, frame) { @holds(frame) }
+  }
 
   var takes = List<Piece>(), position = 0
   stretches = @stretches()
   for at, passage in stretches {
-    invariant takes.size == at and are_back_to_back(takes)
-    invariant every i, piece in takes { piece.recording == @id and piece.passage == stretches[i] }
-    invariant position == if at == 0 { 0 } else { takes[at - 1].end_position() }
+    spec paused = if at == 0 { @started } else { stretches[at - 1].to }
 
+    invariant takes.size == at and every i, piece in takes { piece.passage == stretches[i] }
+    invariant every frame: Frame {
+      if plays(takes, frame) { @holds(frame) }
+    }
+
+    invariant position == @length_at(paused)
+
+    proof grows_steadily(self, paused, passage.from, false)
+    proof grows_steadily(self, passage.from, passage.to, true)
     piece = Piece { recording: @id, position, passage }
     position = piece.end_position()
     takes.push(piece)
@@ -61,8 +87,10 @@ pub fn Recording.takes(self) -> List<Piece> {
 
 fn Recording.stretches(self) -> List<Passage> {
   claim every time: Int { covers(result, @room, time) == @is_rolling(time) }
-  claim every passage in result { passage.room == @room }
-  claim every i in 1..result.size { result[i - 1].to <= result[i].from }
+  claim every passage in result { passage.room == @room and @started <= passage.from }
+  claim every later in 0..result.size {
+    every earlier in 0..later { result[earlier].to <= result[later].from }
+  }
 
   steps = @controls.steps
   var stretches = List<Passage>(), rolling_since: Time? = @started
@@ -71,11 +99,14 @@ fn Recording.stretches(self) -> List<Passage> {
     spec now = if at == 0 { @started } else { steps[at - 1].at }
 
     invariant every passage in stretches {
-      passage.room == @room and passage.to <= (rolling_since else now)
+      passage.room == @room and @started <= passage.from and passage.to <= (rolling_since else now)
     }
 
-    invariant (rolling_since else now) <= now
-    invariant every i in 1..stretches.size { stretches[i - 1].to <= stretches[i].from }
+    invariant @started <= (rolling_since else now) <= now
+    invariant every later in 0..stretches.size {
+      every earlier in 0..later { stretches[earlier].to <= stretches[later].from }
+    }
+
     invariant every done in steps[..at] { done.action is not :stop }
     invariant (rolling_since is none) == (at > 0 and steps[at - 1].action is :pause)
     invariant every time: Int {
