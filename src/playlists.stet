@@ -45,9 +45,7 @@ pub fn Playlist.of(takes: [Piece]) -> Playlist {
     if plays(result.pieces, frame) { plays(takes, frame) }
   }
 
-  claim every room: Text {
-    every time: Int { shows(result.pieces, room, time) == shows(takes, room, time) }
-  }
+  claim every room: Text, time: Int { shows(result.pieces, room, time) == shows(takes, room, time) }
 
   passages = takes.map(piece => piece.passage)
   var pieces = List<Piece>()
@@ -93,6 +91,11 @@ fn Playlist.narrowed(self, passages: [Passage], keeps: Bool) -> Playlist {
       == (plays(@pieces, frame) and covers(passages, frame.room, frame.time) == keeps)
   }
 
+  claim every room: Text, time: Int {
+    shows(result.pieces, room, time)
+      == (shows(@pieces, room, time) and covers(passages, room, time) == keeps)
+  }
+
   var pieces = List<Piece>()
   for at, piece in @pieces {
     invariant never_overlap(pieces)
@@ -103,6 +106,11 @@ fn Playlist.narrowed(self, passages: [Passage], keeps: Bool) -> Playlist {
     invariant every frame: Frame {
       plays(pieces, frame)
         == (plays(@pieces[..at], frame) and covers(passages, frame.room, frame.time) == keeps)
+    }
+
+    invariant every room: Text, time: Int {
+      shows(pieces, room, time)
+        == (shows(@pieces[..at], room, time) and covers(passages, room, time) == keeps)
     }
 
     parts = if keeps { piece.passage.inside(passages) } else { piece.passage.outside(passages) }

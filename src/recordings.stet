@@ -130,3 +130,20 @@ fn Recording.stretches(self) -> List<Passage> {
 
   stretches
 }
+
+// Two moments never share a position, so pieces that don't overlap on the clock don't overlap in
+// the recording either, and they come in the same order in both.
+pub proof fn positions_follow_the_clock(recording: Recording, earlier: Frame, later: Frame) {
+  require recording.holds(earlier), recording.holds(later), earlier.time < later.time
+  claim earlier.position < later.position
+
+  never_shrinks(recording, earlier.time + 1, later.time)
+}
+
+proof fn never_shrinks(recording: Recording, from: Int, to: Int) {
+  require from <= to
+  claim recording.length_at(from) <= recording.length_at(to)
+  decreases to - from
+
+  if from < to { never_shrinks(recording, from, to - 1) }
+}
