@@ -10,8 +10,10 @@ import server/saved_state
 import ./access
 import ./calls
 import ./state { database, media_role }
+import ./tokens
 
 fn add_routes(edit router: http.Router<Text>) {
+  tokens.add_routes(edit router)
   calls.add_routes(edit router)
   router.health("/healthz", () => true)
 }

@@ -11,3 +11,7 @@ pub fn with_server(scene: fn()) {
 pub fn media() -> TestClient {
   as_user("media").with_header("authorization", "Bearer {media_token}")
 }
+
+pub fn person(name: Str) -> TestClient {
+  as_user(name).with_login(media().post("/people/{name}/tokens", ""))
+}

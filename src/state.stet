@@ -1,4 +1,5 @@
 // The stored data, and the rules that every change to it has to pass.
+import error
 import server/saved_state { Tx }
 import server/store
 import ./names { Title }
@@ -11,18 +12,48 @@ pub type Allowance = Int where 0 <= it <= 3_600_000
 
 pub data Call { title: Title, forgiven_drop_ms: Allowance }
 
-pub type State { pub calls: store.Table<Text, Call> = store.Table() }
+pub data Token { person: Text, expires: Moment }
+pub data TokenIndexes { person: store.Index<Text>, expires: store.Due }
+
+pub TokenIndexes is store.Indexes<Text, Token> {
+  fn add_keys(edit self, _hash: Text, token: Token) {
+    @person.add(token.person)
+    @expires.add(token.expires)
+  }
+}
+
+pub type State {
+  // By the token's hash.
+  pub tokens: store.Table<Text, Token, store.InMemory, TokenIndexes> = store.Table(),
+  // By id.
+  pub calls: store.Table<Text, Call> = store.Table(),
+}
+
 pub State is store.Tables
 
 pub const database = saved_state.Database<State>.new()
 
+// Returns none if the token has expired, has been revoked or was never issued.
+pub fn State.token_holder(self, hash: Str, now: Moment) -> Text? {
+  token = try @tokens.get(hash)
+  if now < token.expires { token.person } else { none }
+}
+
 pub State is saved_state.Stored {
+  fn check_caller(self, user: saved_state.AppUser, now: Moment) {
+    hash = user.key_hash else return
+    if @token_holder(hash, now) is none { fail error.new(401, code: "token_ended") }
+  }
+
   fn rules(before: State, after: State, edit tx: Tx) {
     // A new table won't compile until it's listed here.
-    State { calls } = after
+    State { tokens, calls } = after
     is_media = tx.role == media_role
 
     calls_by_media = calls.all_changes(before.calls, (_, _, _) => is_media)
     tx.guard_rule("only the media system changes calls", calls_by_media)
+
+    tokens_by_media = tokens.all_changes(before.tokens, (_, _, token) => is_media or token is none)
+    tx.guard_rule("only the media system issues tokens", tokens_by_media)
   }
 }

@@ -27,3 +27,8 @@ test "only the media system changes calls" {
   expect who_may(state => state.calls.put("call", Call { title: "Board", forgiven_drop_ms: 9 }))
     == media
 }
+
+test "only the media system issues tokens" {
+  token = Token { person: "ann", expires: Moment.epoch() + 1h }
+  expect who_may(state => state.tokens.insert("hash", token)) == media
+}

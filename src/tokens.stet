@@ -1,0 +1,46 @@
+// The routes by which the media system, which knows who people are, lets them sign in.
+import codec
+import json { Json }
+import server/auth
+import server/http { Created, Reply, Request, Response, Staff }
+import server/jobs
+import server/saved_state { Tx }
+import server/verbs { Verbs }
+import ./names { Name }
+import ./state { State, Token, database }
+
+const lifetime = 720h
+
+pub fn add_routes(edit router: http.Router<Text>) {
+  router.write("POST /people/:person/tokens", issue)
+  router.write("DELETE /people/:person/tokens", revoke_all)
+  router.background(
+    () => jobs.when_due(database, state => state.tokens.times(it => it.expires), forget)
+  )
+}
+
+data Issued is Json { person: Text, expires_at_ms: Int }
+
+fn issue(media: Staff<Text>, request: Request, person: Name) -> Response {
+  token = auth.new_token()
+  database
+    .write(request, media, (state, tx) => {
+      expires = tx.now + lifetime
+      state.tokens.insert(codec.hex(token.hash), Token { person, expires })
+      Created(Issued { person, expires_at_ms: expires.ms() }).respond()
+    })
+    .with_token("token", token)
+}
+
+fn revoke_all(media: Staff<Text>, request: Request, person: Name) -> Response {
+  database.write(request, media, (state, tx) => {
+    tx.allow_when_full()
+    for hash in state.tokens.all_with_key(it => it.person, person).keys() {
+      state.tokens.remove(hash)
+    }
+
+    http.empty(204)
+  })
+}
+
+fn forget(edit state: State, edit _tx: Tx, hash: Str) { state.tokens.remove(hash) }

@@ -1,0 +1,29 @@
+import server/scenarios { TestClient, wait }
+import ./scenes { media, person, with_server }
+
+with scenarios
+
+// This route refuses every person, but tells those who are signed in from those who aren't.
+fn is_signed_in(client: TestClient) -> Bool {
+  status = client.post("/people/ann/tokens", "").status()
+  expect status == 401 or status == 403
+  status == 403
+}
+
+test "a token lasts for 30 days" {
+  with_server(() => {
+    ann = person("ann")
+    wait(719h)
+    expect is_signed_in(ann)
+    wait(1h)
+    expect not is_signed_in(ann)
+  })
+}
+
+test "revoking ends all of one person's tokens, and nobody else's" {
+  with_server(() => {
+    (phone, laptop, bo) = (person("ann"), person("ann"), person("bo"))
+    expect media().delete("/people/ann/tokens").status() == 204
+    expect not is_signed_in(phone) and not is_signed_in(laptop) and is_signed_in(bo)
+  })
+}
