@@ -1,9 +1,10 @@
 // Who is calling, and what they may do.
 import codec
+import error
 import server/auth
 import server/config
 import server/http
-import ./state { database, media_role }
+import ./state { State, database, media_role }
 
 pub fn sign_in(media_tokens: config.Tokens, request: http.SignInRequest) -> auth.SignIn<Text> {
   if auth.verify_token(request.bearer(), media_tokens) is some(verified) {
@@ -14,4 +15,25 @@ pub fn sign_in(media_tokens: config.Tokens, request: http.SignInRequest) -> auth
     person = database.state().token_holder(codec.hex(hash), Clock.now()) else return :unknown
     :found(person, 0)
   })
+}
+
+// Someone who was found to have taken part in a call.
+pub check Participant { pub readonly call: Text, pub readonly person: Text }
+
+// An outsider gets 404, as if the call didn't exist.
+pub fn participant(state: State, call: Str, person: Str) -> Participant {
+  if not state.participants.has((call, person)) { fail error.not_found() }
+  Participant { call, person }
+}
+
+// Someone who was found to be one of a call's hosts.
+pub check Host { pub readonly call: Text, pub readonly person: Text }
+
+pub fn host(state: State, call: Str, person: Str) -> Host {
+  _ = participant(state, call, person)
+  if not state.is_host(call, person) {
+    fail error.forbidden("only a host may do this", code: "not_a_host")
+  }
+
+  Host { call, person }
 }

@@ -1,20 +1,81 @@
 // The routes for calls and their participants.
+import error
 import json { Json }
-import server/http { Created, Reply, Request, Response, Staff }
+import server/http { Created, Reply, Request, Response, SignedIn, Staff }
 import server/verbs { Verbs }
-import ./names { Title }
-import ./state { Allowance, Call, database }
+import ./access
+import ./names { Name, Title }
+import ./state { Allowance, Call, Role, database }
 
-pub fn add_routes(edit router: http.Router<Text>) { router.write("POST /calls", create) }
+pub fn add_routes(edit router: http.Router<Text>) {
+  router.write("POST /calls", create)
+  router.read("GET /calls", list)
+  router.read("GET /calls/:call/participants", list_participants)
+  router.write("PUT /calls/:call/hosts/:person", add_host)
+  router.write("DELETE /calls/:call/hosts/:person", remove_host)
+}
 
-data NewCall is Json { title: Title, forgiven_drop_ms: Allowance = 30_000 }
+data NewCall is Json { title: Title, hosts: List<Name>, forgiven_drop_ms: Allowance = 30_000 }
 data CallReply is Json { id: Text, title: Text, forgiven_drop_ms: Int }
 
 fn create(media: Staff<Text>, request: Request, new: NewCall) -> Response {
   database.write(request, media, (state, tx) => {
     id = tx.new_id()
-    NewCall { title, forgiven_drop_ms } = new
+    NewCall { title, hosts, forgiven_drop_ms } = new
     state.calls.insert(id, Call { title, forgiven_drop_ms })
+    for host in hosts { state.participants.put((id, host), :host) }
     Created(CallReply { id, title, forgiven_drop_ms }).respond()
+  })
+}
+
+type PageSize = Int where 1 <= it <= 1000
+data WantedPage is http.Query { cursor: Text = "", limit: PageSize = 100 }
+
+data OwnCall { id: Text, title: Text, role: Role }
+data OwnCalls is Json { calls: List<OwnCall>, next: Text? }
+
+fn list(caller: SignedIn<Text>, request: Request, wanted: WantedPage) -> OwnCalls {
+  database.read(request, state => {
+    rows = state.participants.all_with_key(it => it.person, caller.id).reversed()
+    page = rows.page(wanted.cursor, wanted.limit, ((id, _), role) => {
+      OwnCall { id, title: state.call(id).title, role }
+    })
+
+    OwnCalls { calls: page.items, next: page.next }
+  })
+}
+
+data Listed { person: Text, role: Role }
+data Participants is Json { participants: List<Listed>, next: Text? }
+
+fn list_participants(
+  caller: SignedIn<Text>,
+  request: Request,
+  call: Str,
+  wanted: WantedPage,
+) -> Participants {
+  database.read(request, state => {
+    host = access.host(state, call, caller.id)
+    rows = state.participants.all().under(host.call)
+    page = rows.page(wanted.cursor, wanted.limit, ((_, person), role) => Listed { person, role })
+    Participants { participants: page.items, next: page.next }
+  })
+}
+
+fn add_host(media: Staff<Text>, request: Request, call: Str, person: Name) -> Response {
+  database.write(request, media, (state, _) => {
+    if not state.calls.has(call) { fail error.not_found() }
+    state.participants.put((call, person), :host)
+    http.empty(204)
+  })
+}
+
+fn remove_host(media: Staff<Text>, request: Request, call: Str, person: Name) -> Response {
+  database.write(request, media, (state, tx) => {
+    if not state.is_host(call, person) { fail error.not_found() }
+    tx.allow_when_full()
+    state.participants.put((call, person), :attendee)
+    tx.withhold_stored_responses(person)
+    http.empty(204)
   })
 }

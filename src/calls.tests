@@ -1,13 +1,40 @@
 import server/scenarios { anonymous }
-import ./scenes { media, with_server }
+import ./scenes { media, new_call, person, with_server }
 
 with scenarios
 
 test "only the media system creates a call" {
   with_server(() => {
-    body = `{"title":"Board"}`
+    body = `{"title":"Board","hosts":["hana"]}`
     expect anonymous().post("/calls", body).status() == 401
+    expect person("hana").post("/calls", body).status() == 403
     created = media().post("/calls", body)
     expect created.status() == 201 and created.int_at("forgiven_drop_ms") == 30_000
+  })
+}
+
+test "people list their own calls, newest first" {
+  with_server(() => {
+    (first, _, second) = (new_call("hana"), new_call("bo"), new_call("hana"))
+    hana = person("hana")
+    page = hana.get("/calls?limit=1")
+    expect second.ends_with(page.text_at("calls.0.id")) and page.text_at("calls.0.role") == "host"
+    rest = hana.get("/calls?cursor={page.text_at("next")}")
+    expect rest.int_at("calls.size") == 1 and first.ends_with(rest.text_at("calls.0.id"))
+  })
+}
+
+test "only a current host sees who took part" {
+  with_server(() => {
+    (call, ann) = (new_call("hana"), person("ann"))
+    expect ann.get("{call}/participants").status() == 404
+    expect media().put("{call}/hosts/ann", "").status() == 204
+    expect ann.get("{call}/participants").json_at("participants")
+      == `[{"person":"ann","role":"host"},{"person":"hana","role":"host"}]`
+
+    expect media().delete("{call}/hosts/ann").status() == 204
+    expect ann.get("{call}/participants").status() == 403
+    expect media().delete("{call}/hosts/ann").status() == 404
+    expect media().put("/calls/unknown/hosts/ann", "").status() == 404
   })
 }

@@ -6,6 +6,9 @@ const media = "media:sfu"
 fn sample_state() -> State {
   var state = State {}
   state.calls.insert("call", Call { title: "Board", forgiven_drop_ms: 0 })
+  state.participants.insert(("call", "host"), :host)
+  state.participants.insert(("call", "ann"), :attendee)
+  state.participants.insert(("other call", "stranger"), :host)
   state
 }
 
@@ -31,4 +34,8 @@ test "only the media system changes calls" {
 test "only the media system issues tokens" {
   token = Token { person: "ann", expires: Moment.epoch() + 1h }
   expect who_may(state => state.tokens.insert("hash", token)) == media
+}
+
+test "only the media system says who takes part and who hosts" {
+  expect who_may(state => state.participants.put(("call", "ann"), :host)) == media
 }
