@@ -9,12 +9,14 @@ import server/http
 import server/saved_state
 import ./access
 import ./calls
+import ./events
 import ./state { database, media_role }
 import ./tokens
 
 fn add_routes(edit router: http.Router<Text>) {
   tokens.add_routes(edit router)
   calls.add_routes(edit router)
+  events.add_routes(edit router)
   router.health("/healthz", () => true)
 }
 

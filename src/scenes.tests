@@ -1,6 +1,6 @@
 // Helpers for the tests that run the real server on a simulated network, disk and clock.
 import json
-import server/scenarios { TestClient, as_user }
+import server/scenarios { Reply, TestClient, as_user }
 import ./main
 
 const media_token = "a-media-token-for-the-tests"
@@ -22,4 +22,18 @@ pub fn new_call(host: Str) -> Text {
   hosts: List<Text> = [host]
   body = json.object().put("title", "{host}'s call").put("hosts", hosts).put("forgiven_drop_ms", 30)
   "/calls/{media().post("/calls", body.finish()).text_at("id")}"
+}
+
+// Reports events that are written as "SEQUENCE TIME TYPE WHO ROOM", with semicolons between them.
+pub fn report(call: Str, script: Str) -> Reply {
+  events = script.split(';').filter(line => not line.is_blank()).map(line => event_json(line))
+  media().post("{call}/events", `{"events":[` + events.join(",") + "]}")
+}
+
+fn event_json(line: Str) -> Text {
+  words = line.words().list()
+  [sequence, at, kind, who, ..] = words else panic("an event has at least four words")
+  subject = if kind.starts_with("recording") { "recording" } else { "person" }
+  room = words.get(4).map(name => ",\"room\":\"{name}\"") else ""
+  "\{\"sequence\":{sequence},\"at_ms\":{at},\"type\":\"{kind}\",\"{subject}\":\"{who}\"{room}}"
 }

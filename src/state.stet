@@ -2,7 +2,10 @@
 import error
 import server/saved_state { Tx }
 import server/store
+import ./attendance { Movement }
 import ./names { Title }
+import ./passages { Time }
+import ./recordings { Control }
 
 // The role that the media system signs in with. People have role 0.
 pub const media_role = 1
@@ -10,7 +13,40 @@ pub const media_role = 1
 // The longest connection drop that a call forgives, in milliseconds.
 pub type Allowance = Int where 0 <= it <= 3_600_000
 
-pub data Call { title: Title, forgiven_drop_ms: Allowance }
+pub data Call {
+  title: Title,
+  forgiven_drop_ms: Allowance,
+  known_events: Size = 0,  // Every event up to this number has arrived, and only those count.
+  known_until: Time = 0,   // The time of the last of those.
+}
+
+pub type Happening =
+  | movement(person: Text, movement: Movement)
+  | start(recording: Text, room: Text)
+  | control(recording: Text, control: Control)
+
+pub data Event { at: Time, happening: Happening }
+
+// Each key begins with the call's id.
+pub data EventIndexes {
+  movements: store.Index<(Text, Text)>,
+  start: store.Index<(Text, Text)>,
+  controls: store.Index<(Text, Text)>,
+  any_recording: store.Index<Text>,
+}
+
+pub EventIndexes is store.Indexes<(Text, Int), Event> {
+  fn add_keys(edit self, key: (Text, Int), event: Event) {
+    call = key.0
+    match event.happening {
+      :movement(person, _) => @movements.add((call, person))
+      :start(recording, _) => @start.add_unique((call, recording))
+      :control(recording, _) => @controls.add((call, recording))
+    }
+
+    if event.happening is not :movement(_, _) { @any_recording.add(call) }
+  }
+}
 
 pub type Role = host | attendee
 pub data ParticipantIndexes { person: store.Index<Text> }
@@ -37,6 +73,8 @@ pub type State {
   // By call and person. It has everyone who has joined the call or been one of its hosts.
   pub participants: store.Table<(Text, Text), Role, store.InMemory, ParticipantIndexes> =
     store.Table(),
+  // By call and sequence number.
+  pub events: store.Table<(Text, Int), Event, store.InMemory, EventIndexes> = store.Table(),
 }
 
 pub State is store.Tables
@@ -64,7 +102,7 @@ pub State is saved_state.Stored {
 
   fn rules(before: State, after: State, edit tx: Tx) {
     // A new table won't compile until it's listed here.
-    State { tokens, calls, participants } = after
+    State { tokens, calls, participants, events } = after
     is_media = tx.role == media_role
 
     calls_by_media = calls.all_changes(before.calls, (_, _, _) => is_media)
@@ -75,5 +113,11 @@ pub State is saved_state.Stored {
 
     roles_by_media = participants.all_changes(before.participants, (_, _, _) => is_media)
     tx.guard_rule("only the media system says who takes part and who hosts", roles_by_media)
+
+    events_by_media = events.all_changes(before.events, (_, _, _) => is_media)
+    tx.guard_rule("only the media system reports events", events_by_media)
+
+    history_is_fixed = events.all_old_rows(before.events, _ => false)
+    tx.guard_rule("an event is never rewritten", history_is_fixed)
   }
 }

@@ -9,6 +9,7 @@ fn sample_state() -> State {
   state.participants.insert(("call", "host"), :host)
   state.participants.insert(("call", "ann"), :attendee)
   state.participants.insert(("other call", "stranger"), :host)
+  state.events.insert(("call", 1), Event { at: 0, happening: :movement("ann", :eject) })
   state
 }
 
@@ -38,4 +39,11 @@ test "only the media system issues tokens" {
 
 test "only the media system says who takes part and who hosts" {
   expect who_may(state => state.participants.put(("call", "ann"), :host)) == media
+}
+
+test "only the media system reports events, and nobody rewrites one" {
+  event = Event { at: 0, happening: :movement("ann", :join("closed")) }
+  expect who_may(state => state.events.put(("call", 2), event)) == media
+  expect who_may(state => state.events.put(("call", 1), event)) == ""
+  expect who_may(state => state.events.remove(("call", 1))) == ""
 }

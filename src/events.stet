@@ -1,0 +1,116 @@
+// The route by which the media system reports what happened in a call.
+//
+// It numbers each call's events from 1. They may arrive in any order, and more than once, but one
+// only counts when all before it have arrived. Otherwise a `left` that was still on its way would
+// let someone play what was said after they went.
+import error
+import format
+import json { Json }
+import server/http { Request, Response, Staff }
+import server/verbs { Verbs }
+import ./names { Name }
+import ./passages { Time }
+import ./state { Event, Happening, State, database }
+
+const max_batch = 1000
+const max_events = 100_000
+const max_recording_events = 2000
+
+// Times can't go back, so a single one in the far future would block all the events after it.
+const max_clock_lead = 5m
+
+pub fn add_routes(edit router: http.Router<Text>) {
+  router.with(
+    http.Options { max_body: 1 << 20 },
+    group => group.write("POST /calls/:call/events", receive),
+  )
+}
+
+data Entering { person: Name, room: Name }
+data Exiting { person: Name }
+data Starting { recording: Name, room: Name }
+data Controlling { recording: Name }
+
+type Kind =
+  | joined(Entering)
+  | moved(Entering)
+  | left(Exiting)
+  | dropped(Exiting)
+  | ejected(Exiting)
+  | recording_started(Starting)
+  | recording_paused(Controlling)
+  | recording_resumed(Controlling)
+  | recording_stopped(Controlling)
+
+Kind is Json { tag = :member("type") }
+
+fn Kind.happening(self) -> Happening {
+  match self {
+    :joined(it) => :movement(it.person, :join(it.room))
+    :moved(it) => :movement(it.person, :move(it.room))
+    :left(it) => :movement(it.person, :leave)
+    :dropped(it) => :movement(it.person, :drop)
+    :ejected(it) => :movement(it.person, :eject)
+    :recording_started(it) => :start(it.recording, it.room)
+    :recording_paused(it) => :control(it.recording, :pause)
+    :recording_resumed(it) => :control(it.recording, :resume)
+    :recording_stopped(it) => :control(it.recording, :stop)
+  }
+}
+
+type Sequence = Int where 1 <= it <= max_events
+data Reported { sequence: Sequence, at_ms: Time, kind: format.Flat<Kind> }
+type Batch = List<Reported> where it.size <= max_batch
+data Report is Json { events: Batch }
+
+// `waiting` is how many events have arrived but don't count yet, because an earlier one is missing.
+data Progress is Json { next_sequence: Int, waiting: Int }
+
+fn receive(media: Staff<Text>, request: Request, call: Str, body: Report) -> Response {
+  database.write(request, media, (state, tx) => {
+    var row = error.found(state.calls.get(call))
+    for Reported { sequence, at_ms, kind } in body.events {
+      if at_ms > (tx.now + max_clock_lead).ms() {
+        fail error.bad_request("event {sequence} is in the future", code: "in_the_future")
+      }
+
+      add(edit state, call, sequence, Event { at: at_ms, happening: kind.value.happening() })
+    }
+
+    while state.events.get((call, row.known_events + 1)) is some(next) {
+      row.known_events += 1
+      row.known_until = next.at
+    }
+
+    state.calls.put(call, row)
+    waiting = state.events.count_under(call) - row.known_events
+    http.json_of(200, Progress { next_sequence: row.known_events + 1, waiting })
+  })
+}
+
+fn add(edit state: State, call: Str, sequence: Int, event: Event) {
+  key: (Text, Int) = (call, sequence)
+  if state.events.get(key) is some(stored) {
+    if stored == event { return }
+    fail error.conflict("event {sequence} was reported differently before", code: "event_differs")
+  }
+
+  earlier = state.events.all().under(call).before(key).reversed().limit(1).values()
+  later = state.events.all().under(call).after(key).limit(1).values()
+  if earlier.any(other => other.at > event.at) or later.any(other => other.at < event.at) {
+    fail error.conflict("the time of event {sequence} is out of order", code: "out_of_order")
+  }
+
+  if event.happening is :start(_, _) and state.events.has_conflict(key, event) {
+    fail error.conflict("event {sequence} starts a recording again", code: "already_started")
+  }
+
+  state.events.insert(key, event)
+  if state.events.count_by(it => it.any_recording, call) > max_recording_events {
+    fail error.conflict("the call has too many recording events", code: "too_many")
+  }
+
+  if event.happening is :movement(person, :join(_)) and not state.participants.has((call, person)) {
+    state.participants.insert((call, person), :attendee)
+  }
+}
