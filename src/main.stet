@@ -10,6 +10,7 @@ import server/saved_state
 import ./access
 import ./calls
 import ./events
+import ./playback
 import ./state { database, media_role }
 import ./tokens
 
@@ -17,6 +18,7 @@ fn add_routes(edit router: http.Router<Text>) {
   tokens.add_routes(edit router)
   calls.add_routes(edit router)
   events.add_routes(edit router)
+  playback.add_routes(edit router)
   router.health("/healthz", () => true)
 }
 

@@ -37,3 +37,22 @@ fn event_json(line: Str) -> Text {
   room = words.get(4).map(name => ",\"room\":\"{name}\"") else ""
   "\{\"sequence\":{sequence},\"at_ms\":{at},\"type\":\"{kind}\",\"{subject}\":\"{who}\"{room}}"
 }
+
+// Reports a call's first events, numbering them from 1.
+pub fn tell(call: Str, lines: [Str]) {
+  numbered = List.filled_by(lines.size, i => "{i + 1} {lines[i]}")
+  expect report(call, numbered.join(";")).status() == 200
+}
+
+// A playlist's recordings and positions, as in "plenary 0-40, huddle 10-20".
+pub fn pieces_in(reply: Reply) -> Text {
+  expect reply.status() == 200
+  List
+    .filled_by(reply.int_at("pieces.size"), i => {
+      (start, end) = (reply.int_at("pieces.{i}.start_ms"), reply.int_at("pieces.{i}.end_ms"))
+      "{reply.text_at("pieces.{i}.recording")} {start}-{end}"
+    })
+    .join(", ")
+}
+
+pub fn played(viewer: TestClient, call: Str) -> Text { pieces_in(viewer.get("{call}/playlist")) }

@@ -1,0 +1,58 @@
+// Reads a call's stored rows into the plain values that the playlist rules work on. Nothing is
+// cached, so every change applies from the next request.
+import ./access { Participant }
+import ./attendance { Movement }
+import ./entitlements { Entitlement }
+import ./playlists { Playlist }
+import ./recordings { Recording }
+import ./state { State }
+import ./timelines { Step, Timeline }
+
+// Returns a call's recordings, in the order that they started.
+pub fn recordings_of(state: State, call: Str) -> List<Recording> {
+  row = state.call(call)
+  last: (Text, Int) = (call, row.known_events)
+  var found = List<Recording>()
+  for (key, start) in state.events
+      .all_with_key(it => it.any_recording, call)
+      .through(last)
+      .to_list() {
+    :start(id, room) = start.happening else continue
+    controls = state.events.all_with_key(it => it.controls, (call, id)).after(key).through(last)
+    steps = controls.values().map(event => {
+      :control(_, action) = event.happening else panic("this index has only controls")
+      Step { at: event.at, action }
+    })
+
+    found.push(Recording {
+      id,
+      room,
+      started: start.at,
+      controls: Timeline { steps, until: row.known_until },
+    })
+  }
+
+  found
+}
+
+fn movements_of(state: State, call: Str, person: Str) -> Timeline<Movement> {
+  row = state.call(call)
+  events = state.events.all_with_key(it => it.movements, (call, person))
+  steps = events.through((call, row.known_events)).values().map(event => {
+    :movement(_, action) = event.happening else panic("this index has only movements")
+    Step { at: event.at, action }
+  })
+
+  Timeline { steps, until: row.known_until }
+}
+
+pub fn playlist_of(state: State, viewer: Participant) -> Playlist {
+  entitlement = Entitlement {
+    movements: movements_of(state, viewer.call, viewer.person),
+    forgiven_drop_ms: state.call(viewer.call).forgiven_drop_ms,
+    granted: [],
+    withdrawn: [],
+  }
+
+  entitlement.playlist(recordings_of(state, viewer.call))
+}
