@@ -4,7 +4,7 @@ import json { Json }
 import server/http { Created, Reply, Request, Response, SignedIn, Staff }
 import server/verbs { Verbs }
 import ./access
-import ./names { Name, Title }
+import ./inputs { Name, Title }
 import ./state { Allowance, Call, Role, database }
 
 pub fn add_routes(edit router: http.Router<Text>) {
@@ -70,11 +70,16 @@ fn add_host(media: Staff<Text>, request: Request, call: Str, person: Name) -> Re
   })
 }
 
+// Their grants go too, or they would keep whatever they had granted themselves.
 fn remove_host(media: Staff<Text>, request: Request, call: Str, person: Name) -> Response {
   database.write(request, media, (state, tx) => {
     if not state.is_host(call, person) { fail error.not_found() }
     tx.allow_when_full()
     state.participants.put((call, person), :attendee)
+    for key in state.grants.all_with_key(it => it.host, (call, person)).keys() {
+      state.grants.remove(key)
+    }
+
     tx.withhold_stored_responses(person)
     http.empty(204)
   })

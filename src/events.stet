@@ -8,7 +8,7 @@ import format
 import json { Json }
 import server/http { Request, Response, Staff }
 import server/verbs { Verbs }
-import ./names { Name }
+import ./inputs { Name }
 import ./passages { Time }
 import ./state { Event, Happening, State, database }
 

@@ -3,6 +3,7 @@
 import ./access { Participant }
 import ./attendance { Movement }
 import ./entitlements { Entitlement }
+import ./passages { Passage }
 import ./playlists { Playlist }
 import ./recordings { Recording }
 import ./state { State }
@@ -46,11 +47,18 @@ fn movements_of(state: State, call: Str, person: Str) -> Timeline<Movement> {
   Timeline { steps, until: row.known_until }
 }
 
+fn granted_to(state: State, viewer: Participant) -> List<Passage> {
+  state.grants.all().under((viewer.call, viewer.person)).keys().map(((call, _, id)) => {
+    item = state.agenda.get((call, id)) else panic("an item's grants are removed with it")
+    item.passage
+  })
+}
+
 pub fn playlist_of(state: State, viewer: Participant) -> Playlist {
   entitlement = Entitlement {
     movements: movements_of(state, viewer.call, viewer.person),
     forgiven_drop_ms: state.call(viewer.call).forgiven_drop_ms,
-    granted: [],
+    granted: granted_to(state, viewer),
     withdrawn: [],
   }
 

@@ -8,6 +8,7 @@ import server/config
 import server/http
 import server/saved_state
 import ./access
+import ./agenda
 import ./calls
 import ./events
 import ./playback
@@ -19,6 +20,7 @@ fn add_routes(edit router: http.Router<Text>) {
   calls.add_routes(edit router)
   events.add_routes(edit router)
   playback.add_routes(edit router)
+  agenda.add_routes(edit router)
   router.health("/healthz", () => true)
 }
 

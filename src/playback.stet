@@ -5,7 +5,7 @@ import server/verbs { Verbs }
 import ./access
 import ./entitlements
 import ./history
-import ./names { Name }
+import ./inputs { Name }
 import ./playlists { Playlist }
 import ./state { database }
 

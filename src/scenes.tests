@@ -56,3 +56,31 @@ pub fn pieces_in(reply: Reply) -> Text {
 }
 
 pub fn played(viewer: TestClient, call: Str) -> Text { pieces_in(viewer.get("{call}/playlist")) }
+
+// Hana hosts and attends all of the main room, which is recording "a". Ann is there from 200 to
+// 500. Bo is in the side room, whose recording "b" starts at 300 and is 500 long.
+pub fn board_meeting() -> Text {
+  call = new_call("hana")
+  tell(call, [
+    "0 recording_started a main",
+    "0 joined hana main",
+    "0 joined bo side",
+    "200 joined ann main",
+    "300 recording_started b side",
+    "500 left ann",
+    "800 recording_stopped b",
+    "1000 recording_stopped a",
+  ])
+
+  call
+}
+
+// Returns the new item's path.
+pub fn add_item(host: TestClient, call: Str, room: Str, from: Int, to: Int) -> Text {
+  body = json.object()
+    .put("title", "{host.name}'s item")
+    .put("room", room)
+    .put("from_ms", from)
+    .put("to_ms", to)
+  "{call}/agenda/{host.post("{call}/agenda", body.finish()).text_at("id")}"
+}

@@ -3,8 +3,8 @@ import error
 import server/saved_state { Tx }
 import server/store
 import ./attendance { Movement }
-import ./names { Title }
-import ./passages { Time }
+import ./inputs { Title }
+import ./passages { Passage, Time }
 import ./recordings { Control }
 
 // The role that the media system signs in with. People have role 0.
@@ -55,6 +55,22 @@ pub ParticipantIndexes is store.Indexes<(Text, Text), Role> {
   fn add_keys(edit self, key: (Text, Text), _role: Role) { @person.add(key.1) }
 }
 
+pub data AgendaItem { title: Title, passage: Passage }
+
+// `host` is whoever made the grant most recently.
+pub data Grant { host: Text }
+
+// Each key begins with the call's id.
+pub data GrantIndexes { item: store.Index<(Text, Text)>, host: store.Index<(Text, Text)> }
+
+pub GrantIndexes is store.Indexes<(Text, Text, Text), Grant> {
+  fn add_keys(edit self, key: (Text, Text, Text), grant: Grant) {
+    (call, _, item) = key
+    @item.add((call, item))
+    @host.add((call, grant.host))
+  }
+}
+
 pub data Token { person: Text, expires: Moment }
 pub data TokenIndexes { person: store.Index<Text>, expires: store.Due }
 
@@ -75,6 +91,10 @@ pub type State {
     store.Table(),
   // By call and sequence number.
   pub events: store.Table<(Text, Int), Event, store.InMemory, EventIndexes> = store.Table(),
+  // By call and id.
+  pub agenda: store.Table<(Text, Text), AgendaItem> = store.Table(),
+  // By call, person and agenda item.
+  pub grants: store.Table<(Text, Text, Text), Grant, store.InMemory, GrantIndexes> = store.Table(),
 }
 
 pub State is store.Tables
@@ -102,7 +122,7 @@ pub State is saved_state.Stored {
 
   fn rules(before: State, after: State, edit tx: Tx) {
     // A new table won't compile until it's listed here.
-    State { tokens, calls, participants, events } = after
+    State { tokens, calls, participants, events, agenda, grants } = after
     is_media = tx.role == media_role
 
     calls_by_media = calls.all_changes(before.calls, (_, _, _) => is_media)
@@ -119,5 +139,16 @@ pub State is saved_state.Stored {
 
     history_is_fixed = events.all_old_rows(before.events, _ => false)
     tx.guard_rule("an event is never rewritten", history_is_fixed)
+
+    agenda_by_hosts =
+      agenda.all_changes(before.agenda, ((call, _), _, _) => before.is_host(call, tx.user_id))
+    tx.guard_rule("only a host changes the agenda", agenda_by_hosts)
+
+    grants_by_hosts = grants.all_changes(before.grants, ((call, _, _), _, row) => {
+      grant = row else return true
+      grant.host == tx.user_id and before.is_host(call, tx.user_id)
+    })
+
+    tx.guard_rule("only a host grants, and in their own name", grants_by_hosts)
   }
 }

@@ -47,3 +47,16 @@ test "only the media system reports events, and nobody rewrites one" {
   expect who_may(state => state.events.put(("call", 1), event)) == ""
   expect who_may(state => state.events.remove(("call", 1))) == ""
 }
+
+const opening = Passage { room: "main", from: 0, to: 1 }
+
+test "only a host changes the agenda" {
+  item = AgendaItem { title: "Budget", passage: opening }
+  expect who_may(state => state.agenda.put(("call", "item"), item)) == "host"
+}
+
+test "only a host grants, and in their own name" {
+  expect who_may(state => state.grants.put(("call", "ann", "item"), Grant { host: "host" }))
+    == "host"
+  expect who_may(state => state.grants.put(("call", "ann", "item"), Grant { host: "ann" })) == ""
+}

@@ -6,7 +6,7 @@ import server/http { Created, Reply, Request, Response, Staff }
 import server/jobs
 import server/saved_state { Tx }
 import server/verbs { Verbs }
-import ./names { Name }
+import ./inputs { Name }
 import ./state { State, Token, database }
 
 const lifetime = 720h

@@ -1,4 +1,6 @@
-// The kinds of text that callers send.
+// The values that several routes read from their callers.
+import error
+import ./passages { Passage, Time }
 
 const name_bytes =
   ascii_set_where(c => c is 'a'..='z' | 'A'..='Z' | '0'..='9' | '-' | '_' | '.' | '@' | '+')
@@ -17,3 +19,11 @@ expect not is_name(each("", "..", "a/b", "media:sfu", "ann "))
 expect not is_name("a".repeat(101))
 
 pub type Title = Text where 1 <= it.size <= 500
+
+pub fn passage(room: Name, from: Time, to: Time) -> Passage {
+  if from >= to {
+    fail error.bad_request("to_ms must be after from_ms", code: "empty_passage")
+  }
+
+  Passage { room, from, to }
+}

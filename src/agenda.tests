@@ -1,0 +1,68 @@
+import tasks
+import server/scenarios
+import ./scenes { add_item, board_meeting, media, new_call, person, played, with_server }
+
+with scenarios
+
+test "a grant adds one item for one person, until it's revoked or the item is removed" {
+  with_server(() => {
+    (call, hana, ann) = (board_meeting(), person("hana"), person("ann"))
+    item = add_item(hana, call, "main", 700, 801)
+    expect played(ann, call) == "a 200-500"
+    for _ in 0..2 { expect hana.put("{item}/grants/ann", "").status() == 204 }
+    expect played(ann, call) == "a 200-500, a 700-801"
+    expect played(person("bo"), call) == "b 0-500"
+    expect hana.get("{call}/agenda").json_at("items.0.granted_to") == `["ann"]`
+
+    undo = item + each("/grants/ann", "")
+    expect hana.delete(undo).status() == 204
+    expect played(ann, call) == "a 200-500"
+    expect hana.delete(undo).status() == 404
+  })
+}
+
+test "only a host of the call uses its agenda, and only for its participants" {
+  with_server(() => {
+    (call, hana, ann) = (board_meeting(), person("hana"), person("ann"))
+    item = add_item(hana, call, "side", 0, 1000)
+    expect ann.get("{call}/agenda").status() == 403
+    expect ann.put("{item}/grants/ann", "").status() == 403
+    expect ann.delete(item).status() == 403
+    expect ann.put("{item.replace(call, new_call("ann"))}/grants/ann", "").status() == 404
+    expect hana.put("{item}/grants/stranger", "").status() == 404
+  })
+}
+
+test "a host's grants end for good when they stop being a host" {
+  with_server(() => {
+    (call, hana, ann) = (board_meeting(), person("hana"), person("ann"))
+    _ = media().put("{call}/hosts/ann", "")
+    _ = hana.put("{add_item(hana, call, "main", 0, 10)}/grants/ann", "")
+    _ = ann.put("{add_item(ann, call, "side", 0, 1000)}/grants/ann", "")
+    expect played(ann, call) == "a 0-10, a 200-500, b 0-500"
+    _ = media().delete("{call}/hosts/ann")
+    _ = media().put("{call}/hosts/ann", "")
+    expect played(ann, call) == "a 0-10, a 200-500"
+  })
+}
+
+test "an item has to end after it starts" {
+  with_server(() => {
+    empty = `{"title":"Budget","room":"main","from_ms":5,"to_ms":5}`
+    expect person("hana").post("{board_meeting()}/agenda", empty).status() == 400
+  })
+}
+
+test "a grant that races with its item's removal doesn't outlive it" {
+  with_server(() => {
+    (call, hana) = (board_meeting(), person("hana"))
+    item = add_item(hana, call, "side", 0, 1000)
+    _ = simulate(only: [], () => tasks.map_index(2, i => if i == 0 {
+      hana.put("{item}/grants/ann", "")
+    } else {
+      hana.delete(item)
+    }))
+
+    expect played(person("ann"), call) == "a 200-500"
+  })
+}
