@@ -36,6 +36,12 @@ pub fn recordings_of(state: State, call: Str) -> List<Recording> {
   found
 }
 
+// This includes a start that's waiting for earlier events, so that a host can act before it counts.
+pub fn has_recorded(state: State, call: Str, room: Str) -> Bool {
+  events = state.events.all_with_key(it => it.any_recording, call).values()
+  events.any(event => event.happening is :start(_, recorded) and recorded == room)
+}
+
 fn movements_of(state: State, call: Str, person: Str) -> Timeline<Movement> {
   row = state.call(call)
   events = state.events.all_with_key(it => it.movements, (call, person))
@@ -54,12 +60,20 @@ fn granted_to(state: State, viewer: Participant) -> List<Passage> {
   })
 }
 
+fn withdrawn_from(state: State, viewer: Participant) -> List<Passage> {
+  state.withdrawals.all()
+    .under(viewer.call)
+    .values()
+    .filter(withdrawal => withdrawal.person is none or withdrawal.person == viewer.person)
+    .map(withdrawal => withdrawal.passage)
+}
+
 pub fn playlist_of(state: State, viewer: Participant) -> Playlist {
   entitlement = Entitlement {
     movements: movements_of(state, viewer.call, viewer.person),
     forgiven_drop_ms: state.call(viewer.call).forgiven_drop_ms,
     granted: granted_to(state, viewer),
-    withdrawn: [],
+    withdrawn: withdrawn_from(state, viewer),
   }
 
   entitlement.playlist(recordings_of(state, viewer.call))

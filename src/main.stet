@@ -14,6 +14,7 @@ import ./events
 import ./playback
 import ./state { database, media_role }
 import ./tokens
+import ./withdrawals
 
 fn add_routes(edit router: http.Router<Text>) {
   tokens.add_routes(edit router)
@@ -21,6 +22,7 @@ fn add_routes(edit router: http.Router<Text>) {
   events.add_routes(edit router)
   playback.add_routes(edit router)
   agenda.add_routes(edit router)
+  withdrawals.add_routes(edit router)
   router.health("/healthz", () => true)
 }
 

@@ -71,6 +71,9 @@ pub GrantIndexes is store.Indexes<(Text, Text, Text), Grant> {
   }
 }
 
+// With no person, the passage is withdrawn from everyone.
+pub data Withdrawal { passage: Passage, person: Text? }
+
 pub data Token { person: Text, expires: Moment }
 pub data TokenIndexes { person: store.Index<Text>, expires: store.Due }
 
@@ -95,6 +98,8 @@ pub type State {
   pub agenda: store.Table<(Text, Text), AgendaItem> = store.Table(),
   // By call, person and agenda item.
   pub grants: store.Table<(Text, Text, Text), Grant, store.InMemory, GrantIndexes> = store.Table(),
+  // By call and id.
+  pub withdrawals: store.Table<(Text, Text), Withdrawal> = store.Table(),
 }
 
 pub State is store.Tables
@@ -122,7 +127,7 @@ pub State is saved_state.Stored {
 
   fn rules(before: State, after: State, edit tx: Tx) {
     // A new table won't compile until it's listed here.
-    State { tokens, calls, participants, events, agenda, grants } = after
+    State { tokens, calls, participants, events, agenda, grants, withdrawals } = after
     is_media = tx.role == media_role
 
     calls_by_media = calls.all_changes(before.calls, (_, _, _) => is_media)
@@ -150,5 +155,11 @@ pub State is saved_state.Stored {
     })
 
     tx.guard_rule("only a host grants, and in their own name", grants_by_hosts)
+
+    withdrawals_by_hosts = withdrawals.all_changes(before.withdrawals, ((call, _), _, _) => {
+      before.is_host(call, tx.user_id)
+    })
+
+    tx.guard_rule("only a host withdraws a passage or puts it back", withdrawals_by_hosts)
   }
 }

@@ -2,6 +2,7 @@
 // would notice if a rule were weakened.
 
 const media = "media:sfu"
+const opening = Passage { room: "main", from: 0, to: 1 }
 
 fn sample_state() -> State {
   var state = State {}
@@ -10,6 +11,7 @@ fn sample_state() -> State {
   state.participants.insert(("call", "ann"), :attendee)
   state.participants.insert(("other call", "stranger"), :host)
   state.events.insert(("call", 1), Event { at: 0, happening: :movement("ann", :eject) })
+  state.withdrawals.insert(("call", "old"), Withdrawal { passage: opening, person: none })
   state
 }
 
@@ -48,8 +50,6 @@ test "only the media system reports events, and nobody rewrites one" {
   expect who_may(state => state.events.remove(("call", 1))) == ""
 }
 
-const opening = Passage { room: "main", from: 0, to: 1 }
-
 test "only a host changes the agenda" {
   item = AgendaItem { title: "Budget", passage: opening }
   expect who_may(state => state.agenda.put(("call", "item"), item)) == "host"
@@ -59,4 +59,10 @@ test "only a host grants, and in their own name" {
   expect who_may(state => state.grants.put(("call", "ann", "item"), Grant { host: "host" }))
     == "host"
   expect who_may(state => state.grants.put(("call", "ann", "item"), Grant { host: "ann" })) == ""
+}
+
+test "only a host withdraws a passage or puts it back" {
+  withdrawal = Withdrawal { passage: opening, person: none }
+  expect who_may(state => state.withdrawals.put(("call", "new"), withdrawal)) == "host"
+  expect who_may(state => state.withdrawals.remove(("call", "old"))) == "host"
 }
