@@ -11,6 +11,7 @@ import ./access
 import ./agenda
 import ./calls
 import ./events
+import ./links
 import ./playback
 import ./state { database, media_role }
 import ./tokens
@@ -23,6 +24,7 @@ fn add_routes(edit router: http.Router<Text>) {
   playback.add_routes(edit router)
   agenda.add_routes(edit router)
   withdrawals.add_routes(edit router)
+  links.add_routes(edit router)
   router.health("/healthz", () => true)
 }
 

@@ -84,3 +84,8 @@ pub fn add_item(host: TestClient, call: Str, room: Str, from: Int, to: Int) -> T
     .put("to_ms", to)
   "{call}/agenda/{host.post("{call}/agenda", body.finish()).text_at("id")}"
 }
+
+// Shares a whole playlist for an hour, and returns the path that opens the link.
+pub fn share(maker: TestClient, call: Str) -> Text {
+  "/shared/" + maker.post("{call}/links", `{"expires_in_seconds":3600}`).text_at("token")
+}

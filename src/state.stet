@@ -6,6 +6,7 @@ import ./attendance { Movement }
 import ./inputs { Title }
 import ./passages { Passage, Time }
 import ./recordings { Control }
+import ./sharing { Link }
 
 // The role that the media system signs in with. People have role 0.
 pub const media_role = 1
@@ -74,6 +75,16 @@ pub GrantIndexes is store.Indexes<(Text, Text, Text), Grant> {
 // With no person, the passage is withdrawn from everyone.
 pub data Withdrawal { passage: Passage, person: Text? }
 
+pub data LinkIndexes { token_hash: store.Index<Text>, maker: store.Index<Text>, expires: store.Due }
+
+pub LinkIndexes is store.Indexes<(Text, Text, Text), Link> {
+  fn add_keys(edit self, key: (Text, Text, Text), link: Link) {
+    @token_hash.add_unique(link.token_hash)
+    @maker.add(key.1)
+    @expires.add(link.expires)
+  }
+}
+
 pub data Token { person: Text, expires: Moment }
 pub data TokenIndexes { person: store.Index<Text>, expires: store.Due }
 
@@ -100,6 +111,8 @@ pub type State {
   pub grants: store.Table<(Text, Text, Text), Grant, store.InMemory, GrantIndexes> = store.Table(),
   // By call and id.
   pub withdrawals: store.Table<(Text, Text), Withdrawal> = store.Table(),
+  // By call, maker and id.
+  pub links: store.Table<(Text, Text, Text), Link, store.InMemory, LinkIndexes> = store.Table(),
 }
 
 pub State is store.Tables
@@ -127,7 +140,7 @@ pub State is saved_state.Stored {
 
   fn rules(before: State, after: State, edit tx: Tx) {
     // A new table won't compile until it's listed here.
-    State { tokens, calls, participants, events, agenda, grants, withdrawals } = after
+    State { tokens, calls, participants, events, agenda, grants, withdrawals, links } = after
     is_media = tx.role == media_role
 
     calls_by_media = calls.all_changes(before.calls, (_, _, _) => is_media)
@@ -161,5 +174,11 @@ pub State is saved_state.Stored {
     })
 
     tx.guard_rule("only a host withdraws a passage or puts it back", withdrawals_by_hosts)
+
+    links_by_makers = links.all_changes(
+      before.links,
+      ((_, maker, _), _, link) => link is none or maker == tx.user_id,
+    )
+    tx.guard_rule("nobody makes a link in another's name", links_by_makers)
   }
 }

@@ -66,3 +66,8 @@ test "only a host withdraws a passage or puts it back" {
   expect who_may(state => state.withdrawals.put(("call", "new"), withdrawal)) == "host"
   expect who_may(state => state.withdrawals.remove(("call", "old"))) == "host"
 }
+
+test "nobody makes a link in another's name" {
+  link = Link { token_hash: "hash", expires: Moment.epoch() + 1h, shared: [opening] }
+  expect who_may(state => state.links.put(("call", "ann", "link"), link)) == "ann"
+}

@@ -32,6 +32,7 @@ fn issue(media: Staff<Text>, request: Request, person: Name) -> Response {
     .with_token("token", token)
 }
 
+// Their share links end too, since whoever stole a token could have made some.
 fn revoke_all(media: Staff<Text>, request: Request, person: Name) -> Response {
   database.write(request, media, (state, tx) => {
     tx.allow_when_full()
@@ -39,6 +40,7 @@ fn revoke_all(media: Staff<Text>, request: Request, person: Name) -> Response {
       state.tokens.remove(hash)
     }
 
+    for key in state.links.all_with_key(it => it.maker, person).keys() { state.links.remove(key) }
     http.empty(204)
   })
 }

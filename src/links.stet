@@ -1,0 +1,111 @@
+// The routes for making, opening and revoking share links.
+import codec
+import error
+import json { Json }
+import sha256
+import server/auth
+import server/http { Anyone, Created, Reply, Request, Response, SignedIn }
+import server/jobs
+import server/saved_state { Tx }
+import server/verbs { Verbs }
+import ./access
+import ./history
+import ./inputs { Name }
+import ./passages { Passage, Time }
+import ./playback
+import ./sharing { Link }
+import ./state { State, database }
+
+const max_links = 100  // for one person in one call
+const max_shared_pieces = 1000
+
+pub fn add_routes(edit router: http.Router<Text>) {
+  router.read("GET /calls/:call/links", list)
+  router.write("POST /calls/:call/links", create)
+  router.write("DELETE /calls/:call/links/:link", revoke)
+  router.read("GET /shared/:token", open)
+  router.background(
+    () => jobs.when_due(database, state => state.links.times(it => it.expires), forget)
+  )
+}
+
+data LinkReply is Json { id: Text, expires_at_ms: Int }
+data Links is Json { links: List<LinkReply> }
+
+fn list(caller: SignedIn<Text>, request: Request, call: Str) -> Links {
+  now = Clock.now()
+  database.read(request, state => {
+    maker = access.participant(state, call, caller.id)
+    rows = state.links.all().under((maker.call, maker.person)).to_list()
+    live = rows.filter(((_, link)) => link.is_live(now))
+    Links {
+      links: live.map((((_, _, id), link)) => LinkReply { id, expires_at_ms: link.expires.ms() }),
+    }
+  })
+}
+
+type Lifetime = Int where 1 <= it <= 30 * 86_400
+data Excerpt { room: Name, from_ms: Time, to_ms: Time }
+data NewLink is Json { expires_in_seconds: Lifetime, only: Excerpt? = none }
+
+fn create(caller: SignedIn<Text>, request: Request, call: Str, new: NewLink) -> Response {
+  // This is worked out before the change, so that other writers don't wait for it. It can't go
+  // stale in a harmful way, because each use of the link checks the maker's playlist again.
+  shared = database.read(request, state => {
+    passages_to_share(state, access.participant(state, call, caller.id), new.only)
+  })
+
+  token = auth.new_token()
+  response = database.write(request, caller, (state, tx) => {
+    maker = access.participant(state, call, tx.user_id)
+    if state.links.count_under((maker.call, maker.person)) >= max_links {
+      fail error.conflict("you have too many links to this call", code: "too_many")
+    }
+
+    (id, expires) = (tx.new_id(), tx.now + Duration.from_seconds(new.expires_in_seconds))
+    link = Link { token_hash: codec.hex(token.hash), expires, shared }
+    state.links.insert((maker.call, maker.person, id), link)
+    Created(LinkReply { id, expires_at_ms: expires.ms() }).respond()
+  })
+
+  response.with_token("token", token)
+}
+
+fn passages_to_share(state: State, maker: access.Participant, only: Excerpt?) -> List<Passage> {
+  var playlist = history.playlist_of(state, maker)
+  if only is some(excerpt) {
+    playlist = playlist.inside([inputs.passage(excerpt.room, excerpt.from_ms, excerpt.to_ms)])
+  }
+
+  if playlist.pieces.is_empty() {
+    fail error.conflict("you can't play any of that", code: "nothing_to_share")
+  }
+
+  if playlist.pieces.size > max_shared_pieces {
+    fail error.conflict("that's too many pieces for one link", code: "too_many")
+  }
+
+  playlist.pieces.map(piece => piece.passage)
+}
+
+fn revoke(caller: SignedIn<Text>, request: Request, call: Str, link: Str) -> Response {
+  database.write(request, caller, (state, tx) => {
+    if not state.links.has((call, tx.user_id, link)) { fail error.not_found() }
+    state.links.remove((call, tx.user_id, link))
+    http.empty(204)
+  })
+}
+
+// A link that's unknown, revoked or expired gets the same 404.
+fn open(_: Anyone, request: Request, token: Str) -> Response {
+  (hash, now) = (codec.hex(sha256.sha256(token)), Clock.now())
+  offered = database.read(request, state => {
+    ((call, maker, _), link) = error.found(state.links.find(it => it.token_hash, hash))
+    makers = history.playlist_of(state, access.participant(state, call, maker))
+    error.found(link.offer(makers, now))
+  })
+
+  playback.respond_with(offered)
+}
+
+fn forget(edit state: State, edit _tx: Tx, key: (Text, Text, Text)) { state.links.remove(key) }

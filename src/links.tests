@@ -1,0 +1,85 @@
+import server/scenarios { anonymous, kill, start, wait }
+import ./scenes { add_item, board_meeting, media, new_call, person, pieces_in, share, with_server }
+
+with scenarios
+
+const for_an_hour = `{"expires_in_seconds":3600}`
+
+fn offered_by(path: Str) -> Text { pieces_in(anonymous().get(path)) }
+
+test "a link shrinks with its maker's playlist, and doesn't grow with it" {
+  with_server(() => {
+    (call, hana) = (board_meeting(), person("hana"))
+    grant = "{add_item(hana, call, "side", 700, 800)}/grants/ann"
+    _ = hana.put(grant, "")
+    link = share(person("ann"), call)
+    _ = hana.put("{add_item(hana, call, "main", 0, 1000)}/grants/ann", "")
+    expect offered_by(link) == "a 200-500, b 400-500"
+
+    _ = hana.delete(grant)
+    _ = hana.post("{call}/withdrawals", `{"room":"main","from_ms":0,"to_ms":300,"person":"ann"}`)
+    expect offered_by(link) == "a 300-500"
+  })
+}
+
+test "a link to a passage offers the part of it that its maker can play" {
+  with_server(() => {
+    (call, ann) = (board_meeting(), person("ann"))
+    body = `{"expires_in_seconds":60,"only":{"room":"main","from_ms":450,"to_ms":900}}`
+    expect offered_by("/shared/{ann.post("{call}/links", body).text_at("token")}") == "a 450-500"
+    expect ann.post("{call}/links", body.replace("main", "side")).text_at("error")
+      == "nothing_to_share"
+    expect ann.post("{new_call("hana")}/links", body).status() == 404
+  })
+}
+
+test "a link outlasts a crash, and once it expires looks like one that never existed" {
+  with_server(() => {
+    (call, ann) = (board_meeting(), person("ann"))
+    link = share(ann, call)
+    kill()
+    start([])
+    wait(59m)
+    expect offered_by(link) == "a 200-500"
+    wait(1m)
+    expired = anonymous().get(link)
+    expect expired.status() == 404 and expired.body == anonymous().get("/shared/unknown").body
+    expect ann.get("{call}/links").int_at("links.size") == 0
+  })
+}
+
+test "only its maker lists and revokes a link" {
+  with_server(() => {
+    (call, ann, bo) = (board_meeting(), person("ann"), person("bo"))
+    link = share(ann, call)
+    path = "{call}/links/{ann.get("{call}/links").text_at("links.0.id")}"
+    expect bo.get("{call}/links").int_at("links.size") == 0 and bo.delete(path).status() == 404
+    expect ann.delete(path).status() == 204 and anonymous().get(link).status() == 404
+  })
+}
+
+test "revoking someone's tokens ends their links, and nobody else's" {
+  with_server(() => {
+    call = board_meeting()
+    (anns, bos) = (share(person("ann"), call), share(person("bo"), call))
+    _ = media().delete("/people/ann/tokens")
+    expect anonymous().get(anns).status() == 404 and offered_by(bos) == "b 0-500"
+  })
+}
+
+test "a link's token doesn't sign anyone in" {
+  with_server(() => {
+    made = person("ann").post("{board_meeting()}/links", for_an_hour)
+    expect anonymous().with_login(made).get("/calls").status() == 401
+  })
+}
+
+test "a person has at most 100 links to a call, and expired ones make room" {
+  with_server(() => {
+    (path, ann) = ("{board_meeting()}/links", person("ann"))
+    for _ in 0..100 { expect ann.post(path, for_an_hour).status() == 201 }
+    expect ann.post(path, for_an_hour).text_at("error") == "too_many"
+    wait(61m)
+    expect ann.post(path, for_an_hour).status() == 201
+  })
+}
