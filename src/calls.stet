@@ -10,6 +10,7 @@ import ./state { Allowance, Call, Role, database }
 pub fn add_routes(edit router: http.Router<Text>) {
   router.write("POST /calls", create)
   router.read("GET /calls", list)
+  router.write("DELETE /calls/:call", remove)
   router.read("GET /calls/:call/participants", list_participants)
   router.write("PUT /calls/:call/hosts/:person", add_host)
   router.write("DELETE /calls/:call/hosts/:person", remove_host)
@@ -25,6 +26,14 @@ fn create(media: Staff<Text>, request: Request, new: NewCall) -> Response {
     state.calls.insert(id, Call { title, forgiven_drop_ms })
     for host in hosts { state.participants.put((id, host), :host) }
     Created(CallReply { id, title, forgiven_drop_ms }).respond()
+  })
+}
+
+fn remove(media: Staff<Text>, request: Request, call: Str) -> Response {
+  database.write(request, media, (state, _) => {
+    if not state.calls.has(call) { fail error.not_found() }
+    state.remove_call(call)
+    http.empty(204)
   })
 }
 

@@ -1,5 +1,5 @@
 import server/scenarios { anonymous }
-import ./scenes { media, new_call, person, with_server }
+import ./scenes { add_item, board_meeting, media, new_call, person, share, with_server }
 
 with scenarios
 
@@ -36,5 +36,16 @@ test "only a current host sees who took part" {
     expect ann.get("{call}/participants").status() == 403
     expect media().delete("{call}/hosts/ann").status() == 404
     expect media().put("/calls/unknown/hosts/ann", "").status() == 404
+  })
+}
+
+test "removing a call ends its playlists and links" {
+  with_server(() => {
+    (call, hana, ann) = (board_meeting(), person("hana"), person("ann"))
+    _ = hana.put("{add_item(hana, call, "main", 0, 10)}/grants/ann", "")
+    link = share(ann, call)
+    expect media().delete(call).status() == 204
+    expect ann.get("{call}/playlist").status() == 404 and anonymous().get(link).status() == 404
+    expect ann.get("/calls").int_at("calls.size") == 0
   })
 }

@@ -126,10 +126,25 @@ pub fn State.is_host(self, call: Str, person: Str) -> Bool {
   @participants.get((call, person)) is some(:host)
 }
 
+pub fn State.remove_call(edit self, id: Str) {
+  @calls.remove(id)
+  _ = @participants.remove_range(:under(id))
+  _ = @events.remove_range(:under(id))
+  _ = @agenda.remove_range(:under(id))
+  _ = @grants.remove_range(:under(id))
+  _ = @withdrawals.remove_range(:under(id))
+  _ = @links.remove_range(:under(id))
+}
+
 // Returns none if the token has expired, has been revoked or was never issued.
 pub fn State.token_holder(self, hash: Str, now: Moment) -> Text? {
   token = try @tokens.get(hash)
   if now < token.expires { token.person } else { none }
+}
+
+// A change that removes a whole call may remove any of that call's rows.
+fn is_removed(call: Str, before: State, after: State) -> Bool {
+  before.calls.has(call) and not after.calls.has(call)
 }
 
 pub State is saved_state.Stored {
@@ -155,11 +170,16 @@ pub State is saved_state.Stored {
     events_by_media = events.all_changes(before.events, (_, _, _) => is_media)
     tx.guard_rule("only the media system reports events", events_by_media)
 
-    history_is_fixed = events.all_old_rows(before.events, _ => false)
+    history_is_fixed = events.all_changes(before.events, ((call, _), old_event, _) => {
+      old_event is none or is_removed(call, before, after)
+    })
+
     tx.guard_rule("an event is never rewritten", history_is_fixed)
 
-    agenda_by_hosts =
-      agenda.all_changes(before.agenda, ((call, _), _, _) => before.is_host(call, tx.user_id))
+    agenda_by_hosts = agenda.all_changes(before.agenda, ((call, _), _, _) => {
+      before.is_host(call, tx.user_id) or is_removed(call, before, after)
+    })
+
     tx.guard_rule("only a host changes the agenda", agenda_by_hosts)
 
     grants_by_hosts = grants.all_changes(before.grants, ((call, _, _), _, row) => {
@@ -170,7 +190,7 @@ pub State is saved_state.Stored {
     tx.guard_rule("only a host grants, and in their own name", grants_by_hosts)
 
     withdrawals_by_hosts = withdrawals.all_changes(before.withdrawals, ((call, _), _, _) => {
-      before.is_host(call, tx.user_id)
+      before.is_host(call, tx.user_id) or is_removed(call, before, after)
     })
 
     tx.guard_rule("only a host withdraws a passage or puts it back", withdrawals_by_hosts)

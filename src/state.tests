@@ -71,3 +71,12 @@ test "nobody makes a link in another's name" {
   link = Link { token_hash: "hash", expires: Moment.epoch() + 1h, shared: [opening] }
   expect who_may(state => state.links.put(("call", "ann", "link"), link)) == "ann"
 }
+
+test "only the media system removes a call, and that leaves other calls alone" {
+  expect who_may(state => state.remove_call("call")) == media
+
+  var state = sample_state()
+  state.remove_call("call")
+  expect state.events.size() == 0 and state.withdrawals.size() == 0
+  expect state.participants.all().keys() == [("other call", "stranger")]
+}
