@@ -156,8 +156,10 @@ pub State is saved_state.Stored {
   fn rules(before: State, after: State, edit tx: Tx) {
     // A new table won't compile until it's listed here.
     State { tokens, calls, participants, events, agenda, grants, withdrawals, links } = after
-    is_media = tx.role == media_role
 
+    // The rules about the media system are only guarded, since a proof doesn't know which role a
+    // `Staff` caller has.
+    is_media = tx.role == media_role
     calls_by_media = calls.all_changes(before.calls, (_, _, _) => is_media)
     tx.guard_rule("only the media system changes calls", calls_by_media)
 
@@ -174,31 +176,39 @@ pub State is saved_state.Stored {
       old_event is none or is_removed(call, before, after)
     })
 
-    tx.guard_rule("an event is never rewritten", history_is_fixed)
+    kept_history_is_fixed = tx.keeps_rule("an event is never rewritten", history_is_fixed)
+    proved require kept_history_is_fixed
 
     agenda_by_hosts = agenda.all_changes(before.agenda, ((call, _), _, _) => {
       before.is_host(call, tx.user_id) or is_removed(call, before, after)
     })
 
-    tx.guard_rule("only a host changes the agenda", agenda_by_hosts)
+    kept_agenda_by_hosts = tx.keeps_rule("only a host changes the agenda", agenda_by_hosts)
+    proved require kept_agenda_by_hosts
 
     grants_by_hosts = grants.all_changes(before.grants, ((call, _, _), _, row) => {
       grant = row else return true
       grant.host == tx.user_id and before.is_host(call, tx.user_id)
     })
 
-    tx.guard_rule("only a host grants, and in their own name", grants_by_hosts)
+    kept_grants_by_hosts =
+      tx.keeps_rule("only a host grants, and in their own name", grants_by_hosts)
+    proved require kept_grants_by_hosts
 
     withdrawals_by_hosts = withdrawals.all_changes(before.withdrawals, ((call, _), _, _) => {
       before.is_host(call, tx.user_id) or is_removed(call, before, after)
     })
 
-    tx.guard_rule("only a host withdraws a passage or puts it back", withdrawals_by_hosts)
+    kept_withdrawals_by_hosts =
+      tx.keeps_rule("only a host withdraws a passage or puts it back", withdrawals_by_hosts)
+    proved require kept_withdrawals_by_hosts
 
     links_by_makers = links.all_changes(
       before.links,
       ((_, maker, _), _, link) => link is none or maker == tx.user_id,
     )
-    tx.guard_rule("nobody makes a link in another's name", links_by_makers)
+
+    kept_links_by_makers = tx.keeps_rule("nobody makes a link in another's name", links_by_makers)
+    proved require kept_links_by_makers
   }
 }
