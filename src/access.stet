@@ -22,7 +22,10 @@ pub check Participant { pub readonly call: Text, pub readonly person: Text }
 
 // An outsider gets 404, as if the call didn't exist.
 pub fn participant(state: State, call: Str, person: Str) -> Participant {
-  if not state.participants.has((call, person)) { fail error.not_found() }
+  if not (state.calls.has(call) and state.participants.has((call, person))) {
+    fail error.not_found()
+  }
+
   Participant { call, person }
 }
 

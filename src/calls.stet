@@ -2,10 +2,14 @@
 import error
 import json { Json }
 import server/http { Created, Reply, Request, Response, SignedIn, Staff }
+import server/jobs
+import server/saved_state { Tx }
 import server/verbs { Verbs }
 import ./access
 import ./inputs { Name, Title }
-import ./state { Allowance, Call, Role, database }
+import ./state { Allowance, Call, Role, State, database }
+
+const rows_per_sweep = 2000
 
 pub fn add_routes(edit router: http.Router<Text>) {
   router.write("POST /calls", create)
@@ -14,6 +18,9 @@ pub fn add_routes(edit router: http.Router<Text>) {
   router.read("GET /calls/:call/participants", list_participants)
   router.write("PUT /calls/:call/hosts/:person", add_host)
   router.write("DELETE /calls/:call/hosts/:person", remove_host)
+  router.background(
+    () => jobs.when_due(database, state => state.removals.times(it => it.due), sweep)
+  )
 }
 
 data NewCall is Json { title: Title, hosts: List<Name>, forgiven_drop_ms: Allowance = 30_000 }
@@ -30,11 +37,21 @@ fn create(media: Staff<Text>, request: Request, new: NewCall) -> Response {
 }
 
 fn remove(media: Staff<Text>, request: Request, call: Str) -> Response {
-  database.write(request, media, (state, _) => {
+  database.write(request, media, (state, tx) => {
     if not state.calls.has(call) { fail error.not_found() }
-    state.remove_call(call)
+    tx.allow_when_full()
+    state.remove_call(call, tx.now)
     http.empty(204)
   })
+}
+
+fn sweep(edit state: State, edit tx: Tx, call: Str) {
+  tx.allow_when_full()
+  if state.sweep(call, rows_per_sweep) == 0 {
+    state.removals.remove(call)
+  } else {
+    _ = state.removals.update(call, removal => { removal.due += 1ms })
+  }
 }
 
 type PageSize = Int where 1 <= it <= 1000
@@ -47,7 +64,8 @@ fn list(caller: SignedIn<Text>, request: Request, wanted: WantedPage) -> OwnCall
   database.read(request, state => {
     rows = state.participants.all_with_key(it => it.person, caller.id).reversed()
     page = rows.page(wanted.cursor, wanted.limit, ((id, _), role) => {
-      OwnCall { id, title: state.call(id).title, role }
+      call = try state.calls.get(id)  // It may have been removed, and not yet swept.
+      OwnCall { id, title: call.title, role }
     })
 
     OwnCalls { calls: page.items, next: page.next }

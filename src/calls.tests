@@ -1,4 +1,4 @@
-import server/scenarios { anonymous }
+import server/scenarios { anonymous, kill, start, stored_rows, wait }
 import ./scenes { add_item, board_meeting, media, new_call, person, share, with_server }
 
 with scenarios
@@ -39,7 +39,7 @@ test "only a current host sees who took part" {
   })
 }
 
-test "removing a call ends its playlists and links" {
+test "removing a call ends its playlists and links, and its rows go even after a crash" {
   with_server(() => {
     (call, hana, ann) = (board_meeting(), person("hana"), person("ann"))
     _ = hana.put("{add_item(hana, call, "main", 0, 10)}/grants/ann", "")
@@ -47,5 +47,12 @@ test "removing a call ends its playlists and links" {
     expect media().delete(call).status() == 204
     expect ann.get("{call}/playlist").status() == 404 and anonymous().get(link).status() == 404
     expect ann.get("/calls").int_at("calls.size") == 0
+
+    kill()
+    start([])
+    wait(1m)
+    for name in ["participants", "events", "agenda", "grants", "links", "removals"] {
+      expect stored_rows(name).is_empty()
+    }
   })
 }

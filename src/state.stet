@@ -85,6 +85,14 @@ pub LinkIndexes is store.Indexes<(Text, Text, Text), Link> {
   }
 }
 
+// A removed call that may still have rows in other tables.
+pub data Removal { due: Moment }
+pub data RemovalIndexes { due: store.Due }
+
+pub RemovalIndexes is store.Indexes<Text, Removal> {
+  fn add_keys(edit self, _call: Text, removal: Removal) { @due.add(removal.due) }
+}
+
 pub data Token { person: Text, expires: Moment }
 pub data TokenIndexes { person: store.Index<Text>, expires: store.Due }
 
@@ -113,38 +121,47 @@ pub type State {
   pub withdrawals: store.Table<(Text, Text), Withdrawal> = store.Table(),
   // By call, maker and id.
   pub links: store.Table<(Text, Text, Text), Link, store.InMemory, LinkIndexes> = store.Table(),
+  // By call.
+  pub removals: store.Table<Text, Removal, store.InMemory, RemovalIndexes> = store.Table(),
 }
 
 pub State is store.Tables
 
 pub const database = saved_state.Database<State>.new()
 
-// Use this for an id that came from another row, and not from a request.
-pub fn State.call(self, id: Str) -> Call { @calls.get(id) else panic("a row's call exists") }
+// Use this once access.stet has let the caller in.
+pub fn State.call(self, id: Str) -> Call {
+  @calls.get(id) else panic("a participant's call exists")
+}
 
 pub fn State.is_host(self, call: Str, person: Str) -> Bool {
   @participants.get((call, person)) is some(:host)
 }
 
-pub fn State.remove_call(edit self, id: Str) {
+// A large call has too many rows to remove in one change, so this leaves them to `sweep`.
+pub fn State.remove_call(edit self, id: Str, now: Moment) {
   @calls.remove(id)
-  _ = @participants.remove_range(:under(id))
-  _ = @events.remove_range(:under(id))
-  _ = @agenda.remove_range(:under(id))
-  _ = @grants.remove_range(:under(id))
-  _ = @withdrawals.remove_range(:under(id))
-  _ = @links.remove_range(:under(id))
+  @removals.put(id, Removal { due: now })
 }
+
+// Removes up to `limit` of a removed call's rows from each table, and returns how many in all.
+pub fn State.sweep(edit self, call: Str, limit: Int) -> Int {
+  if @calls.has(call) { panic("only a removed call is swept") }
+  @participants.remove_range(:under(call), limit).size
+    + @events.remove_range(:under(call), limit).size
+    + @agenda.remove_range(:under(call), limit).size
+    + @grants.remove_range(:under(call), limit).size
+    + @withdrawals.remove_range(:under(call), limit).size
+    + @links.remove_range(:under(call), limit).size
+}
+
+// The sweep has no caller, so the rules let any change remove a row whose call is gone.
+fn State.is_swept<Row>(self, call: Str, row: Row?) -> Bool { row is none and not @calls.has(call) }
 
 // Returns none if the token has expired, has been revoked or was never issued.
 pub fn State.token_holder(self, hash: Str, now: Moment) -> Text? {
   token = try @tokens.get(hash)
   if now < token.expires { token.person } else { none }
-}
-
-// A change that removes a whole call may remove any of that call's rows.
-fn is_removed(call: Str, before: State, after: State) -> Bool {
-  before.calls.has(call) and not after.calls.has(call)
 }
 
 pub State is saved_state.Stored {
@@ -155,7 +172,8 @@ pub State is saved_state.Stored {
 
   fn rules(before: State, after: State, edit tx: Tx) {
     // A new table won't compile until it's listed here.
-    State { tokens, calls, participants, events, agenda, grants, withdrawals, links } = after
+    State { tokens, calls, participants, events, agenda, grants, withdrawals, links, removals: _ } =
+      after
 
     // The rules about the media system are only guarded, since a proof doesn't know which role a
     // `Staff` caller has.
@@ -166,21 +184,24 @@ pub State is saved_state.Stored {
     tokens_by_media = tokens.all_changes(before.tokens, (_, _, token) => is_media or token is none)
     tx.guard_rule("only the media system issues tokens", tokens_by_media)
 
-    roles_by_media = participants.all_changes(before.participants, (_, _, _) => is_media)
+    roles_by_media = participants.all_changes(before.participants, ((call, _), _, role) => {
+      is_media or after.is_swept(call, role)
+    })
+
     tx.guard_rule("only the media system says who takes part and who hosts", roles_by_media)
 
-    events_by_media = events.all_changes(before.events, (_, _, _) => is_media)
+    events_by_media = events.all_changes(before.events, (_, _, event) => is_media or event is none)
     tx.guard_rule("only the media system reports events", events_by_media)
 
-    history_is_fixed = events.all_changes(before.events, ((call, _), old_event, _) => {
-      old_event is none or is_removed(call, before, after)
+    history_is_fixed = events.all_changes(before.events, ((call, _), old_event, event) => {
+      old_event is none or after.is_swept(call, event)
     })
 
     kept_history_is_fixed = tx.keeps_rule("an event is never rewritten", history_is_fixed)
     proved require kept_history_is_fixed
 
-    agenda_by_hosts = agenda.all_changes(before.agenda, ((call, _), _, _) => {
-      before.is_host(call, tx.user_id) or is_removed(call, before, after)
+    agenda_by_hosts = agenda.all_changes(before.agenda, ((call, _), _, item) => {
+      before.is_host(call, tx.user_id) or after.is_swept(call, item)
     })
 
     kept_agenda_by_hosts = tx.keeps_rule("only a host changes the agenda", agenda_by_hosts)
@@ -195,8 +216,8 @@ pub State is saved_state.Stored {
       tx.keeps_rule("only a host grants, and in their own name", grants_by_hosts)
     proved require kept_grants_by_hosts
 
-    withdrawals_by_hosts = withdrawals.all_changes(before.withdrawals, ((call, _), _, _) => {
-      before.is_host(call, tx.user_id) or is_removed(call, before, after)
+    withdrawals_by_hosts = withdrawals.all_changes(before.withdrawals, ((call, _), _, row) => {
+      before.is_host(call, tx.user_id) or after.is_swept(call, row)
     })
 
     kept_withdrawals_by_hosts =

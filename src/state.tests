@@ -72,11 +72,21 @@ test "nobody makes a link in another's name" {
   expect who_may(state => state.links.put(("call", "ann", "link"), link)) == "ann"
 }
 
-test "only the media system removes a call, and that leaves other calls alone" {
-  expect who_may(state => state.remove_call("call")) == media
+test "only the media system removes a call" {
+  expect who_may(state => state.remove_call("call", Moment.epoch())) == media
+}
 
+test "a removed call is swept a part at a time, and other calls are left alone" {
   var state = sample_state()
-  state.remove_call("call")
-  expect state.events.size() == 0 and state.withdrawals.size() == 0
+  state.agenda.insert(("call", "item"), AgendaItem { title: "Budget", passage: opening })
+  state.grants.insert(("call", "ann", "item"), Grant { host: "host" })
+  state.links.insert(("call", "ann", "link"), Link {
+    token_hash: "",
+    expires: Moment.epoch(),
+    shared: [],
+  })
+
+  state.remove_call("call", Moment.epoch())
+  for removed in [6, 1, 0] { expect state.sweep("call", 1) == removed }
   expect state.participants.all().keys() == [("other call", "stranger")]
 }
