@@ -16,7 +16,9 @@ import ./playback
 import ./sharing { Link }
 import ./state { State, database }
 
-const max_links = 100  // for one person in one call
+// This is for one person in all their calls, so that one change can always revoke every link.
+const max_links = 200
+
 const max_shared_pieces = 1000
 
 pub fn add_routes(edit router: http.Router<Text>) {
@@ -58,8 +60,8 @@ fn create(caller: SignedIn<Text>, request: Request, call: Str, new: NewLink) -> 
   token = auth.new_token()
   response = database.write(request, caller, (state, tx) => {
     maker = access.participant(state, call, tx.user_id)
-    if state.links.count_under((maker.call, maker.person)) >= max_links {
-      fail error.conflict("you have too many links to this call", code: "too_many")
+    if state.links.count_by(it => it.maker, maker.person) >= max_links {
+      fail error.conflict("you have too many links", code: "too_many")
     }
 
     (id, expires) = (tx.new_id(), tx.now + Duration.from_seconds(new.expires_in_seconds))

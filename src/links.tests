@@ -74,11 +74,11 @@ test "a link's token doesn't sign anyone in" {
   })
 }
 
-test "a person has at most 100 links to a call, and expired ones make room" {
+test "a person has at most 200 links in all their calls, and expired ones make room" {
   with_server(() => {
     (path, ann) = ("{board_meeting()}/links", person("ann"))
-    for _ in 0..100 { expect ann.post(path, for_an_hour).status() == 201 }
-    expect ann.post(path, for_an_hour).text_at("error") == "too_many"
+    for _ in 0..200 { expect ann.post(path, for_an_hour).status() == 201 }
+    expect ann.post("{board_meeting()}/links", for_an_hour).text_at("error") == "too_many"
     wait(61m)
     expect ann.post(path, for_an_hour).status() == 201
   })
