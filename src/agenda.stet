@@ -9,7 +9,9 @@ import ./passages { Time }
 import ./state { AgendaItem, Grant, State, database }
 
 const max_items = 500
-const max_grants = 20_000
+
+// One change has to be able to remove them all, when their host steps down.
+const max_grants = 10_000
 
 pub fn add_routes(edit router: http.Router<Text>) {
   router.read("GET /calls/:call/agenda", list)

@@ -33,7 +33,12 @@ pub fn main() {
   host = settings.host("HOST") else "127.0.0.1"
   port = settings.port("PORT") else 8080
   media_tokens = config.tokens_from_env("MEDIA_TOKENS")
-  http_config = http.Config { max_body: 65_536, staff_role: media_role }
+  http_config = http.Config {
+    max_body: 65_536,
+    cpu: 1s,  // The largest call's changes and playlists can take more than the usual 250 ms.
+    staff_role: media_role,
+    logged_params: ["call", "item", "withdrawal"],  // never "token", which is a secret
+  }
 
   // Check the settings first, since opening the data may upgrade it, and that can't be undone.
   http_config.validate(host)

@@ -1,0 +1,198 @@
+// Runs a call that's at every limit through the built server, with real sockets and files. It
+// prints how long each part takes.
+import exec
+import json { Json }
+import settings
+import tasks
+import web
+
+const media_token = "a-media-token-for-this-script"
+
+// Names are as long as they may be.
+const main_room: Text = "m".repeat(100)
+const side_room: Text = "m".repeat(99) + "s"
+const recording: Text = "r".repeat(100)
+
+const guest_count = 20
+const period = 1000  // The recording rolls for the first 990 ms of each period.
+
+data Event {
+  sequence: Int = 0,
+  at_ms: Int,
+  kind: Text,
+  person: Text? = none,
+  recording: Text? = none,
+  room: Text? = none,
+}
+
+Event is Json { kind as "type" }
+
+data Piece { start_ms: Int, end_ms: Int }
+data Playlist is Json { pieces: List<Piece> }
+
+// Returns 100,000 events, of which 2,000 are the recording's. In each of 1,000 periods Ann makes
+// 49 visits of 10 ms to the main room, except that the first has 39, to leave room for the guests.
+fn all_events() -> List<Event> {
+  var events = List.filled_by(guest_count, i => Event {
+    at_ms: 0,
+    kind: "joined",
+    person: "guest{i}",
+    room: side_room,
+  })
+
+  for i in 0..1000 {
+    begins = i * period
+    events.push(
+      if i == 0 {
+        Event { at_ms: begins, kind: "recording_started", recording, room: main_room }
+      } else {
+        Event { at_ms: begins, kind: "recording_resumed", recording }
+      }
+    )
+
+    visits = if i == 0 { 39 } else { 49 }
+    for visit in 0..visits {
+      at_ms = begins + visit * 20
+      events.push(Event { at_ms, kind: "joined", person: "ann", room: main_room })
+      events.push(Event { at_ms: at_ms + 10, kind: "moved", person: "ann", room: side_room })
+    }
+
+    events.push(Event { at_ms: begins + 990, kind: "recording_paused", recording })
+  }
+
+  for i, edit event in events { event.sequence = i + 1 }
+  events
+}
+
+// Starts the server, and waits until it says that it's ready.
+fn start() -> exec.Child {
+  program = settings.program("PROGRAM") else panic("PROGRAM isn't set")
+  options = exec.Start {
+    output: :pipe,
+    env: [exec.Variable { name: "MEDIA_TOKENS", value: "sfu:{media_token}" }],
+    overrides: exec.any_environment(),
+  }
+
+  :started(server) = exec.start(program, options) else panic("the server didn't start")
+  if Exec.stream(server, :output)?.next() is none { panic("the server didn't start") }
+  server
+}
+
+fn client(token: Str) -> web.Client {
+  url = settings.url("URL") else panic("URL isn't set")
+  web.Client { site: web.site(url), auth: web.bearer_from_secret(token, url) }
+}
+
+fn person(name: Str) -> web.Client {
+  client(client(media_token).post("/people/{name}/tokens", :empty).json().at("token").text())
+}
+
+fn timed<E>(name: Str, work: fn() fails E) {
+  began = Clock.monotonic()
+  work()
+  Console.print("{name}: {(Clock.monotonic() - began).ms()} ms")
+}
+
+fn check_size(playlist: Playlist, pieces: Int, length: Int) {
+  found = (playlist.pieces.size, playlist.pieces.sum(piece => piece.end_ms - piece.start_ms))
+  if found != (pieces, length) {
+    panic("expected {pieces} pieces and {length} ms, but got {found.0} and {found.1}")
+  }
+}
+
+// Splits two of Ann's visits in each period, and grants every guest the first 500 periods.
+fn withdraw_and_grant(call: Str) {
+  hana = person("hana")
+  for i in 0..2000 {
+    from = i * period / 2 + 5
+    body = json.object().put("room", main_room).put("from_ms", from).put("to_ms", from + 1)
+    _ = hana.post("/calls/{call}/withdrawals", :json(body.finish()))
+  }
+
+  for i in 0..500 {
+    body = json.object()
+      .put("title", "t".repeat(500))
+      .put("room", main_room)
+      .put("from_ms", i * period)
+      .put("to_ms", (i + 1) * period)
+    added = hana.post("/calls/{call}/agenda", :json(body.finish())).json()
+    item = added.at("id").text()
+    _ = tasks.map_index(guest_count, guest => {
+      hana.request("/calls/{call}/agenda/{item}/grants/guest{guest}", web.Request { method: "PUT" })
+    })
+  }
+}
+
+// One more of anything is refused.
+fn check_limits(call: Str) {
+  (hana, ann) = (person("hana"), person("ann"))
+  agenda = hana.get("/calls/{call}/agenda").json()
+  item = agenda.at("items").item(0).at("id").text()
+  statuses = [
+    hana.send("/calls/{call}/agenda/{item}/grants/ann", web.Request { method: "PUT" }).status(),
+    status_of_post(hana, "/calls/{call}/agenda", `{"title":"t","room":"m","from_ms":0,"to_ms":1}`),
+    status_of_post(
+      hana,
+      "/calls/{call}/withdrawals",
+      json.object().put("room", main_room).put("from_ms", 0).put("to_ms", 1).finish(),
+    ),
+    status_of_post(ann, "/calls/{call}/links", `{"expires_in_seconds":1}`),
+  ]
+
+  if not statuses.all(status => status == some(409)) { panic("a limit wasn't enforced") }
+}
+
+fn status_of_post(caller: web.Client, path: Url, body: json.Whole) -> u16? {
+  caller.send(path, web.Request { method: "POST", body: :json(body) }).status()
+}
+
+fn main() {
+  var server = start()
+  media = client(media_token)
+  call: Text =
+    media.post("/calls", :json(`{"title":"Congress","hosts":["hana"]}`)).json().at("id").text()
+
+  // The first batch comes last, so that one request makes every event count.
+  timed("100,000 events", () => {
+    events = all_events()
+    for batch in reverse events.chunks(1000).list() {
+      _ = media.post(
+        "/calls/{call}/events",
+        :json(json.object().put("events", copy batch).finish()),
+      )
+    }
+  })
+
+  timed("2,000 withdrawals, 500 items and 10,000 grants", () => withdraw_and_grant(call))
+  (hana, ann, guest) = (person("hana"), person("ann"), person("guest0"))
+  excerpt = json.object().put("room", main_room).put("from_ms", 0).put("to_ms", 19_780)
+  new_link = json.object().put("expires_in_seconds", 3600).object("only", excerpt).finish()
+  token: Text = ann.post("/calls/{call}/links", :json(new_link)).json().at("token").text()
+
+  check_limits(call)
+
+  _ = exec.stop(server, :kill, 0s)
+  timed("a restart", () => server = start())
+  timed(
+    "Ann's playlist",
+    () => check_size(ann.get_json<Playlist>("/calls/{call}/playlist"), 50_990, 487_900),
+  )
+  timed(
+    "a guest's playlist",
+    () => check_size(guest.get_json<Playlist>("/calls/{call}/playlist"), 1500, 494_000),
+  )
+  timed("a link", () => check_size(guest.get_json<Playlist>("/shared/{token}"), 1000, 9560))
+  for list in ["agenda", "withdrawals", "recorded", "participants"] {
+    timed(list, () => { _ = hana.get("/calls/{call}/{list}") })
+  }
+
+  timed("removing the host's grants", () => {
+    _ = media.request("/calls/{call}/hosts/hana", web.Request { method: "DELETE" })
+  })
+
+  timed("removing the call", () => {
+    _ = media.request("/calls/{call}", web.Request { method: "DELETE" })
+  })
+
+  if exec.stop(server, :term, 30s) is not :exited(0) { panic("the server didn't stop cleanly") }
+}
