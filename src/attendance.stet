@@ -16,9 +16,13 @@ pub spec fn room_after(steps: [Step<Movement>]) -> Text? {
   }
 }
 
+// The latest step by this time left them in the room.
 pub spec fn was_present(movements: Timeline<Movement>, room: Text, time: Int) -> Bool {
-  any i, step in movements.steps {
-    step.at <= time < movements.end_of(i) and room_after(movements.steps[..i + 1]) == room
+  steps = movements.steps
+  time < movements.until and any i, step in steps {
+    step.at <= time
+      and (i + 1 == steps.size or time < steps[i + 1].at)
+      and room_after(steps[..i + 1]) == room
   }
 }
 

@@ -25,6 +25,10 @@ pub spec fn are_parts_of(parts: [Passage], whole: Passage) -> Bool {
 }
 
 pub fn Passage.overlaps(self, other: Passage) -> Bool {
+  claim every room: Text, time: Int {
+    if @has(room, time) and other.has(room, time) { result }
+  }
+
   @from < other.to and other.from < @to and @room == other.room
 }
 
