@@ -1,3 +1,4 @@
+import tasks
 import server/scenarios { anonymous, kill, start, wait }
 import ./scenes { add_item, board_meeting, media, new_call, person, pieces_in, share, with_server }
 
@@ -81,5 +82,16 @@ test "a person has at most 200 links in all their calls, and expired ones make r
     expect ann.post("{board_meeting()}/links", for_an_hour).text_at("error") == "too_many"
     wait(61m)
     expect ann.post(path, for_an_hour).status() == 201
+  })
+}
+
+test "a link that's being made as its maker's token is revoked doesn't survive" {
+  with_server(() => {
+    (path, thief) = ("{board_meeting()}/links", person("ann"))
+    _ = simulate(only: [], () => tasks.map_index(2, i => {
+      if i == 0 { thief.post(path, for_an_hour) } else { media().delete("/people/ann/tokens") }
+    }))
+
+    expect person("ann").get(path).int_at("links.size") == 0
   })
 }
