@@ -26,3 +26,24 @@ Where the spec can be read two ways, the service takes the reading that shows le
 6. A share link offers only what its maker can still play, and nothing once it has expired.
 7. Only a call's hosts grant and withdraw. Only the media system says what happened, and what it
    has said is never rewritten.
+
+## Other rules
+- Playlists reach only as far as the latest event that counts, so during a call they lag behind it.
+- Events with the same time take effect in the order of their numbers.
+- Only `joined` connects someone. Moving a person who has left, dropped or been ejected puts them in
+  no room, and means that their drop isn't forgiven.
+- A repeated drop doesn't restart the allowance. Drops that ended before an ejection stay forgiven.
+- A stopped recording can't be resumed, and its name can't be used for another start in that call.
+  A pause, resume or stop that comes before a recording's start is ignored.
+- If two recordings of one room roll at once, the one that has been rolling longer without a pause
+  is played.
+- A batch of events is refused whole if one of them differs from an earlier report of its number,
+  has a time that's out of order, or is more than five minutes ahead of the server's clock.
+- A participant is anyone who has joined the call or been its host. Only they can be granted items.
+- When someone stops being a host, the grants that they made end for good, and their withdrawals
+  stay. A grant belongs to the host who made it last.
+- A withdrawal is refused if no recording has started in its room, or its person isn't a
+  participant, since that's probably a misspelling.
+- A link that would offer nothing is refused. If its maker loses a passage and gets it back, so does
+  the link.
+- Revoking a person's tokens ends all their links. A token that merely expires doesn't.
