@@ -156,8 +156,6 @@ pub proof fn nothing_is_forgiven_after_an_ejection(
       if step.action is :eject { time < step.at }
     }
   }
-
-  timelines.steps_are_in_order(movements)
 }
 
 // Whoever is present was sent to that room, and has joined since they last left, dropped or were

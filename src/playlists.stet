@@ -50,7 +50,6 @@ pub fn Playlist.of(takes: [Piece]) -> Playlist {
   passages = takes.map(piece => piece.passage)
   var pieces = List<Piece>()
   for at, piece in takes {
-    invariant never_overlap(pieces)
     invariant every frame: Frame {
       if plays(pieces, frame) { plays(takes, frame) }
     }
@@ -68,8 +67,6 @@ pub fn Playlist.of(takes: [Piece]) -> Playlist {
       every part in parts { not kept.passage.overlaps(part) }
     } by {
       prove covers(parts, part.room, max(kept.passage.from, part.from))
-        or not kept.passage.overlaps(part)
-      prove shows(pieces, part.room, max(kept.passage.from, part.from))
         or not kept.passage.overlaps(part)
     }
 
@@ -98,7 +95,6 @@ fn Playlist.narrowed(self, passages: [Passage], keeps: Bool) -> Playlist {
 
   var pieces = List<Piece>()
   for at, piece in @pieces {
-    invariant never_overlap(pieces)
     invariant every kept in pieces {
       every left in at..@pieces.size { not kept.passage.overlaps(@pieces[left].passage) }
     }

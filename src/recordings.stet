@@ -69,10 +69,6 @@ pub fn Recording.takes(self) -> List<Piece> {
     spec paused = if at == 0 { @started } else { stretches[at - 1].to }
 
     invariant takes.size == at and every i, piece in takes { piece.passage == stretches[i] }
-    invariant every frame: Frame {
-      if plays(takes, frame) { @holds(frame) }
-    }
-
     invariant position == @length_at(paused)
 
     proof grows_steadily(self, paused, passage.from, false)
@@ -94,7 +90,6 @@ fn Recording.stretches(self) -> List<Passage> {
 
   steps = @controls.steps
   var stretches = List<Passage>(), rolling_since: Time? = @started
-  proof timelines.steps_are_in_order(@controls)
   for at, step in steps {
     spec now = if at == 0 { @started } else { steps[at - 1].at }
 
@@ -103,11 +98,6 @@ fn Recording.stretches(self) -> List<Passage> {
     }
 
     invariant @started <= (rolling_since else now) <= now
-    invariant every later in 0..stretches.size {
-      every earlier in 0..later { stretches[earlier].to <= stretches[later].from }
-    }
-
-    invariant every done in steps[..at] { done.action is not :stop }
     invariant (rolling_since is none) == (at > 0 and steps[at - 1].action is :pause)
     invariant every time: Int {
       if time < now {
@@ -136,14 +126,4 @@ fn Recording.stretches(self) -> List<Passage> {
 pub proof fn positions_follow_the_clock(recording: Recording, earlier: Frame, later: Frame) {
   require recording.holds(earlier), recording.holds(later), earlier.time < later.time
   claim earlier.position < later.position
-
-  never_shrinks(recording, earlier.time + 1, later.time)
-}
-
-proof fn never_shrinks(recording: Recording, from: Int, to: Int) {
-  require from <= to
-  claim recording.length_at(from) <= recording.length_at(to)
-  decreases to - from
-
-  if from < to { never_shrinks(recording, from, to - 1) }
 }

@@ -14,9 +14,3 @@ pub fn Timeline.end_of(self, index: Int) -> Time {
 
   if index + 1 < @steps.size { @steps[index + 1].at } else { @until }
 }
-
-pub proof fn steps_are_in_order<Action>(timeline: Timeline<Action>) {
-  claim every later in 0..timeline.steps.size {
-    every earlier in 0..later { timeline.steps[earlier].at <= timeline.steps[later].at }
-  }
-}
