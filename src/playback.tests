@@ -69,3 +69,19 @@ test "a pause or a stop before a recording's start is ignored" {
     expect played(person("ann"), call) == "a 0-6"
   })
 }
+
+test "of two recordings of a room, the one that has rolled longer without a pause is played" {
+  with_server(() => {
+    call = new_call("hana")
+    tell(call, [
+      "0 joined ann main",
+      "0 recording_started a main",
+      "10 recording_paused a",
+      "20 recording_started b main",
+      "50 recording_resumed a",
+      "80 recording_stopped b",
+      "100 left ann",
+    ])
+    expect played(person("ann"), call) == "a 0-10, b 0-60, a 40-60"
+  })
+}

@@ -38,20 +38,30 @@ pub type Playlist { pub readonly pieces: List<Piece> }
   claim every i in 1..@pieces.size { @pieces[i - 1].passage.from <= @pieces[i].passage.from }
   claim never_overlap(@pieces)
 
+// The frame is in a take that began no later than any other which shows that moment of the room.
+spec fn is_from_earliest(takes: [Piece], frame: Frame) -> Bool {
+  any piece in takes {
+    piece.has(frame) and every other in takes {
+      if other.passage.has(frame.room, frame.time) { piece.passage.from <= other.passage.from }
+    }
+  }
+}
+
 // Returns a playlist of all that `takes` show. If several of them show a room at the same moment,
-// the one that comes first in the list is played.
+// the one that began first is played.
 pub fn Playlist.of(takes: [Piece]) -> Playlist {
   claim every frame: Frame {
-    if plays(result.pieces, frame) { plays(takes, frame) }
+    if plays(result.pieces, frame) { plays(takes, frame) and is_from_earliest(takes, frame) }
   }
 
   claim every room: Text, time: Int { shows(result.pieces, room, time) == shows(takes, room, time) }
 
-  passages = takes.map(piece => piece.passage)
+  by_start = takes.sorted_by(piece => piece.passage.from)
+  passages = by_start.map(piece => piece.passage)
   var pieces = List<Piece>()
-  for at, piece in takes {
+  for at, piece in by_start {
     invariant every frame: Frame {
-      if plays(pieces, frame) { plays(takes, frame) }
+      if plays(pieces, frame) { is_from_earliest(by_start, frame) }
     }
 
     invariant every room: Text {
