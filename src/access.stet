@@ -4,6 +4,7 @@ import error
 import server/auth
 import server/config
 import server/http
+import server/saved_state { Tx }
 import ./state { State, database, media_role }
 
 pub fn sign_in(media_tokens: config.Tokens, request: http.SignInRequest) -> auth.SignIn<Text> {
@@ -15,6 +16,11 @@ pub fn sign_in(media_tokens: config.Tokens, request: http.SignInRequest) -> auth
     person = database.state().token_holder(codec.hex(hash), Clock.now()) else return :unknown
     :found(person, 0)
   })
+}
+
+// A `Staff` route has already refused anyone else, but a proof of the rules doesn't know that.
+pub fn only_media(tx: Tx) {
+  if tx.role != media_role { fail error.forbidden() }
 }
 
 // Someone who was found to have taken part in a call.

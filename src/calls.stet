@@ -28,6 +28,7 @@ data CallReply is Json { id: Text, title: Text, forgiven_drop_ms: Int }
 
 fn create(media: Staff<Text>, request: Request, new: NewCall) -> Response {
   database.write(request, media, (state, tx) => {
+    access.only_media(tx)
     id = tx.new_id()
     NewCall { title, hosts, forgiven_drop_ms } = new
     state.calls.insert(id, Call { title, forgiven_drop_ms })
@@ -38,6 +39,7 @@ fn create(media: Staff<Text>, request: Request, new: NewCall) -> Response {
 
 fn remove(media: Staff<Text>, request: Request, call: Str) -> Response {
   database.write(request, media, (state, tx) => {
+    access.only_media(tx)
     if not state.calls.has(call) { fail error.not_found() }
     tx.allow_when_full()
     state.remove_call(call, tx.now)
@@ -90,7 +92,8 @@ fn list_participants(
 }
 
 fn add_host(media: Staff<Text>, request: Request, call: Str, person: Name) -> Response {
-  database.write(request, media, (state, _) => {
+  database.write(request, media, (state, tx) => {
+    access.only_media(tx)
     if not state.calls.has(call) { fail error.not_found() }
     state.participants.put((call, person), :host)
     http.empty(204)
@@ -100,6 +103,7 @@ fn add_host(media: Staff<Text>, request: Request, call: Str, person: Name) -> Re
 // Their grants go too, or they would keep whatever they had granted themselves.
 fn remove_host(media: Staff<Text>, request: Request, call: Str, person: Name) -> Response {
   database.write(request, media, (state, tx) => {
+    access.only_media(tx)
     if not state.is_host(call, person) { fail error.not_found() }
     tx.allow_when_full()
     state.participants.put((call, person), :attendee)

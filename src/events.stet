@@ -8,6 +8,7 @@ import format
 import json { Json }
 import server/http { Request, Response, Staff }
 import server/verbs { Verbs }
+import ./access
 import ./inputs { Name }
 import ./passages { Time }
 import ./state { Event, Happening, State, database }
@@ -68,6 +69,7 @@ data Progress is Json { next_sequence: Int, waiting: Int }
 
 fn receive(media: Staff<Text>, request: Request, call: Str, body: Report) -> Response {
   database.write(request, media, (state, tx) => {
+    access.only_media(tx)
     var row = error.found(state.calls.get(call))
     for Reported { sequence, at_ms, kind } in body.events {
       if at_ms > (tx.now + max_clock_lead).ms() {

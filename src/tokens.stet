@@ -6,6 +6,7 @@ import server/http { Created, Reply, Request, Response, Staff }
 import server/jobs
 import server/saved_state { Tx }
 import server/verbs { Verbs }
+import ./access
 import ./inputs { Name }
 import ./state { State, Token, database }
 
@@ -25,6 +26,7 @@ fn issue(media: Staff<Text>, request: Request, person: Name) -> Response {
   token = auth.new_token()
   database
     .write(request, media, (state, tx) => {
+      access.only_media(tx)
       expires = tx.now + lifetime
       state.tokens.insert(codec.hex(token.hash), Token { person, expires })
       Created(Issued { person, expires_at_ms: expires.ms() }).respond()
@@ -35,6 +37,7 @@ fn issue(media: Staff<Text>, request: Request, person: Name) -> Response {
 // Their share links end too, since whoever stole a token could have made some.
 fn revoke_all(media: Staff<Text>, request: Request, person: Name) -> Response {
   database.write(request, media, (state, tx) => {
+    access.only_media(tx)
     tx.allow_when_full()
     for hash in state.tokens.all_with_key(it => it.person, person).keys() {
       state.tokens.remove(hash)
