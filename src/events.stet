@@ -11,7 +11,7 @@ import server/verbs { Verbs }
 import ./access
 import ./inputs { Name }
 import ./passages { Time }
-import ./state { Event, Happening, State, database }
+import ./state { Call, Event, Happening, State, database }
 
 const max_batch = 1000
 const max_events = 100_000
@@ -79,27 +79,61 @@ fn receive(media: Staff<Text>, request: Request, call: Str, body: Report) -> Res
       add(edit state, call, sequence, Event { at: at_ms, happening: kind.value.happening() })
     }
 
-    while state.events.get((call, row.known_events + 1)) is some(next) {
-      row.known_events += 1
-      row.known_until = next.at
-    }
-
+    catch_up(state, call, edit row)
     state.calls.put(call, row)
     waiting = state.events.count_under(call) - row.known_events
     http.json_of(200, Progress { next_sequence: row.known_events + 1, waiting })
   })
 }
 
+// Counts each event that's no longer waiting for an earlier one.
+fn catch_up(state: State, call: Str, edit row: Call) {
+  claim if state.is_known_so_far(call, old row) { state.is_known_so_far(call, row) }
+  claim old row.known_events <= row.known_events
+  claim every index in old row.known_events..row.known_events {
+    state.events.row((call, index + 1)) is not none
+  }
+
+  claim state.events.row((call, row.known_events + 1)) is none
+  claim if row.known_events == old row.known_events {
+    row.known_until == old row.known_until
+  } else {
+    state.events.row((call, row.known_events))?.at == row.known_until
+  }
+
+  while state.events.get((call, row.known_events + 1)) is some(next) {
+    invariant if state.is_known_so_far(call, old row) { state.is_known_so_far(call, row) }
+
+    row.known_events += 1
+    row.known_until = next.at
+  }
+}
+
+// Whether an event that's numbered `sequence` may have this time.
+fn fits_in(state: State, call: Str, sequence: Int, at: Time) -> Bool {
+  claim if state.times_never_go_back() {
+    result == every other: Int {
+      if state.events.row((call, other)) is some(event) {
+        (if other < sequence { event.at <= at }) and (if other > sequence { at <= event.at })
+      }
+    }
+  }
+
+  earlier = nearest_before(state, call, sequence)?.1.at else at
+  later = nearest_after(state, call, sequence)?.1.at else at
+  earlier <= at <= later
+}
+
 fn add(edit state: State, call: Str, sequence: Int, event: Event) {
+  claim if (old state).is_valid() { state.is_valid() }
+
   key: (Text, Int) = (call, sequence)
   if state.events.get(key) is some(stored) {
     if stored == event { return }
     fail error.conflict("event {sequence} was reported differently before", code: "event_differs")
   }
 
-  earlier = state.events.all().under(call).before(key).reversed().limit(1).values()
-  later = state.events.all().under(call).after(key).limit(1).values()
-  if earlier.any(other => other.at > event.at) or later.any(other => other.at < event.at) {
+  if not fits_in(state, call, sequence, event.at) {
     fail error.conflict("the time of event {sequence} is out of order", code: "out_of_order")
   }
 
@@ -115,4 +149,34 @@ fn add(edit state: State, call: Str, sequence: Int, event: Event) {
   if event.happening is :movement(person, :join(_)) and not state.participants.has((call, person)) {
     state.participants.insert((call, person), :attendee)
   }
+}
+
+fn nearest_before(state: State, call: Str, sequence: Int) -> ((Text, Int), Event)? {
+  claim if result is some((key, event)) {
+    key.0 == call and key.1 < sequence and state.events.row(key) == event
+  }
+
+  claim every other: Int {
+    if other < sequence and state.events.row((call, other)) is not none {
+      result is some((key, _)) and other <= key.1
+    }
+  }
+
+  key: (Text, Int) = (call, sequence)
+  state.events.all().under(call).before(key).reversed().limit(1).to_list().first()
+}
+
+fn nearest_after(state: State, call: Str, sequence: Int) -> ((Text, Int), Event)? {
+  claim if result is some((key, event)) {
+    key.0 == call and key.1 > sequence and state.events.row(key) == event
+  }
+
+  claim every other: Int {
+    if other > sequence and state.events.row((call, other)) is not none {
+      result is some((key, _)) and other >= key.1
+    }
+  }
+
+  key: (Text, Int) = (call, sequence)
+  state.events.all().under(call).after(key).limit(1).to_list().first()
 }

@@ -2,8 +2,51 @@
 // and each that uses `keeps_rule` is also proved for every route and job.
 part of state
 
+// An event with a higher number never has an earlier time.
+pub spec fn State.times_never_go_back(self) -> Bool {
+  every call: Text, first: Int, second: Int {
+    if first < second
+        and @events.row((call, first)) is some(earlier)
+        and @events.row((call, second)) is some(later) {
+      earlier.at <= later.at
+    }
+  }
+}
+
+// All of the events that count have arrived, and the call is known up to the last one's time.
+pub spec fn State.is_known_so_far(self, call: Text, row: Call) -> Bool {
+  (every sequence in 1..=row.known_events { @events.row((call, sequence)) is not none })
+    and row.known_until
+      == if row.known_events == 0 { 0 } else { @events.row((call, row.known_events))?.at else 0 }
+}
+
+// This is true of a new server, and the end of `rules` proves that every change keeps it so.
+pub spec fn State.is_valid(self) -> Bool {
+  @times_never_go_back() and every call: Text {
+    if @calls.row(call) is some(row) { @is_known_so_far(call, row) }
+  }
+}
+
+pub proof fn new_state_is_valid() { claim State {}.is_valid() }
+
 // The sweep has no caller, so the rules let any change remove a row whose call is gone.
 fn State.is_swept<Row>(self, call: Str, row: Row?) -> Bool { row is none and not @calls.has(call) }
+
+// Whether a call may go from `was` to `now`: it counts more events only if they've all arrived, and
+// its time moves only to that of the last of them.
+fn State.may_advance(self, call: Str, was: Call?, now: Call) -> Bool {
+  known = was?.known_events else 0
+  if now.known_events == known { return now.known_until == (was?.known_until else 0) }
+  known < now.known_events
+    and @events.get((call, now.known_events))?.at == now.known_until
+    and every index in known..now.known_events { @events.has((call, index + 1)) }
+}
+
+// Whether these two events are in order, if both have arrived.
+fn State.is_in_order(self, call: Str, first: Int, second: Int) -> Bool {
+  (@events.get((call, first)) else return true).at
+    <= (@events.get((call, second)) else return true).at
+}
 
 pub State is saved_state.Stored {
   fn check_caller(self, user: saved_state.AppUser, now: Moment) {
@@ -44,6 +87,31 @@ pub State is saved_state.Stored {
     kept_history_is_fixed = tx.keeps_rule("an event is never rewritten", history_is_fixed)
     proved require kept_history_is_fixed
 
+    none_skipped = calls.all_changes(before.calls, (call, was, now) => {
+      after.may_advance(call, was, now else return true)
+    })
+
+    kept_none_skipped = tx.keeps_rule("a call is known no further than its events go", none_skipped)
+    proved require kept_none_skipped
+
+    none_held_back = events.all_changes(before.events, ((call, _), _, event) => {
+      event is none
+        or (calls.get(call) is some(row) and not events.has((call, row.known_events + 1)))
+    })
+
+    kept_none_held_back =
+      tx.keeps_rule("an event counts once all before it have arrived", none_held_back)
+    proved require kept_none_held_back
+
+    in_order = events.all_changes(before.events, ((call, sequence), _, event) => {
+      event is none
+        or (0 < sequence < Int.max_value()
+          and after.is_in_order(call, sequence - 1, sequence)
+          and after.is_in_order(call, sequence, sequence + 1))
+    })
+
+    tx.guard_rule("a call's events never go back in time", in_order)
+
     agenda_by_hosts = agenda.all_changes(before.agenda, ((call, _), _, item) => {
       before.is_host(call, tx.user_id) or after.is_swept(call, item)
     })
@@ -75,5 +143,9 @@ pub State is saved_state.Stored {
 
     kept_links_by_makers = tx.keeps_rule("nobody makes a link in another's name", links_by_makers)
     proved require kept_links_by_makers
+
+    if not tx.skips_proof {
+      proved require if before.is_valid() { after.is_valid() }
+    }
   }
 }

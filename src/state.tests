@@ -4,13 +4,23 @@
 const media = "media:sfu"
 const opening = Passage { room: "main", from: 0, to: 1 }
 
+fn leaving_at(at: Time) -> Event { Event { at, happening: :movement("ann", :leave) } }
+
+// The call's first event counts, and its fourth is waiting for the two between.
 fn sample_state() -> State {
   var state = State {}
-  state.calls.insert("call", Call { title: "Board", forgiven_drop_ms: 0 })
+  state.calls.insert("call", Call {
+    title: "Board",
+    forgiven_drop_ms: 0,
+    known_events: 1,
+    known_until: 10,
+  })
+
   state.participants.insert(("call", "host"), :host)
   state.participants.insert(("call", "ann"), :attendee)
   state.participants.insert(("other call", "stranger"), :host)
-  state.events.insert(("call", 1), Event { at: 0, happening: :movement("ann", :eject) })
+  state.events.insert(("call", 1), Event { at: 10, happening: :movement("ann", :eject) })
+  state.events.insert(("call", 4), leaving_at(40))
   state.withdrawals.insert(("call", "old"), Withdrawal { passage: opening, person: none })
   state
 }
@@ -30,7 +40,7 @@ fn who_may(make_edit: fn(edit State)) -> Text {
 }
 
 test "only the media system changes calls" {
-  expect who_may(state => state.calls.put("call", Call { title: "Board", forgiven_drop_ms: 9 }))
+  expect who_may(state => _ = state.calls.update("call", call => { call.forgiven_drop_ms = 9 }))
     == media
 }
 
@@ -44,10 +54,42 @@ test "only the media system says who takes part and who hosts" {
 }
 
 test "only the media system reports events, and nobody rewrites one" {
-  event = Event { at: 0, happening: :movement("ann", :join("closed")) }
-  expect who_may(state => state.events.put(("call", 2), event)) == media
+  event = Event { at: 10, happening: :movement("ann", :join("closed")) }
+  expect who_may(state => state.events.put(("call", 3), event)) == media
   expect who_may(state => state.events.put(("call", 1), event)) == ""
-  expect who_may(state => state.events.remove(("call", 1))) == ""
+  expect who_may(state => state.events.remove(("call", each(1, 4)))) == ""
+}
+
+// Whether the media system may add events with these numbers and times, and count this many.
+fn may_report(events: [(Int, Time)], known_events: Size, known_until: Time) -> Bool {
+  is_allowed(media, state => {
+    for (sequence, at) in events { state.events.insert(("call", sequence), leaving_at(at)) }
+    state.calls.put("call", Call { title: "Board", forgiven_drop_ms: 0, known_events, known_until })
+  })
+}
+
+test "an event counts just when all before it have arrived, and for good" {
+  expect may_report([(2, 20)], 2, 20) and may_report([(2, 20), (3, 30)], 4, 40)
+  expect not may_report([(2, 20)], 4, 40) and not may_report([(3, 30)], 4, 40)
+  expect not may_report([], 2, 10)
+  expect not may_report([(2, 20)], 1, 10) and not may_report([(2, 20), (3, 30)], 3, 30)
+  expect not may_report([], 0, each(0, 10))
+}
+
+test "a call's time is that of the last event that counts" {
+  expect not may_report([], 1, each(9, 11, 40))
+  expect not may_report([(2, 20)], 2, each(10, 19, 21, 40))
+  new = Call { title: "Board", forgiven_drop_ms: 0 }
+  expect who_may(state => state.calls.insert("new", new)) == media
+  expect who_may(state => state.calls.insert("new", Call { ..new, known_until: 1 })) == ""
+  expect who_may(state => state.calls.insert("new", Call { ..new, known_events: 1 })) == ""
+}
+
+test "an event has a call, a number from 1 and a time that's in order" {
+  expect may_report([(2, 10), (3, 40)], 4, 40)
+  expect not may_report([(2, 9)], 2, 9) and not may_report([(3, 41)], 1, 10)
+  expect not may_report([(0, 0)], 1, 10)
+  expect who_may(state => state.events.insert(("unknown", 2), leaving_at(0))) == ""
 }
 
 test "only a host changes the agenda" {
@@ -87,6 +129,6 @@ test "a removed call is swept a part at a time, and other calls are left alone" 
   })
 
   state.remove_call("call", Moment.epoch())
-  for removed in [6, 1, 0] { expect state.sweep("call", 1) == removed }
+  for removed in [6, 2, 0] { expect state.sweep("call", 1) == removed }
   expect state.participants.all().keys() == [("other call", "stranger")]
 }
