@@ -74,10 +74,7 @@ fn remove(caller: SignedIn<Text>, request: Request, call: Str, item: Str) -> Res
     host = access.host(state, call, tx.user_id)
     if not state.agenda.has((host.call, item)) { fail error.not_found() }
     state.agenda.remove((host.call, item))
-    for key in state.grants.all_with_key(it => it.item, (host.call, item)).keys() {
-      state.grants.remove(key)
-    }
-
+    state.end_grants_of(host.call, item)
     http.empty(204)
   })
 }

@@ -107,10 +107,7 @@ fn remove_host(media: Staff<Text>, request: Request, call: Str, person: Name) ->
     if not state.is_host(call, person) { fail error.not_found() }
     tx.allow_when_full()
     state.participants.put((call, person), :attendee)
-    for key in state.grants.all_with_key(it => it.host, (call, person)).keys() {
-      state.grants.remove(key)
-    }
-
+    state.end_grants_by(call, person)
     tx.withhold_stored_responses(person)
     http.empty(204)
   })

@@ -76,6 +76,19 @@ pub State is saved_state.Stored {
       tx.keeps_rule("only the media system says who takes part and who hosts", roles_by_media)
     proved require kept_roles_by_media
 
+    // Only a participant has a playlist.
+    joiners_take_part = events.all_changes(before.events, ((call, _), _, event) => {
+      some(:movement(person, :join(_))) = event?.happening else return true
+      participants.has((call, person))
+    })
+      and participants.all_changes(before.participants, ((call, _), _, role) => {
+        role is not none or after.is_swept(call, role)
+      })
+
+    kept_joiners_take_part =
+      tx.keeps_rule("whoever joins is a participant for good", joiners_take_part)
+    proved require kept_joiners_take_part
+
     events_by_media = events.all_changes(before.events, (_, _, event) => is_media or event is none)
     kept_events_by_media = tx.keeps_rule("only the media system reports events", events_by_media)
     proved require kept_events_by_media
@@ -127,6 +140,50 @@ pub State is saved_state.Stored {
     kept_grants_by_hosts =
       tx.keeps_rule("only a host grants, and in their own name", grants_by_hosts)
     proved require kept_grants_by_hosts
+
+    taken_back_by_hosts = grants.all_changes(before.grants, ((call, _, _), old_row, row) => {
+      grant = old_row else return true
+      before.is_host(call, tx.user_id)
+        or (row is none and not after.is_host(call, grant.host))
+        or after.is_swept(call, row)
+    })
+
+    kept_taken_back_by_hosts = tx.keeps_rule(
+      "only a host takes back a grant whose maker is still a host",
+      taken_back_by_hosts,
+    )
+    proved require kept_taken_back_by_hosts
+
+    // A grant refers to rows in two other tables, so it takes a rule on each of the three.
+    grants_are_backed = grants.all_changes(before.grants, ((call, person, item), _, row) => {
+      grant = row else return true
+      agenda.has((call, item))
+        and participants.has((call, person))
+        and after.is_host(call, grant.host)
+    })
+
+    kept_grants_are_backed =
+      tx.keeps_rule("a grant has an agenda item, a participant and a host", grants_are_backed)
+    proved require kept_grants_are_backed
+
+    grants_end_with_items = agenda.all_changes(before.agenda, (key, old_item, item) => {
+      old_item is none or after.is_swept(key.0, item) or grants.count_by(it => it.item, key) == 0
+    })
+
+    kept_grants_end_with_items =
+      tx.keeps_rule("an agenda item that's granted isn't changed or removed", grants_end_with_items)
+    proved require kept_grants_end_with_items
+
+    grants_end_with_hosts = participants.all_changes(before.participants, (key, old_role, role) => {
+      old_role != :host
+        or role == :host
+        or after.is_swept(key.0, role)
+        or grants.count_by(it => it.host, key) == 0
+    })
+
+    kept_grants_end_with_hosts =
+      tx.keeps_rule("a host who steps down leaves no grants", grants_end_with_hosts)
+    proved require kept_grants_end_with_hosts
 
     withdrawals_by_hosts = withdrawals.all_changes(before.withdrawals, ((call, _), _, row) => {
       before.is_host(call, tx.user_id) or after.is_swept(call, row)

@@ -140,6 +140,18 @@ pub fn State.is_host(self, call: Str, person: Str) -> Bool {
   @participants.get((call, person)) is some(:host)
 }
 
+pub fn State.end_grants_of(edit self, call: Str, item: Str) {
+  claim @grants.count_by(it => it.item, (call, item)) == 0
+
+  for key in @grants.all_with_key(it => it.item, (call, item)).keys() { @grants.remove(key) }
+}
+
+pub fn State.end_grants_by(edit self, call: Str, host: Str) {
+  claim @grants.count_by(it => it.host, (call, host)) == 0
+
+  for key in @grants.all_with_key(it => it.host, (call, host)).keys() { @grants.remove(key) }
+}
+
 // A large call has too many rows to remove in one change, so this leaves them to `sweep`.
 pub fn State.remove_call(edit self, id: Str, now: Moment) {
   @calls.remove(id)

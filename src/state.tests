@@ -21,6 +21,8 @@ fn sample_state() -> State {
   state.participants.insert(("other call", "stranger"), :host)
   state.events.insert(("call", 1), Event { at: 10, happening: :movement("ann", :eject) })
   state.events.insert(("call", 4), leaving_at(40))
+  state.agenda.insert(("call", "item"), AgendaItem { title: "Budget", passage: opening })
+  state.grants.insert(("call", "host", "item"), Grant { host: "host" })
   state.withdrawals.insert(("call", "old"), Withdrawal { passage: opening, person: none })
   state
 }
@@ -51,6 +53,17 @@ test "only the media system issues tokens" {
 
 test "only the media system says who takes part and who hosts" {
   expect who_may(state => state.participants.put(("call", "ann"), :host)) == media
+}
+
+test "whoever joins is a participant for good" {
+  joining = Event { at: 30, happening: :movement("bo", :join("main")) }
+  expect who_may(state => state.events.put(("call", 3), joining)) == ""
+  expect who_may(state => {
+    state.events.put(("call", 3), joining)
+    state.participants.put(("call", "bo"), :attendee)
+  }) == media
+
+  expect who_may(state => state.participants.remove(("call", "ann"))) == ""
 }
 
 test "only the media system reports events, and nobody rewrites one" {
@@ -94,13 +107,43 @@ test "an event has a call, a number from 1 and a time that's in order" {
 
 test "only a host changes the agenda" {
   item = AgendaItem { title: "Budget", passage: opening }
-  expect who_may(state => state.agenda.put(("call", "item"), item)) == "host"
+  expect who_may(state => state.agenda.put(("call", "new"), item)) == "host"
 }
 
 test "only a host grants, and in their own name" {
   expect who_may(state => state.grants.put(("call", "ann", "item"), Grant { host: "host" }))
     == "host"
   expect who_may(state => state.grants.put(("call", "ann", "item"), Grant { host: "ann" })) == ""
+}
+
+const old_grant: (Text, Text, Text) = ("call", "host", "item")
+
+test "only a host takes a grant back" {
+  expect who_may(state => state.grants.remove(old_grant)) == "host"
+}
+
+test "a grant is of an item in its call, to a participant" {
+  grant = Grant { host: "host" }
+  expect who_may(state => state.grants.put(("call", "ann", "unknown"), grant)) == ""
+  expect who_may(state => state.grants.put(("call", "stranger", "item"), grant)) == ""
+}
+
+test "an item's grants have to go before it's removed or widened" {
+  wider = AgendaItem { title: "Budget", passage: Passage { ..opening, to: 2 } }
+  expect who_may(state => state.agenda.put(("call", "item"), wider)) == ""
+  expect who_may(state => state.agenda.remove(("call", "item"))) == ""
+  expect who_may(state => {
+    state.agenda.remove(("call", "item"))
+    state.grants.remove(old_grant)
+  }) == "host"
+}
+
+test "a host's grants have to go when they step down" {
+  expect who_may(state => state.participants.put(("call", "host"), :attendee)) == ""
+  expect who_may(state => {
+    state.participants.put(("call", "host"), :attendee)
+    state.grants.remove(old_grant)
+  }) == media
 }
 
 test "only a host withdraws a passage or puts it back" {
@@ -120,8 +163,6 @@ test "only the media system removes a call" {
 
 test "a removed call is swept a part at a time, and other calls are left alone" {
   var state = sample_state()
-  state.agenda.insert(("call", "item"), AgendaItem { title: "Budget", passage: opening })
-  state.grants.insert(("call", "ann", "item"), Grant { host: "host" })
   state.links.insert(("call", "ann", "link"), Link {
     token_hash: "",
     expires: Moment.epoch(),
