@@ -110,4 +110,6 @@ fn open(_: Anyone, request: Request, token: Str) -> Response {
   playback.respond_with(offered)
 }
 
-fn forget(edit state: State, edit _tx: Tx, key: (Text, Text, Text)) { state.links.remove(key) }
+fn forget(edit state: State, edit tx: Tx, key: (Text, Text, Text)) {
+  if state.links.get(key) is some(link) and not link.is_live(tx.now) { state.links.remove(key) }
+}

@@ -64,8 +64,12 @@ pub State is saved_state.Stored {
     kept_calls_by_media = tx.keeps_rule("only the media system changes calls", calls_by_media)
     proved require kept_calls_by_media
 
-    tokens_by_media = tokens.all_changes(before.tokens, (_, _, token) => is_media or token is none)
-    kept_tokens_by_media = tx.keeps_rule("only the media system issues tokens", tokens_by_media)
+    tokens_by_media = tokens.all_changes(before.tokens, (_, old_token, token) => {
+      is_media or (token is none and old_token is some(ended) and ended.expires <= tx.now)
+    })
+
+    kept_tokens_by_media =
+      tx.keeps_rule("only the media system issues or revokes tokens", tokens_by_media)
     proved require kept_tokens_by_media
 
     roles_by_media = participants.all_changes(before.participants, ((call, _), _, role) => {
@@ -193,13 +197,52 @@ pub State is saved_state.Stored {
       tx.keeps_rule("only a host withdraws a passage or puts it back", withdrawals_by_hosts)
     proved require kept_withdrawals_by_hosts
 
-    links_by_makers = links.all_changes(
-      before.links,
-      ((_, maker, _), _, link) => link is none or maker == tx.user_id,
-    )
+    links_by_makers = links.all_changes(before.links, ((call, maker, _), _, link) => {
+      link is none or (maker == tx.user_id and calls.has(call) and participants.has((call, maker)))
+    })
 
-    kept_links_by_makers = tx.keeps_rule("nobody makes a link in another's name", links_by_makers)
+    kept_links_by_makers =
+      tx.keeps_rule("only a participant makes a link, and in their own name", links_by_makers)
     proved require kept_links_by_makers
+
+    links_are_fixed = links.all_changes(before.links, (_, old_link, new_link) => {
+      link = new_link else return true
+      old_link is none and link.expires <= tx.now + 720h
+    })
+
+    kept_links_are_fixed =
+      tx.keeps_rule("a link lasts at most 30 days, and is never changed", links_are_fixed)
+    proved require kept_links_are_fixed
+
+    // Otherwise a link could be changed by moving it to a new id. This is only guarded, since a
+    // proof doesn't know that a random token is new.
+    link_tokens_are_new = links.all_changes(before.links, (_, _, new_link) => {
+      link = new_link else return true
+      before.links.count_by(it => it.token_hash, link.token_hash) == 0
+    })
+
+    tx.guard_rule("a new link has a new token", link_tokens_are_new)
+
+    links_end_fairly = links.all_changes(before.links, ((call, maker, _), old_link, link) => {
+      expires = old_link?.expires else return true
+      is_revoked = is_media and tokens.count_by(it => it.person, maker) == 0
+      maker == tx.user_id or expires <= tx.now or is_revoked or after.is_swept(call, link)
+    })
+
+    kept_links_end_fairly = tx.keeps_rule(
+      "only its maker ends a link early, unless their tokens are revoked",
+      links_end_fairly,
+    )
+    proved require kept_links_end_fairly
+
+    links_end_with_tokens = tokens.all_changes(before.tokens, (_, old_token, _) => {
+      token = old_token else return true
+      token.expires <= tx.now or links.count_by(it => it.maker, token.person) == 0
+    })
+
+    kept_links_end_with_tokens =
+      tx.keeps_rule("revoking a token ends its holder's links", links_end_with_tokens)
+    proved require kept_links_end_with_tokens
 
     if not tx.skips_proof {
       proved require if before.is_valid() { after.is_valid() }

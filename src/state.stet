@@ -152,6 +152,39 @@ pub fn State.end_grants_by(edit self, call: Str, host: Str) {
   for key in @grants.all_with_key(it => it.host, (call, host)).keys() { @grants.remove(key) }
 }
 
+pub fn State.end_tokens_of(edit self, person: Str) {
+  claim @tokens.count_by(it => it.person, person) == 0
+  claim every hash: Text {
+    token = (old @tokens).row(hash)
+    @tokens.row(hash) == if token?.person == person { none } else { token }
+  }
+
+  hashes = @tokens.all_with_key(it => it.person, person).keys()
+  for done, hash in hashes {
+    invariant every other: Text {
+      @tokens.row(other) == if hashes[..done].has(other) { none } else { (old @tokens).row(other) }
+    }
+
+    @tokens.remove(hash)
+  }
+}
+
+pub fn State.end_links_of(edit self, maker: Str) {
+  claim @links.count_by(it => it.maker, maker) == 0
+  claim every key: (Text, Text, Text) {
+    @links.row(key) == if key.1 == maker { none } else { (old @links).row(key) }
+  }
+
+  keys = @links.all_with_key(it => it.maker, maker).keys()
+  for done, key in keys {
+    invariant every other: (Text, Text, Text) {
+      @links.row(other) == if keys[..done].has(other) { none } else { (old @links).row(other) }
+    }
+
+    @links.remove(key)
+  }
+}
+
 // A large call has too many rows to remove in one change, so this leaves them to `sweep`.
 pub fn State.remove_call(edit self, id: Str, now: Moment) {
   @calls.remove(id)

@@ -3,6 +3,11 @@
 
 const media = "media:sfu"
 const opening = Passage { room: "main", from: 0, to: 1 }
+const old_link: (Text, Text, Text) = ("call", "ann", "link")
+
+fn link_for(lifetime: Duration, token_hash: Str = "hash") -> Link {
+  Link { token_hash, expires: Moment.epoch() + lifetime, shared: [opening] }
+}
 
 fn leaving_at(at: Time) -> Event { Event { at, happening: :movement("ann", :leave) } }
 
@@ -24,6 +29,10 @@ fn sample_state() -> State {
   state.agenda.insert(("call", "item"), AgendaItem { title: "Budget", passage: opening })
   state.grants.insert(("call", "host", "item"), Grant { host: "host" })
   state.withdrawals.insert(("call", "old"), Withdrawal { passage: opening, person: none })
+  state.links.insert(old_link, link_for(1h))
+  state.links.insert(("call", "ann", "expired"), link_for(0s, "expired"))
+  state.tokens.insert("live", Token { person: "ann", expires: Moment.epoch() + 1ms })
+  state.tokens.insert("expired", Token { person: "ann", expires: Moment.epoch() })
   state
 }
 
@@ -46,9 +55,17 @@ test "only the media system changes calls" {
     == media
 }
 
-test "only the media system issues tokens" {
+const everyone = "media:sfu host ann stranger"
+
+test "only the media system issues or revokes tokens" {
   token = Token { person: "ann", expires: Moment.epoch() + 1h }
   expect who_may(state => state.tokens.insert("hash", token)) == media
+  expect who_may(state => state.tokens.put("expired", token)) == media
+  expect who_may(state => state.tokens.remove("expired")) == everyone
+  expect who_may(state => {
+    state.end_tokens_of("ann")
+    state.end_links_of("ann")
+  }) == media
 }
 
 test "only the media system says who takes part and who hosts" {
@@ -152,9 +169,32 @@ test "only a host withdraws a passage or puts it back" {
   expect who_may(state => state.withdrawals.remove(("call", "old"))) == "host"
 }
 
-test "nobody makes a link in another's name" {
-  link = Link { token_hash: "hash", expires: Moment.epoch() + 1h, shared: [opening] }
-  expect who_may(state => state.links.put(("call", "ann", "link"), link)) == "ann"
+test "only a participant makes a link, in their own name and for at most 30 days" {
+  expect who_may(state => state.links.put(("call", "ann", "new"), link_for(720h, "new"))) == "ann"
+  expect who_may(state => state.links.put(("call", "ann", "new"), link_for(720h + 1ms, "new")))
+    == ""
+  call = each("call", "other call")  // They weren't in the first, and the second has been removed.
+  expect who_may(state => state.links.put((call, "stranger", "new"), link_for(1h, "new"))) == ""
+}
+
+test "a link isn't lengthened or widened, even under a new id" {
+  wider = Link { ..link_for(1h), shared: [Passage { ..opening, to: 2 }] }
+  changed = [link_for(2h), wider][each(0..2)]
+  expect who_may(state => state.links.put(old_link, changed)) == ""
+  expect who_may(state => state.links.put(old_link, Link { ..changed, token_hash: "new" })) == ""
+  expect who_may(state => {
+    state.links.remove(old_link)
+    state.links.put(("call", "ann", "new"), changed)
+  }) == ""
+}
+
+test "only its maker removes a link before it expires" {
+  expect who_may(state => state.links.remove(old_link)) == "ann"
+  expect who_may(state => state.links.remove(("call", "ann", "expired"))) == everyone
+}
+
+test "a token isn't revoked without its holder's links" {
+  expect who_may(state => state.end_tokens_of("ann")) == ""
 }
 
 test "only the media system removes a call" {
@@ -163,13 +203,7 @@ test "only the media system removes a call" {
 
 test "a removed call is swept a part at a time, and other calls are left alone" {
   var state = sample_state()
-  state.links.insert(("call", "ann", "link"), Link {
-    token_hash: "",
-    expires: Moment.epoch(),
-    shared: [],
-  })
-
   state.remove_call("call", Moment.epoch())
-  for removed in [6, 2, 0] { expect state.sweep("call", 1) == removed }
+  for removed in [6, 3, 0] { expect state.sweep("call", 1) == removed }
   expect state.participants.all().keys() == [("other call", "stranger")]
 }

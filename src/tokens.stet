@@ -39,13 +39,12 @@ fn revoke_all(media: Staff<Text>, request: Request, person: Name) -> Response {
   database.write(request, media, (state, tx) => {
     access.only_media(tx)
     tx.allow_when_full()
-    for hash in state.tokens.all_with_key(it => it.person, person).keys() {
-      state.tokens.remove(hash)
-    }
-
-    for key in state.links.all_with_key(it => it.maker, person).keys() { state.links.remove(key) }
+    state.end_tokens_of(person)
+    state.end_links_of(person)
     http.empty(204)
   })
 }
 
-fn forget(edit state: State, edit _tx: Tx, hash: Str) { state.tokens.remove(hash) }
+fn forget(edit state: State, edit tx: Tx, hash: Str) {
+  if state.token_holder(hash, tx.now) is none { state.tokens.remove(hash) }
+}

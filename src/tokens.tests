@@ -1,4 +1,4 @@
-import server/scenarios { TestClient, wait }
+import server/scenarios { TestClient, stored_rows, wait }
 import ./scenes { media, person, with_server }
 
 with scenarios
@@ -17,6 +17,8 @@ test "a token lasts for 30 days" {
     expect is_signed_in(ann)
     wait(1h)
     expect not is_signed_in(ann)
+    wait(1m)
+    expect stored_rows("tokens").is_empty()
   })
 }
 
