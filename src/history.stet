@@ -3,37 +3,79 @@
 import ./access { Participant }
 import ./attendance { Movement }
 import ./entitlements { Entitlement }
-import ./passages { Passage }
-import ./playlists { Playlist }
+import ./passages { Passage, covers }
+import ./playlists { Frame, Playlist, plays, shows }
 import ./recordings { Recording }
-import ./state { State }
+import ./rights {
+  Subject, are_movements_of, events_about, is_about, is_recording_of, is_started_by,
+}
+import ./state { Event, State }
 import ./timelines { Step, Timeline }
+
+pub fn playlist_of(state: State, viewer: Participant) -> Playlist {
+  claim every room: Text, time: Int {
+    shows(result.pieces, room, time)
+      == rights.may_play(state, viewer.call, viewer.person, room, time)
+  }
+
+  claim every frame: Frame {
+    if plays(result.pieces, frame) { rights.is_on_tape(state, viewer.call, frame) }
+  }
+
+  entitlement = Entitlement {
+    movements: movements_of(state, viewer.call, viewer.person),
+    forgiven_drop_ms: state.call(viewer.call).forgiven_drop_ms,
+    granted: granted_to(state, viewer),
+    withdrawn: withdrawn_from(state, viewer),
+  }
+
+  entitlement.playlist(recordings_of(state, viewer.call))
+}
 
 // Returns a call's recordings, in the order that they started.
 pub fn recordings_of(state: State, call: Str) -> List<Recording> {
-  row = state.call(call)
-  last: (Text, Int) = (call, row.known_events)
-  var found = List<Recording>()
-  for (key, start) in state.events
-      .all_with_key(it => it.any_recording, call)
-      .through(last)
-      .to_list() {
-    :start(id, room) = start.happening else continue
-    controls = state.events.all_with_key(it => it.controls, (call, id)).after(key).through(last)
-    steps = controls.values().map(event => {
-      :control(_, action) = event.happening else panic("this index has only controls")
-      Step { at: event.at, action }
-    })
+  claim every recording: Recording {
+    result.has(recording) == is_recording_of(state, call, recording)
+  }
 
-    found.push(Recording {
-      id,
-      room,
-      started: start.at,
-      controls: Timeline { steps, until: row.known_until },
-    })
+  last = state.call(call).known_events
+  all = state.events.all_with_key(it => it.any_recording, call).to_list()
+  rows = all.filter(((key, _)) => 1 <= key.1 <= last)
+  prove every start in 1..last + 1 {
+    if state.events.row((call, start))?.happening is some(:start(_, _)) {
+      any (key, _) in rows { key.1 == start }
+    }
+  }
+
+  var found = List<Recording>()
+  for at, ((_, sequence), event) in rows {
+    invariant every recording: Recording {
+      found.has(recording)
+        == any (key, _) in rows[..at] { is_started_by(state, call, key.1, recording) }
+    }
+
+    if started_by(state, call, sequence, event) is some(recording) { found.push(recording) }
   }
 
   found
+}
+
+// Returns none if the event isn't a start.
+fn started_by(state: State, call: Str, sequence: Int, start: Event) -> Recording? {
+  proved require state.events.row((call, sequence)) == start
+  proved require state.calls.row(call) is some(row) and 1 <= sequence <= row.known_events
+  claim every recording: Recording {
+    (result == recording) == is_started_by(state, call, sequence, recording)
+  }
+
+  :start(id, room) = start.happening else return none
+  steps = counted_events(state, call, :recording(id), sequence).map(event => {
+    :control(_, action) = event.happening else panic("this index has only controls")
+    Step { at: event.at, action }
+  })
+
+  controls = Timeline { steps, until: state.call(call).known_until }
+  Recording { id, room, started: start.at, controls }
 }
 
 // This includes a start that's waiting for earlier events, so that a host can act before it counts.
@@ -43,17 +85,96 @@ pub fn has_recorded(state: State, call: Str, room: Str) -> Bool {
 }
 
 fn movements_of(state: State, call: Str, person: Str) -> Timeline<Movement> {
-  row = state.call(call)
-  events = state.events.all_with_key(it => it.movements, (call, person))
-  steps = events.through((call, row.known_events)).values().map(event => {
+  claim every movements: Timeline<Movement> {
+    (result == movements) == are_movements_of(state, call, person, movements)
+  }
+
+  steps = counted_events(state, call, :person(person), 0).map(event => {
     :movement(_, action) = event.happening else panic("this index has only movements")
     Step { at: event.at, action }
   })
 
-  Timeline { steps, until: row.known_until }
+  Timeline { steps, until: state.call(call).known_until }
+}
+
+// Returns a subject's events that count, and are numbered above `after`.
+fn counted_events(state: State, call: Str, subject: Subject, after: Size) -> List<Event> {
+  claim state.calls.row(call) is some(row)
+    and result == events_about(state, call, subject, after, row.known_events)
+  claim every event in result { is_about(event, subject) }
+
+  last = state.call(call).known_events
+  walk = match subject {
+    :person(name) => state.events.all_with_key(it => it.movements, (call, name))
+    :recording(id) => state.events.all_with_key(it => it.controls, (call, id))
+  }
+
+  // A proof doesn't know what `after` and `through` do to an index's walk, so this filters.
+  rows = walk.to_list().filter(((key, _)) => after < key.1 <= last)
+  prove every (key, event) in rows {
+    key.0 == call and state.events.row(key) == event and is_about(event, subject)
+  }
+
+  prove every number in after + 1..last + 1 {
+    if state.events.row((call, number)) is some(event) and is_about(event, subject) {
+      any (key, _) in rows { key.1 == number }
+    }
+  }
+
+  proof none_is_missed(
+    state,
+    call,
+    subject,
+    after,
+    last,
+    rows.map(row => row.0.1),
+    rows.map(row => row.1),
+  )
+  rows.map(row => row.1)
+}
+
+// A list that has each of a subject's events in a range, in order, is the one that `events_about`
+// gives.
+proof fn none_is_missed(
+  state: State,
+  call: Text,
+  subject: Subject,
+  after: Size,
+  last: Size,
+  numbers: [Int],
+  events: [Event],
+) {
+  require numbers.size == events.size
+  require every later in 0..numbers.size {
+    every earlier in 0..later { numbers[earlier] < numbers[later] }
+  }
+
+  require every i, number in numbers {
+    after < number <= last
+      and state.events.row((call, number)) == events[i]
+      and is_about(events[i], subject)
+  }
+
+  require every number in after + 1..last + 1 {
+    if state.events.row((call, number)) is some(event) and is_about(event, subject) {
+      numbers.has(number)
+    }
+  }
+
+  claim events == events_about(state, call, subject, after, last)
+  decreases last
+
+  if after < last {
+    kept = if numbers.last() == last { numbers.size - 1 } else { numbers.size }
+    none_is_missed(state, call, subject, after, last - 1, numbers[..kept], events[..kept])
+  }
 }
 
 fn granted_to(state: State, viewer: Participant) -> List<Passage> {
+  claim every room: Text, time: Int {
+    covers(result, room, time) == rights.is_granted(state, viewer.call, viewer.person, room, time)
+  }
+
   state.grants.all().under((viewer.call, viewer.person)).keys().map(((call, _, id)) => {
     item = state.agenda.get((call, id)) else panic("an item's grants are removed with it")
     item.passage
@@ -61,20 +182,22 @@ fn granted_to(state: State, viewer: Participant) -> List<Passage> {
 }
 
 fn withdrawn_from(state: State, viewer: Participant) -> List<Passage> {
-  state.withdrawals.all()
-    .under(viewer.call)
-    .values()
-    .filter(withdrawal => withdrawal.person is none or withdrawal.person == viewer.person)
-    .map(withdrawal => withdrawal.passage)
-}
-
-pub fn playlist_of(state: State, viewer: Participant) -> Playlist {
-  entitlement = Entitlement {
-    movements: movements_of(state, viewer.call, viewer.person),
-    forgiven_drop_ms: state.call(viewer.call).forgiven_drop_ms,
-    granted: granted_to(state, viewer),
-    withdrawn: withdrawn_from(state, viewer),
+  claim every room: Text, time: Int {
+    covers(result, room, time) == rights.is_withdrawn(state, viewer.call, viewer.person, room, time)
   }
 
-  entitlement.playlist(recordings_of(state, viewer.call))
+  rows = state.withdrawals.all().under(viewer.call).to_list()
+  prove every (key, withdrawal) in rows {
+    state.withdrawals.row((viewer.call, key.1)) == withdrawal
+  }
+
+  prove every id: Text {
+    if state.withdrawals.row((viewer.call, id)) is some(withdrawal) {
+      any (key, found) in rows { key.1 == id and found == withdrawal }
+    }
+  }
+
+  rows
+    .filter(((_, withdrawal)) => withdrawal.person is none or withdrawal.person == viewer.person)
+    .map(((_, withdrawal)) => withdrawal.passage)
 }
