@@ -11,8 +11,10 @@ import server/verbs { Verbs }
 import ./access
 import ./history
 import ./inputs { Name }
-import ./passages { Passage, Time }
+import ./passages { Passage, Time, covers }
 import ./playback
+import ./playlists { Frame, Playlist, plays, shows }
+import ./rights
 import ./sharing { Link }
 import ./state { State, database }
 
@@ -51,6 +53,10 @@ data Excerpt { room: Name, from_ms: Time, to_ms: Time }
 data NewLink is Json { expires_in_seconds: Lifetime, only: Excerpt? = none }
 
 fn create(caller: SignedIn<Text>, request: Request, call: Str, new: NewLink) -> Response {
+  claim before passages_to_share(_, maker, only) {
+    maker.call == call and maker.person == caller.id and only == new.only
+  }
+
   // This is worked out before the change, so that other writers don't wait for it. It can't go
   // stale in a harmful way, because each use of the link checks the maker's playlist again.
   shared = database.read(request, state => {
@@ -74,6 +80,16 @@ fn create(caller: SignedIn<Text>, request: Request, call: Str, new: NewLink) -> 
 }
 
 fn passages_to_share(state: State, maker: access.Participant, only: Excerpt?) -> List<Passage> {
+  claim if succeeds {
+    every room: Text, time: Int {
+      covers(result, room, time)
+        == (rights.may_play(state, maker.call, maker.person, room, time)
+          and if only is some(excerpt) {
+            excerpt.room == room and excerpt.from_ms <= time < excerpt.to_ms
+          })
+    }
+  }
+
   var playlist = history.playlist_of(state, maker)
   if only is some(excerpt) {
     playlist = playlist.inside([inputs.passage(excerpt.room, excerpt.from_ms, excerpt.to_ms)])
@@ -100,14 +116,48 @@ fn revoke(caller: SignedIn<Text>, request: Request, call: Str, link: Str) -> Res
 
 // A link that's unknown, revoked or expired gets the same 404.
 fn open(_: Anyone, request: Request, token: Str) -> Response {
-  (hash, now) = (codec.hex(sha256.sha256(token)), Clock.now())
-  offered = database.read(request, state => {
-    ((call, maker, _), link) = error.found(state.links.find(it => it.token_hash, hash))
-    makers = history.playlist_of(state, access.participant(state, call, maker))
-    error.found(link.offer(makers, now))
-  })
+  claim before offer_of(_, hash, now) {
+    hash == codec.hex(sha256.sha256(token)) and Clock.now returned now
+  }
 
-  playback.respond_with(offered)
+  claim before playback.respond_with(playlist) { offer_of returned playlist }
+
+  (hash, now) = (codec.hex(sha256.sha256(token)), Clock.now())
+  playback.respond_with(database.read(request, state => offer_of(state, hash, now)))
+}
+
+fn offer_of(state: State, token_hash: Str, now: Moment) -> Playlist {
+  // It's just the shared part of what the link's own maker may play now, in the link's own call.
+  claim if succeeds {
+    any key: (Text, Text, Text) {
+      state.links.row(key) is some(link)
+        and link.token_hash == token_hash
+        and now < link.expires
+        and (every room: Text, time: Int {
+          shows(result.pieces, room, time)
+            == (covers(link.shared, room, time)
+              and rights.may_play(state, key.0, key.1, room, time))
+        })
+        and every frame: Frame {
+          if plays(result.pieces, frame) { rights.is_on_tape(state, key.0, frame) }
+        }
+    }
+  }
+
+  // A link works until it expires or its call is removed.
+  claim every key: (Text, Text, Text) {
+    if state.links.row(key) is some(link)
+        and link.token_hash == token_hash
+        and now < link.expires
+        and state.calls.row(key.0) is not none
+        and state.participants.row((key.0, key.1)) is not none {
+      succeeds
+    }
+  }
+
+  ((call, maker, _), link) = error.found(state.links.find(it => it.token_hash, token_hash))
+  makers = history.playlist_of(state, access.participant(state, call, maker))
+  error.found(link.offer(makers, now))
 }
 
 fn forget(edit state: State, edit tx: Tx, key: (Text, Text, Text)) {

@@ -41,15 +41,21 @@ pub fn respond_with(playlist: Playlist) -> Response {
 }
 
 fn show_own(caller: SignedIn<Text>, request: Request, call: Str) -> Response {
+  claim before history.playlist_of(_, viewer) { viewer.call == call and viewer.person == caller.id }
+
   show(request, call, caller.id)
 }
 
 // The media system holds the video, and asks this before it plays any to someone.
 fn show_to_media(_: Staff<Text>, request: Request, call: Str, person: Name) -> Response {
+  claim before history.playlist_of(_, viewer) { viewer.call == call and viewer.person == person }
+
   show(request, call, person)
 }
 
 fn show(request: Request, call: Str, person: Str) -> Response {
+  claim before respond_with(playlist) { history.playlist_of returned playlist }
+
   playlist = database.read(
     request,
     state => history.playlist_of(state, access.participant(state, call, person)),
