@@ -174,3 +174,29 @@ pub proof fn nobody_slips_into_a_room(steps: [Step<Movement>], room: Text) {
   earlier = steps[..steps.size - 1]
   if room_after(earlier) is some(previous) { nobody_slips_into_a_room(earlier, previous) }
 }
+
+// Someone who has left or been ejected is neither present nor forgiven until they join again.
+pub proof fn only_joining_ends_an_absence(
+  movements: Timeline<Movement>,
+  allowance: Int,
+  room: Text,
+  time: Int,
+  out: Size,
+) {
+  require out < movements.steps.size
+    and movements.steps[out].action is :leave | :eject
+    and movements.steps[out].at <= time
+  require was_present(movements, room, time) or is_forgiven(movements, allowance, room, time)
+  claim any back, step in movements.steps {
+    back > out and step.action is :join(_) and step.at <= time
+  }
+
+  steps = movements.steps
+  prove every end in out + 1..steps.size + 1 {
+    if room_after(steps[..end]) == room {
+      any back in out + 1..end { steps[back].action is :join(_) }
+    }
+  } by {
+    nobody_slips_into_a_room(steps[..end], room)
+  }
+}

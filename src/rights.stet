@@ -1,10 +1,12 @@
 // Who may play what, in terms of the stored rows. These are the definitions that history.stet and
 // links.stet are proved against. They read rows one at a time by their keys, and use no index.
+part harms
+
 import ./attendance { Movement, is_forgiven, was_present }
 import ./playlists { Frame }
 import ./recordings { Recording }
 import ./state { Event, State }
-import ./timelines { Timeline }
+import ./timelines { Step, Timeline }
 
 // Whose events to read: a person's movements, or a recording's pauses, resumes and stops.
 pub type Subject = person(Text) | recording(Text)

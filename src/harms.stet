@@ -1,0 +1,80 @@
+// What must never happen to the stored events, worded without the rules in rights.stet.
+part of rights
+
+// The stored event with this number, if it's one of this person's movements.
+spec fn step_at(state: State, call: Text, person: Text, number: Size) -> Step<Movement>? {
+  event = try state.events.row((call, number))
+  :movement(who, action) = event.happening else return none
+  if who == person { Step { at: event.at, action } } else { none }
+}
+
+// Once someone has left or been ejected, they get nothing but grants until they join again. That
+// holds even while the event that says so is waiting for earlier ones.
+pub proof fn nothing_plays_after_leaving(
+  state: State,
+  call: Text,
+  person: Text,
+  room: Text,
+  time: Int,
+  out: Size,
+) {
+  require state.is_valid(), may_play(state, call, person, room, time), out >= 1
+  require step_at(state, call, person, out) is some(step)
+    and step.action is :leave | :eject
+    and step.at <= time
+  claim is_granted(state, call, person, room, time) or any back: Size {
+    back > out
+      and step_at(state, call, person, back) is some(step)
+      and step.action is :join(_)
+      and step.at <= time
+  }
+
+  row = state.calls.row(call) else return
+  prove time < row.known_until
+  prove out <= row.known_events
+  prove every movements: Timeline<Movement> {
+    if are_movements_of(state, call, person, movements)
+        and (was_present(movements, room, time)
+          or is_forgiven(movements, row.forgiven_drop_ms, room, time)) {
+      any back: Size {
+        back > out
+          and step_at(state, call, person, back) is some(step)
+          and step.action is :join(_)
+          and step.at <= time
+      }
+    }
+  } by {
+    numbers = numbers_about(state, call, :person(person), row.known_events)
+    prove every i, step in movements.steps { step_at(state, call, person, numbers[i]) == step }
+    if numbers.find(out) is some(index) {
+      attendance.only_joining_ends_an_absence(movements, row.forgiven_drop_ms, room, time, index)
+    }
+  }
+}
+
+// The numbers of the events that `events_about` gives.
+spec fn numbers_about(state: State, call: Text, subject: Subject, last: Size) -> [Size] {
+  claim result.size == events_about(state, call, subject, 0, last).size
+  claim every i, number in result {
+    number <= last
+      and state.events.row((call, number)) == events_about(state, call, subject, 0, last)[i]
+  }
+
+  claim every later in 0..result.size {
+    every earlier in 0..later { result[earlier] < result[later] }
+  }
+
+  claim every number in 1..last + 1 {
+    if state.events.row((call, number)) is some(event) and is_about(event, subject) {
+      result.has(number)
+    }
+  }
+
+  if last == 0 { return [] }
+  earlier = numbers_about(state, call, subject, last - 1)
+  if state.events.row((call, last)) is some(event) and is_about(event, subject) {
+    earlier + [last]
+  } else {
+    earlier
+  }
+}
