@@ -1,116 +1,293 @@
-// Compares the whole server with a slow model, on random calls. The model acts each call out one
-// millisecond at a time, and uses none of the server's code.
+// Compares the whole server with model.tests after each of many random steps. Two calls run at
+// once, with the same names for their people, rooms and recordings.
 import json { Json }
 import random { Rng }
-import server/scenarios { Reply, anonymous }
-import ./scenes { add_item, new_call, person, report, with_server }
+import server/scenarios { Reply, TestClient, anonymous, kill, start, wait }
+import ./model { Instant, Item, Line, Link, Model, Withdrawal }
+import ./scenes { media, person, report, with_server }
 
-const guests: List<Text> = ["ann", "bo"]
+const names: List<Text> = ["hana", "ann", "bo"]
 const rooms: List<Text> = ["main", "side"]
 
-// One millisecond in one room.
-data Instant { room: Text, time: Int }
+// The random numbers, and each person's client.
+data Stage { rng: Rng, clients: Map<Text, TestClient> }
 
-data Guest {
-  room: Text? = none,
-  dropped_from: Instant? = none,
-  was_ejected: Bool = false,
-  may_play: Set<Instant> = Set(),
+fn Stage.pick<T: Copy>(edit self, choices: [T]) -> T { choices[@rng.below(choices.size)] }
+
+// Returns an index below `size`, or none if there's none.
+fn Stage.index(edit self, size: Int) -> Int? {
+  if size == 0 { none } else { @rng.below(size) }
 }
 
-// An instant's index in `frames` is its position.
-data Tape {
-  room: Text,
-  is_paused: Bool = false,
-  is_stopped: Bool = false,
-  frames: List<Instant> = [],
-}
-
-data Model { now: Int = 0, people: Map<Text, Guest> = Map(), tapes: Map<Text, Tape> = Map() }
-
-fn Model.tick(edit self) {
-  for _, edit guest in @people {
-    if guest.room is some(room) { guest.may_play.add(Instant { room, time: @now }) }
-  }
-
-  for _, edit tape in @tapes {
-    if not (tape.is_paused or tape.is_stopped) {
-      tape.frames.push(Instant { room: tape.room, time: @now })
-    }
-  }
-
-  @now += 1
-}
-
-fn Guest.act(edit self, kind: Str, room: Str, now: Int) {
-  if kind == "dropped" {
-    if @room.take() is some(left) { @dropped_from = Instant { room: left, time: now } }
-    return
-  }
-
-  if @dropped_from.take() is some(drop)
-      and kind == "joined"
-      and drop.room == room
-      and now - drop.time <= 30
-      and not @was_ejected {
-    for time in drop.time..now { @may_play.add(Instant { room, time }) }
-  }
-
-  if kind == "ejected" { @was_ejected = true }
-  @room = if kind == "joined" or (kind == "moved" and @room is not none) { room } else { none }
-}
-
-fn pick<T: Copy>(edit rng: Rng, choices: [T]) -> T { choices[rng.below(choices.size)] }
-
-// Acts out a random event, and returns it as `report` takes it, without its number and time.
-fn Model.improvise(edit self, edit rng: Rng) -> Text {
-  room = pick(edit rng, rooms)
-  if rng.below(4) > 0 {
-    name = pick(edit rng, guests)
-    kind = if rng.below(20) == 0 {
-      "ejected"
+fn Stage.improvise(edit self) -> List<Line> {
+  var script = List<Line>(), at = 0, started = Set<Text>()
+  for _ in 0..50 {
+    at += @pick([0, 0, 1, 1, 2, 4])
+    (name, room, tape) = (@pick(names), @pick(rooms), @pick<Text>(["a", "b", "c"]))
+    kind: Text = if @rng.below(3) > 0 and not started.is_empty() {
+      if @rng.below(20) == 0 {
+        "ejected"
+      } else {
+        @pick(["joined", "joined", "joined", "dropped", "dropped", "moved", "left"])
+      }
+    } else if not started.has(tape) and @rng.below(5) > 0 {
+      started.add(tape)
+      "recording_started"
+    } else if @rng.below(10) == 0 {
+      "recording_stopped"
     } else {
-      pick(edit rng, ["joined", "joined", "joined", "dropped", "dropped", "moved", "left"])
+      @pick(["recording_paused", "recording_resumed", "recording_resumed"])
     }
 
-    @people.get_or_insert(name, Guest {}).act(kind, room, @now)
-    return if kind is "joined" | "moved" { "{kind} {name} {room}" } else { "{kind} {name}" }
+    who = if kind.starts_with("recording") { tape } else { name }
+    has_room = kind is "joined" | "moved" | "recording_started"
+    script.push(Line { at, kind, who, room: if has_room { room } else { "" } })
   }
 
-  id = pick(edit rng, ["a", "b", "c"])
-  edit tape = @tapes.get(id) else {
-    @tapes[id] = Tape { room }
-    return "recording_started {id} {room}"
-  }
-
-  if rng.below(8) == 0 {
-    tape.is_stopped = true
-    return "recording_stopped {id}"
-  }
-
-  tape.is_paused = rng.below(2) == 0
-  if tape.is_paused { "recording_paused {id}" } else { "recording_resumed {id}" }
+  script
 }
 
-fn Model.playable(self, name: Str) -> Set<Instant> {
-  guest = @people.get(name) else panic("every guest has joined")
-  guest.may_play.intersection(Set.of(@tapes.values().flat_map(tape => tape.frames)))
+fn Stage.begin_call(edit self) -> Model {
+  (allowance, hosts): (Int, List<Text>) = (@pick([0, 2, 5, 10, 100]), ["hana"])
+  body = json.object().put("title", "Board").put("hosts", hosts).put("forgiven_drop_ms", allowance)
+  path = "/calls/{media().post("/calls", body.finish()).text_at("id")}"
+  Model { path, allowance, script: @improvise(), hosts: Set.of(hosts), participants: Set.of(hosts) }
+}
+
+fn send(edit call: Model, indexes: [Int]) {
+  lines = indexes.map(i => {
+    Line { at, kind, who, room } = call.script[i]
+    "{i + 1} {at} {kind} {who} {room}"
+  })
+
+  reply = report(call.path, lines.join(";"))
+  for index in indexes { call.receive(index) }
+  expect reply.int_at("next_sequence") == call.counted + 1
+  expect reply.int_at("waiting") == call.arrived.size - call.counted
+}
+
+// Sends most of the next few events, and one from anywhere, which may be a repeat.
+fn Stage.send_some(edit self, edit call: Model) {
+  var indexes: List<Int> = [@rng.below(call.script.size)]
+  for index in call.counted..min(call.counted + 16, call.script.size) {
+    if @rng.below(8) > 0 { indexes.push(index) }
+  }
+
+  @rng.shuffle(edit indexes)
+  send(edit call, indexes)
+}
+
+data Span is Json { room: Text, from_ms: Int, to_ms: Int }
+
+// It's usually in the part of the call that's known, and may reach past that.
+fn Stage.span(edit self, call: Model) -> Span {
+  from_ms = @rng.below(call.now + 5)
+  Span { room: @pick(rooms), from_ms, to_ms: from_ms + 1 + @rng.below(30) }
+}
+
+fn Span.instants(self) -> Set<Instant> {
+  Set.of(List.filled_by(@to_ms - @from_ms, i => Instant { room: @room, time: @from_ms + i }))
+}
+
+fn Span.fields(self) -> json.Writer {
+  json.object().put("room", @room).put("from_ms", @from_ms).put("to_ms", @to_ms)
+}
+
+// Checks the reply's status, and returns whether the request was carried out.
+fn is_done(reply: Reply, status: Int) -> Bool {
+  expect reply.status() == status
+  status < 300
+}
+
+// Grants a new item or an old one.
+fn Stage.grant(edit self, edit call: Model, host: Str) {
+  if call.items.is_empty() or @rng.below(2) == 0 {
+    span = @span(call)
+    added = @clients[host].post("{call.path}/agenda", span.fields().put("title", "Item").finish())
+    if not is_done(added, call.status_for(host, 201)) { return }
+    call.items.push(Item {
+      path: "{call.path}/agenda/{added.text_at("id")}",
+      instants: span.instants(),
+    })
+  }
+
+  (index, name) = (@rng.below(call.items.size), @pick(names))
+  status = call.status_for(host, if call.participants.has(name) { 204 } else { 404 })
+  if is_done(@clients[host].put("{call.items[index].path}/grants/{name}", ""), status) {
+    call.items[index].grants[name] = host
+  }
+}
+
+fn Stage.take_back(edit self, edit call: Model, host: Str) {
+  index = @index(call.items.size) else return
+  item = call.items[index]
+  name = item.grants.keys().first() else @pick(names)
+  status = call.status_for(host, if item.grants.has(name) { 204 } else { 404 })
+  if is_done(@clients[host].delete("{item.path}/grants/{name}"), status) {
+    _ = call.items[index].grants.swap_remove(name)
+  }
+}
+
+fn Stage.remove_item(edit self, edit call: Model, host: Str) {
+  index = @index(call.items.size) else return
+  if is_done(@clients[host].delete(call.items[index].path), call.status_for(host, 204)) {
+    _ = call.items.remove(index)
+  }
+}
+
+fn Stage.withdraw(edit self, edit call: Model, host: Str) {
+  span = @span(call)
+  from: Text? = if @rng.below(2) == 0 { @pick(names) } else { none }
+  body = if from is some(name) { span.fields().put("person", name) } else { span.fields() }
+  status = if not call.participants.has(from else host) {
+    404
+  } else if call.has_started_recording(span.room) {
+    201
+  } else {
+    409
+  }
+
+  reply = @clients[host].post("{call.path}/withdrawals", body.finish())
+  if is_done(reply, call.status_for(host, status)) {
+    path = "{call.path}/withdrawals/{reply.text_at("id")}"
+    call.withdrawals.push(Withdrawal { path, instants: span.instants(), person: from })
+  }
+}
+
+fn Stage.lift(edit self, edit call: Model, host: Str) {
+  index = @index(call.withdrawals.size) else return
+  if is_done(@clients[host].delete(call.withdrawals[index].path), call.status_for(host, 204)) {
+    _ = call.withdrawals.remove(index)
+  }
+}
+
+fn switch_role(edit call: Model, name: Str) {
+  path = "{call.path}/hosts/{name}"
+  if call.hosts.has(name) {
+    expect media().delete(path).status() == 204
+    _ = call.hosts.swap_remove(name)
+    for edit item in call.items { item.grants.retain((_, host) => host != name) }
+  } else {
+    expect media().put(path, "").status() == 204
+    call.hosts.add(name)
+    call.participants.add(name)
+  }
+}
+
+// A link ends half an hour before the last of its hours does.
+fn Stage.share(edit self, edit call: Model, maker: Str) {
+  hours_left = 1 + @rng.below(3)
+  var body = json.object().put("expires_in_seconds", hours_left * 3600 - 1800)
+  var shared = call.playable(maker)
+  if @rng.below(2) == 0 {
+    span = @span(call)
+    (body, shared) = (body.put("only", span), shared.intersection(span.instants()))
+  }
+
+  status = if not call.participants.has(maker) {
+    404
+  } else if shared.is_empty() {
+    409
+  } else {
+    201
+  }
+
+  reply = @clients[maker].post("{call.path}/links", body.finish())
+  if is_done(reply, status) {
+    (path, url) = ("{call.path}/links/{reply.text_at("id")}", "/shared/{reply.text_at("token")}")
+    call.links.push(Link { path, url, maker, shared, hours_left })
+  }
+}
+
+fn Stage.unshare(edit self, edit call: Model, name: Str) {
+  edit link = call.links[@index(call.links.size) else return]
+  if link.hours_left > 0
+      and is_done(@clients[name].delete(link.path), if name == link.maker { 204 } else { 404 }) {
+    link.hours_left = 0
+  }
+}
+
+type Action =
+  | send
+  | grant
+  | take_back
+  | remove_item
+  | withdraw
+  | lift
+  | switch_role
+  | share
+  | unshare
+  | revoke_tokens
+  | wait_an_hour
+  | crash
+
+// The steps that build a call up come more often.
+const actions: List<Action> = Action.all + [
+  :send,
+  :send,
+  :send,
+  :grant,
+  :grant,
+  :grant,
+  :withdraw,
+  :withdraw,
+  :share,
+  :share,
+  :share,
+  :share,
+]
+
+fn Stage.step(edit self, edit calls: [Model], which: Int) {
+  edit call = calls[which]
+  name = @pick(names)
+  host = if call.hosts.is_empty() or @rng.below(6) == 0 { name } else { @pick(call.hosts.keys()) }
+  match @pick(actions) {
+    :send => @send_some(edit call)
+    :grant => @grant(edit call, host)
+    :take_back => @take_back(edit call, host)
+    :remove_item => @remove_item(edit call, host)
+    :withdraw => @withdraw(edit call, host)
+    :lift => @lift(edit call, host)
+    :switch_role => switch_role(edit call, if call.hosts.size > 1 { host } else { name })
+    :share => @share(edit call, name)
+    :unshare => @unshare(edit call, name)
+    :revoke_tokens => {
+      expect media().delete("/people/{name}/tokens").status() == 204
+      @clients[name] = person(name)
+      change_links(edit calls, link => if link.maker == name { link.hours_left = 0 })
+    }
+    :wait_an_hour => {
+      wait(1h)
+      change_links(edit calls, link => link.hours_left -= 1)
+    }
+    :crash => {
+      kill()
+      start([])
+    }
+  }
+}
+
+fn change_links(edit calls: [Model], change: fn(edit Link)) {
+  for edit call in calls {
+    for edit link in call.links { change(edit link) }
+  }
 }
 
 data SentPiece { recording: Text, start_ms: Int, end_ms: Int, room: Text, from_ms: Int, to_ms: Int }
 data Sent is Json { pieces: List<SentPiece> }
 
 // Plays a playlist off the model's tapes, and returns what's seen.
-fn Model.watch(self, reply: Reply) -> Set<Instant> {
+fn watch(call: Model, reply: Reply) -> Set<Instant> {
   pieces = json.decode<Sent>(reply.body).pieces
   expect pieces.map(piece => piece.from_ms).is_sorted()
   var seen = Set<Instant>()
   for piece in pieces {
-    tape = @tapes.get(piece.recording) else panic("there's no such recording")
+    tape = call.tapes.get(piece.recording) else panic("there's no such recording")
     expect piece.start_ms < piece.end_ms
     expect piece.end_ms - piece.start_ms == piece.to_ms - piece.from_ms
     for offset, instant in tape.frames[piece.start_ms..piece.end_ms] {
       expect instant == Instant { room: piece.room, time: piece.from_ms + offset }
+      expect call.longest_rolling[instant].has(piece.recording)
       expect not seen.has(instant)
       seen.add(instant)
     }
@@ -119,60 +296,46 @@ fn Model.watch(self, reply: Reply) -> Set<Instant> {
   seen
 }
 
-// Acts out a call, and reports its events in a random order.
-fn hold_call(call: Str, edit rng: Rng) -> Model {
-  var model = Model {}, lines = List<Text>()
-  for name in guests {
-    model.people[name] = Guest { room: "main" }
-    lines.push("{lines.size + 1} 0 joined {name} main")
+// Compares every playlist and link, and then forgets the links that have ended.
+fn Stage.compare(self, edit call: Model) {
+  for name, client in @clients {
+    reply = client.get("{call.path}/playlist")
+    if is_done(reply, if call.participants.has(name) { 200 } else { 404 }) {
+      expect watch(call, reply) == call.playable(name)
+    }
   }
 
-  for _ in 0..50 {
-    for _ in 0..pick(edit rng, [0, 0, 1, 15, 30]) { model.tick() }
-    event = model.improvise(edit rng)
-    lines.push("{lines.size + 1} {model.now} {event}")
+  for link in call.links {
+    reply = anonymous().get(link.url)
+    if is_done(reply, if link.hours_left > 0 { 200 } else { 404 }) {
+      expect watch(call, reply) == link.shared.intersection(call.playable(link.maker))
+    }
   }
 
-  rng.shuffle(edit lines)
-  for batch in lines.chunks(20) { expect report(call, batch.join(";")).status() == 200 }
-  model
-}
-
-// Has the host grant a random passage to a guest, and then withdraw another from them.
-fn grant_and_withdraw(call: Str, name: Str, edit model: Model, edit rng: Rng) {
-  hana = person("hana")
-  edit guest = model.people.get(name) else panic("every guest has joined")
-  (room, granted, withdrawn) = (pick(edit rng, rooms), rng.below(400), rng.below(400))
-  _ = hana.put("{add_item(hana, call, room, granted, granted + 60)}/grants/{name}", "")
-  for time in granted..granted + 60 { guest.may_play.add(Instant { room, time }) }
-
-  body = json.object()
-    .put("person", name)
-    .put("room", room)
-    .put("from_ms", withdrawn)
-    .put("to_ms", withdrawn + 40)
-  _ = hana.post("{call}/withdrawals", body.finish())
-  guest.may_play.retain(it => not (it.room == room and withdrawn <= it.time < withdrawn + 40))
+  call.links.retain(link => link.hours_left > 0)
 }
 
 test "playlists and links play just what the model allows" (seed: u32) with scenarios {
   set_time_limit(120s)
   with_server(() => {
-    var rng = random.new(seed)
-    call = new_call("hana")
-    var model = hold_call(call, edit rng)
-    for name in guests {
-      (guest, attended) = (person(name), model.playable(name))
-      expect model.watch(guest.get("{call}/playlist")) == attended
-      link = guest.post("{call}/links", `{"expires_in_seconds":3600}`)
-      expect link.status() == if attended.is_empty() { 409 } else { 201 }
+    var stage = Stage {
+      rng: random.new(seed),
+      clients: Map.of(names, name => (name, person(name))),
+    }
 
-      grant_and_withdraw(call, name, edit model, edit rng)
-      expect model.watch(guest.get("{call}/playlist")) == model.playable(name)
-      if link.status() == 201 {
-        offered = model.watch(anonymous().get("/shared/{link.text_at("token")}"))
-        expect offered == attended.intersection(model.playable(name))
-      }
+    var calls = [stage.begin_call(), stage.begin_call()]
+    for edit call in calls { stage.send_some(edit call) }
+    for _ in 0..60 {
+      which = stage.pick([0, 0, 0, 1])
+      stage.step(edit calls, which)
+      stage.compare(edit calls[which])
+    }
+
+    for edit call in calls {
+      var all = List.filled_by(call.script.size, i => Int(i))
+      stage.rng.shuffle(edit all)
+      for batch in all.chunks(20) { send(edit call, batch) }
+      stage.compare(edit call)
     }
   })
 }

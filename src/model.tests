@@ -1,0 +1,134 @@
+// A slow model of one call, written from NOTES.md. It acts the call out one millisecond at a time,
+// and uses none of the server's code.
+
+// One millisecond in one room.
+pub data Instant { room: Text, time: Int }
+
+// An event, as `scenes.report` takes it. `room` is empty if its kind has none.
+pub data Line { at: Int, kind: Text, who: Text, room: Text = "" }
+
+pub data Guest {
+  room: Text? = none,
+  dropped_from: Instant? = none,
+  was_ejected: Bool = false,
+  attended: Set<Instant> = Set(),
+}
+
+// An instant's index in `frames` is its position. `rolling_since` is none during a pause.
+pub data Tape {
+  room: Text,
+  rolling_since: Int?,
+  is_stopped: Bool = false,
+  frames: List<Instant> = [],
+}
+
+// `grants` has the host who last granted it to each person.
+pub data Item { path: Text, instants: Set<Instant>, grants: Map<Text, Text> = Map() }
+pub data Withdrawal { path: Text, instants: Set<Instant>, person: Text? }
+pub data Link { path: Text, url: Text, maker: Text, shared: Set<Instant>, hours_left: Int }
+
+pub data Model {
+  path: Text,
+  allowance: Int,
+  script: List<Line>,
+  hosts: Set<Text>,
+  participants: Set<Text>,
+  arrived: Set<Int> = Set(),  // indexes in the script
+  counted: Int = 0,
+  now: Int = 0,
+  people: Map<Text, Guest> = Map(),
+  tapes: Map<Text, Tape> = Map(),
+  longest_rolling: Map<Instant, List<Text>> = Map(),  // the tapes that may play each instant
+  items: List<Item> = [],
+  withdrawals: List<Withdrawal> = [],
+  links: List<Link> = [],
+}
+
+pub fn Model.receive(edit self, index: Int) {
+  @arrived.add(index)
+  if @script[index].kind == "joined" { @participants.add(@script[index].who) }
+  while @arrived.has(@counted) {
+    line = @script[@counted]
+    while @now < line.at { @tick() }
+    if line.kind.starts_with("recording") {
+      @control(line)
+    } else {
+      @people.get_or_insert(line.who, Guest {}).act(line, @allowance)
+    }
+
+    @counted += 1
+  }
+}
+
+fn Model.tick(edit self) {
+  for _, edit guest in @people {
+    if guest.room is some(room) { guest.attended.add(Instant { room, time: @now }) }
+  }
+
+  for id in @tapes.keys() {
+    since = @tapes[id].rolling_since else continue
+    instant = Instant { room: @tapes[id].room, time: @now }
+    @tapes[id].frames.push(instant)
+    if @tapes.all(
+      (_, other) => other.room != instant.room or (other.rolling_since else @now) >= since
+    ) {
+      @longest_rolling.get_or_insert(instant, []).push(id)
+    }
+  }
+
+  @now += 1
+}
+
+fn Model.control(edit self, line: Line) {
+  if line.kind == "recording_started" {
+    @tapes[line.who] = Tape { room: line.room, rolling_since: line.at }
+    return
+  }
+
+  edit tape = @tapes.get(line.who) else return
+  if line.kind == "recording_stopped" { tape.is_stopped = true }
+  rolls = line.kind == "recording_resumed" and not tape.is_stopped
+  tape.rolling_since = if rolls { tape.rolling_since else line.at } else { none }
+}
+
+fn Guest.act(edit self, line: Line, allowance: Int) {
+  Line { at, kind, room, .. } = line
+  if kind == "dropped" {
+    if @room.take() is some(left) { @dropped_from = Instant { room: left, time: at } }
+    return
+  }
+
+  if @dropped_from.take() is some(drop)
+      and kind == "joined"
+      and drop.room == room
+      and at - drop.time <= allowance
+      and not @was_ejected {
+    for time in drop.time..at { @attended.add(Instant { room, time }) }
+  }
+
+  if kind == "ejected" { @was_ejected = true }
+  @room = if kind == "joined" or (kind == "moved" and @room is not none) { room } else { none }
+}
+
+pub fn Model.playable(self, name: Str) -> Set<Instant> {
+  var instants = @people.get(name)?.attended else Set()
+  for item in @items {
+    if item.grants.has(name) { instants.add_all(item.instants) }
+  }
+
+  for withdrawal in @withdrawals {
+    if (withdrawal.person else name) == name { instants = instants.difference(withdrawal.instants) }
+  }
+
+  instants.retain(instant => @longest_rolling.has(instant))
+  instants
+}
+
+pub fn Model.has_started_recording(self, room: Str) -> Bool {
+  @arrived.any(i => @script[i].kind == "recording_started" and @script[i].room == room)
+}
+
+// The status that a host's route gives this caller, where `success` is what a host would get.
+pub fn Model.status_for(self, name: Str, success: Int) -> Int {
+  if @hosts.has(name) { success } else if @participants.has(name) { 403 } else { 404 }
+}
