@@ -9,7 +9,7 @@ import ./recordings { Recording }
 import ./rights {
   Subject, are_movements_of, events_about, is_about, is_recording_of, is_started_by,
 }
-import ./state { Event, State }
+import ./state { Event, State, Withdrawal }
 import ./timelines { Step, Timeline }
 
 pub fn playlist_of(state: State, viewer: Participant) -> Playlist {
@@ -170,15 +170,52 @@ proof fn none_is_missed(
   }
 }
 
+// Returns the keys of the viewer's grants, in order.
+pub fn grants_for(state: State, viewer: Participant) -> List<(Text, Text, Text)> {
+  claim result.strictly_sorted((a, b) => a < b)
+  claim every key: (Text, Text, Text) {
+    result.has(key)
+      == (key.0 == viewer.call and key.1 == viewer.person and state.grants.row(key) is not none)
+  }
+
+  state.grants.all().under((viewer.call, viewer.person)).keys()
+}
+
 fn granted_to(state: State, viewer: Participant) -> List<Passage> {
   claim every room: Text, time: Int {
     covers(result, room, time) == rights.is_granted(state, viewer.call, viewer.person, room, time)
   }
 
-  state.grants.all().under((viewer.call, viewer.person)).keys().map(((call, _, id)) => {
+  grants_for(state, viewer).map(((call, _, id)) => {
     item = state.agenda.get((call, id)) else panic("an item's grants are removed with it")
     item.passage
   })
+}
+
+// Returns the withdrawals that apply to the viewer, in the order of their keys.
+pub fn withdrawals_for(state: State, viewer: Participant) -> List<((Text, Text), Withdrawal)> {
+  claim result.strictly_sorted((a, b) => a.0 < b.0)
+  claim every (key, withdrawal) in result {
+    key.0 == viewer.call
+      and state.withdrawals.row(key) == withdrawal
+      and (withdrawal.person else viewer.person) == viewer.person
+  }
+
+  claim every id: Text {
+    if state.withdrawals.row((viewer.call, id)) is some(withdrawal)
+        and (withdrawal.person else viewer.person) == viewer.person {
+      any (key, found) in result { key.1 == id and found == withdrawal }
+    }
+  }
+
+  rows = state.withdrawals.all().under(viewer.call).to_list()
+  prove every id: Text {
+    if state.withdrawals.row((viewer.call, id)) is some(withdrawal) {
+      any (key, found) in rows { key.1 == id and found == withdrawal }
+    }
+  }
+
+  rows.filter(((_, withdrawal)) => withdrawal.person is none or withdrawal.person == viewer.person)
 }
 
 fn withdrawn_from(state: State, viewer: Participant) -> List<Passage> {
@@ -186,18 +223,5 @@ fn withdrawn_from(state: State, viewer: Participant) -> List<Passage> {
     covers(result, room, time) == rights.is_withdrawn(state, viewer.call, viewer.person, room, time)
   }
 
-  rows = state.withdrawals.all().under(viewer.call).to_list()
-  prove every (key, withdrawal) in rows {
-    state.withdrawals.row((viewer.call, key.1)) == withdrawal
-  }
-
-  prove every id: Text {
-    if state.withdrawals.row((viewer.call, id)) is some(withdrawal) {
-      any (key, found) in rows { key.1 == id and found == withdrawal }
-    }
-  }
-
-  rows
-    .filter(((_, withdrawal)) => withdrawal.person is none or withdrawal.person == viewer.person)
-    .map(((_, withdrawal)) => withdrawal.passage)
+  withdrawals_for(state, viewer).map(((_, withdrawal)) => withdrawal.passage)
 }

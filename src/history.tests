@@ -3,7 +3,7 @@
 import json { Json }
 import random { Rng }
 import server/scenarios { Reply, TestClient, anonymous, kill, start, wait }
-import ./model { Instant, Item, Line, Link, Model, Withdrawal }
+import ./model { Instant, Item, Line, Link, Model, Withdrawn }
 import ./scenes { media, person, report, with_server }
 
 const names: List<Text> = ["hana", "ann", "bo"]
@@ -150,7 +150,7 @@ fn Stage.withdraw(edit self, edit call: Model, host: Str) {
   reply = @clients[host].post("{call.path}/withdrawals", body.finish())
   if is_done(reply, call.status_for(host, status)) {
     path = "{call.path}/withdrawals/{reply.text_at("id")}"
-    call.withdrawals.push(Withdrawal { path, instants: span.instants(), person: from })
+    call.withdrawals.push(Withdrawn { path, instants: span.instants(), person: from })
   }
 }
 

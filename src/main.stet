@@ -13,6 +13,7 @@ import ./calls
 import ./events
 import ./links
 import ./playback
+import ./privacy
 import ./state { database, media_role }
 import ./tokens
 import ./withdrawals

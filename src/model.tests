@@ -24,7 +24,7 @@ pub data Tape {
 
 // `grants` has the host who last granted it to each person.
 pub data Item { path: Text, instants: Set<Instant>, grants: Map<Text, Text> = Map() }
-pub data Withdrawal { path: Text, instants: Set<Instant>, person: Text? }
+pub data Withdrawn { path: Text, instants: Set<Instant>, person: Text? }
 pub data Link { path: Text, url: Text, maker: Text, shared: Set<Instant>, hours_left: Int }
 
 pub data Model {
@@ -40,7 +40,7 @@ pub data Model {
   tapes: Map<Text, Tape> = Map(),
   longest_rolling: Map<Instant, List<Text>> = Map(),  // the tapes that may play each instant
   items: List<Item> = [],
-  withdrawals: List<Withdrawal> = [],
+  withdrawals: List<Withdrawn> = [],
   links: List<Link> = [],
 }
 
