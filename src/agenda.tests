@@ -66,3 +66,17 @@ test "a grant that races with its item's removal doesn't outlive it" {
     expect played(person("ann"), call) == "a 200-500"
   })
 }
+
+test "a grant that races with its host's stepping down doesn't outlive their role" {
+  with_server(() => {
+    (call, hana) = (board_meeting(), person("hana"))
+    item = add_item(hana, call, "side", 0, 1000)
+    statuses = simulate(only: [], () => tasks.map_index(2, i => if i == 0 {
+      hana.put("{item}/grants/ann", "").status()
+    } else {
+      media().delete("{call}/hosts/hana").status()
+    }))
+
+    expect statuses is [204 | 403, 204] and played(person("ann"), call) == "a 200-500"
+  })
+}

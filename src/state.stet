@@ -137,6 +137,9 @@ pub fn State.call(self, id: Str) -> Call {
 }
 
 pub fn State.is_host(self, call: Str, person: Str) -> Bool {
+  // The routes and the rules both call this, so only this claim would notice a slip in it.
+  claim result == (@participants.row((call, person)) == :host)
+
   @participants.get((call, person)) is some(:host)
 }
 
