@@ -102,8 +102,6 @@ fn catch_up(state: State, call: Str, edit row: Call) {
   }
 
   while state.events.get((call, row.known_events + 1)) is some(next) {
-    invariant if state.is_known_so_far(call, old row) { state.is_known_so_far(call, row) }
-
     row.known_events += 1
     row.known_until = next.at
   }

@@ -30,8 +30,9 @@ pub proof fn nothing_plays_after_leaving(
   }
 
   row = state.calls.row(call) else return
-  prove time < row.known_until
-  prove out <= row.known_events
+
+  // An event that's waiting is no earlier than any that counts, so this one has to count.
+  prove time < row.known_until and out <= row.known_events
   prove every movements: Timeline<Movement> {
     if are_movements_of(state, call, person, movements)
         and (was_present(movements, room, time)

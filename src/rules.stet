@@ -120,6 +120,7 @@ pub State is saved_state.Stored {
       tx.keeps_rule("an event counts once all before it have arrived", none_held_back)
     proved require kept_none_held_back
 
+    // This looks only at an event's neighbors. `is_valid`, at the end, is proved of all its call's.
     in_order = events.all_changes(before.events, ((call, sequence), _, event) => {
       event is none
         or (0 < sequence < Int.max_value()
