@@ -15,6 +15,10 @@ Where the spec can be read two ways, the service takes the reading that shows le
   and is granted another that ran at the same time gets both, as pieces of different recordings.
 - **Can someone be in two rooms at once, on two devices?** No. The media system reports people and
   not connections, and its latest report about a person says where they are.
+- **May a guest learn when something last happened in another room?** Today they can, during a call.
+  While they're in a room that's being recorded, their playlist ends at the time of the call's latest
+  event, wherever that was. It doesn't say what happened, or where. Hiding that would make playlists
+  lag further, unless the media system reported the time regularly.
 
 ## Rules that must always hold
 1. Nobody gets a moment from a room they weren't in, unless a host granted it or it falls within a
@@ -26,6 +30,13 @@ Where the spec can be read two ways, the service takes the reading that shows le
 6. A share link offers only what its maker can still play, and nothing once it has expired.
 7. Only a call's hosts grant and withdraw. Only the media system says what happened, and what it
    has said is never rewritten.
+8. An event counts exactly when all before it have arrived. A call is known up to the time of the
+   last that counts, and its events' times never go back.
+9. A grant has its agenda item, and its maker is still a host. Only a host takes it back.
+10. A link is never lengthened or widened. Only its maker ends it early, unless their tokens are
+    revoked or the call is removed.
+11. A guest, or a link's holder, learns nothing of a room that the guest wasn't in or granted, apart
+    from the time in the last question above, or of anyone else's grants, withdrawals and links.
 
 ## Other rules
 - Playlists reach only as far as the latest event that counts, so during a call they lag behind it.
