@@ -16,9 +16,9 @@ Where the spec can be read two ways, the service takes the reading that shows le
 - **Can someone be in two rooms at once, on two devices?** No. The media system reports people and
   not connections, and its latest report about a person says where they are.
 - **May a guest learn when something last happened in another room?** Today they can, during a call.
-  While they're in a room that's being recorded, their playlist ends at the time of the call's latest
-  event, wherever that was. It doesn't say what happened, or where. Hiding that would make playlists
-  lag further, unless the media system reported the time regularly.
+  While they're in a room that's being recorded, their playlist ends at the time of the call's
+  latest event, wherever that was. It doesn't say what happened, or where. Hiding that would make
+  playlists lag further, unless the media system reported the time regularly.
 
 ## Rules that must always hold
 1. Nobody gets a moment from a room they weren't in, unless a host granted it or it falls within a

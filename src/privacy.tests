@@ -46,7 +46,7 @@ test "a guest and their link's holder can't tell what happened in another room" 
   })
 }
 
-test "a guest and their link's holder can't tell what was granted to others, or withdrawn from them" {
+test "a guest and their link's holder can't tell what others were granted or denied" {
   set_time_limit(5m)
   two_worlds.run(with_server, except: media_writes, worlds => {
     (call, hana, ann) = (new_call("hana"), person("hana"), person("ann"))
