@@ -2,11 +2,9 @@
 // prints how long each part takes.
 import exec
 import json { Json }
-import settings
 import tasks
 import web
-
-const media_token = "a-media-token-for-this-script"
+import ./support/running { client, media_token, person, start, timed }
 
 // Names are as long as they may be.
 const main_room: Text = "m".repeat(100)
@@ -62,35 +60,6 @@ fn all_events() -> List<Event> {
 
   for i, edit event in events { event.sequence = i + 1 }
   events
-}
-
-// Starts the server, and waits until it says that it's ready.
-fn start() -> exec.Child {
-  program = settings.program("PROGRAM") else panic("PROGRAM isn't set")
-  options = exec.Start {
-    output: :pipe,
-    env: [exec.Variable { name: "MEDIA_TOKENS", value: "sfu:{media_token}" }],
-    overrides: exec.any_environment(),
-  }
-
-  :started(server) = exec.start(program, options) else panic("the server didn't start")
-  if Exec.stream(server, :output)?.next() is none { panic("the server didn't start") }
-  server
-}
-
-fn client(token: Str) -> web.Client {
-  url = settings.url("URL") else panic("URL isn't set")
-  web.Client { site: web.site(url), auth: web.bearer_from_secret(token, url) }
-}
-
-fn person(name: Str) -> web.Client {
-  client(client(media_token).post("/people/{name}/tokens", :empty).json().at("token").text())
-}
-
-fn timed<E>(name: Str, work: fn() fails E) {
-  began = Clock.monotonic()
-  work()
-  Console.print("{name}: {(Clock.monotonic() - began).ms()} ms")
 }
 
 fn check_size(playlist: Playlist, pieces: Int, length: Int) {
