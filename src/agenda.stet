@@ -6,12 +6,9 @@ import server/verbs { Verbs }
 import ./access
 import ./inputs { Name, Title }
 import ./passages { Time }
-import ./state { AgendaItem, Grant, State, database }
+import ./state { AgendaItem, Grant, State, database, max_grants }
 
 const max_items = 500
-
-// One change has to be able to remove them all, when their host steps down.
-const max_grants = 10_000
 
 pub fn add_routes(edit router: http.Router<Text>) {
   router.read("GET /calls/:call/agenda", list)

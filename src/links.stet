@@ -16,10 +16,7 @@ import ./playback
 import ./playlists { Frame, Playlist, plays, shows }
 import ./rights
 import ./sharing { Link }
-import ./state { State, database }
-
-// This is for one person in all their calls, so that one change can always revoke every link.
-const max_links = 200
+import ./state { State, database, max_links }
 
 const max_shared_pieces = 1000
 

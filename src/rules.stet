@@ -245,6 +245,26 @@ pub State is saved_state.Stored {
       tx.keeps_rule("revoking a token ends its holder's links", links_end_with_tokens)
     proved require kept_links_end_with_tokens
 
+    // A change that's too large is refused, and that must never keep someone's access from ending.
+    // So each kind of row that gives access either has a quota, or is removed one at a time.
+    grants_are_few = grants.all_changes(before.grants, ((call, _, _), _, grant) => {
+      grant is none or grants.count_under(call) <= max_grants
+    })
+
+    kept_grants_are_few = tx.keeps_rule("a call's grants fit in one change", grants_are_few)
+    proved require kept_grants_are_few
+
+    links_are_few = links.all_changes(before.links, ((_, maker, _), _, link) => {
+      link is none or links.count_by(it => it.maker, maker) <= max_links
+    })
+
+    kept_links_are_few = tx.keeps_rule("a person's links fit in one change", links_are_few)
+    proved require kept_links_are_few
+
+    tokens_go_singly = tokens.size() >= before.tokens.size() - 1
+    kept_tokens_go_singly = tx.keeps_rule("tokens are removed one at a time", tokens_go_singly)
+    proved require kept_tokens_go_singly
+
     if not tx.skips_proof {
       proved require if before.is_valid() { after.is_valid() }
     }

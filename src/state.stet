@@ -13,6 +13,10 @@ import ./sharing { Link }
 // The role that the media system signs in with. People have role 0.
 pub const media_role = 1
 
+// One change has to be able to remove all of a call's grants, or all of a person's links.
+pub const max_grants = 10_000
+pub const max_links = 200
+
 // The longest connection drop that a call forgives, in milliseconds.
 pub type Allowance = Int where 0 <= it <= 3_600_000
 

@@ -197,6 +197,31 @@ test "a token isn't revoked without its holder's links" {
   expect who_may(state => state.end_tokens_of("ann")) == ""
 }
 
+test "nobody saves more grants or links than one change can remove" {
+  over = each(0, 1)
+  expect is_allowed(
+    "host",
+    state => for i in 1..max_grants + over {
+      state.agenda.insert(("call", "{i}"), AgendaItem { title: "Budget", passage: opening })
+      state.grants.insert(("call", "ann", "{i}"), Grant { host: "host" })
+    },
+  ) == (over == 0)
+
+  expect is_allowed(
+    "ann",
+    state => for i in 2..max_links + over {
+      state.links.insert(("call", "ann", "{i}"), link_for(1h, "{i}"))
+    },
+  ) == (over == 0)
+}
+
+test "tokens have no quota, so they're removed one at a time" {
+  expect who_may(state => {
+    for hash in ["live", "expired"] { state.tokens.remove(hash) }
+    state.end_links_of("ann")
+  }) == ""
+}
+
 test "only the media system removes a call" {
   expect who_may(state => state.remove_call("call", Moment.epoch())) == media
 }
