@@ -20,9 +20,16 @@ pub spec fn State.is_known_so_far(self, call: Text, row: Call) -> Bool {
       == if row.known_events == 0 { 0 } else { @events.row((call, row.known_events))?.at else 0 }
 }
 
+// No token is of a generation that's still to come, or a revocation would bring it to life.
+pub spec fn State.has_no_token_ahead(self) -> Bool {
+  every hash: Text {
+    if @tokens.row(hash) is some(token) { token.generation <= @generation_of(token.person) }
+  }
+}
+
 // This is true of a new server, and the end of `rules` proves that every change keeps it so.
 pub spec fn State.is_valid(self) -> Bool {
-  @times_never_go_back() and every call: Text {
+  @times_never_go_back() and @has_no_token_ahead() and every call: Text {
     if @calls.row(call) is some(row) { @is_known_so_far(call, row) }
   }
 }
@@ -56,8 +63,18 @@ pub State is saved_state.Stored {
 
   fn rules(before: State, after: State, edit tx: Tx) {
     // A new table won't compile until it's listed here.
-    State { tokens, calls, participants, events, agenda, grants, withdrawals, links, removals: _ } =
-      after
+    State {
+      tokens,
+      generations,
+      calls,
+      participants,
+      events,
+      agenda,
+      grants,
+      withdrawals,
+      links,
+      removals: _,
+    } = after
 
     is_media = tx.role == media_role
     calls_by_media = calls.all_changes(before.calls, (_, _, _) => is_media)
@@ -71,6 +88,18 @@ pub State is saved_state.Stored {
     kept_tokens_by_media =
       tx.keeps_rule("only the media system issues or revokes tokens", tokens_by_media)
     proved require kept_tokens_by_media
+
+    // A generation is forgotten along with the last of its person's tokens.
+    revoked_for_good = generations.all_changes(before.generations, (person, _, row) => {
+      generation = row else return tokens.count_by(it => it.person, person) == 0
+      is_media and generation > before.generation_of(person)
+    })
+
+    kept_revoked_for_good = tx.keeps_rule(
+      "only the media system starts a generation, and none comes back",
+      revoked_for_good,
+    )
+    proved require kept_revoked_for_good
 
     roles_by_media = participants.all_changes(before.participants, ((call, _), _, role) => {
       is_media or after.is_swept(call, role)
@@ -226,7 +255,9 @@ pub State is saved_state.Stored {
 
     links_end_fairly = links.all_changes(before.links, ((call, maker, _), old_link, link) => {
       expires = old_link?.expires else return true
-      is_revoked = is_media and tokens.count_by(it => it.person, maker) == 0
+      is_revoked = is_media
+        and (after.generation_of(maker) > before.generation_of(maker)
+          or tokens.count_by(it => it.person, maker) == 0)
       maker == tx.user_id or expires <= tx.now or is_revoked or after.is_swept(call, link)
     })
 
@@ -240,6 +271,9 @@ pub State is saved_state.Stored {
       token = old_token else return true
       token.expires <= tx.now or links.count_by(it => it.maker, token.person) == 0
     })
+      and generations.all_changes(before.generations, (person, _, generation) => {
+        generation is none or links.count_by(it => it.maker, person) == 0
+      })
 
     kept_links_end_with_tokens =
       tx.keeps_rule("revoking a token ends its holder's links", links_end_with_tokens)

@@ -99,7 +99,9 @@ pub RemovalIndexes is store.Indexes<Text, Removal> {
   fn add_keys(edit self, _call: Text, removal: Removal) { @due.add(removal.due) }
 }
 
-pub data Token { person: Text, expires: Moment }
+// A token works only while its person's generation is the one that it was issued in. So starting a
+// new generation revokes all of their tokens, however many there are.
+pub data Token { person: Text, expires: Moment, generation: Size = 0 }
 pub data TokenIndexes { person: store.Index<Text>, expires: store.Due }
 
 pub TokenIndexes is store.Indexes<Text, Token> {
@@ -112,6 +114,8 @@ pub TokenIndexes is store.Indexes<Text, Token> {
 pub type State {
   // By the token's hash.
   pub tokens: store.Table<Text, Token, store.InMemory, TokenIndexes> = store.Table(),
+  // By person. Someone who has no row is in generation 0.
+  pub generations: store.Table<Text, Size> = store.Table(),
   // By id.
   pub calls: store.Table<Text, Call> = store.Table(),
   // By call and person. It has everyone who has joined the call or been one of its hosts.
@@ -159,21 +163,29 @@ pub fn State.end_grants_by(edit self, call: Str, host: Str) {
   for key in @grants.all_with_key(it => it.host, (call, host)).keys() { @grants.remove(key) }
 }
 
+pub fn State.generation_of(self, person: Str) -> Size { @generations.get(person) else 0 }
+
 pub fn State.end_tokens_of(edit self, person: Str) {
-  claim @tokens.count_by(it => it.person, person) == 0
-  claim every hash: Text {
-    token = (old @tokens).row(hash)
-    @tokens.row(hash) == if token?.person == person { none } else { token }
-  }
-
-  hashes = @tokens.all_with_key(it => it.person, person).keys()
-  for done, hash in hashes {
-    invariant every other: Text {
-      @tokens.row(other) == if hashes[..done].has(other) { none } else { (old @tokens).row(other) }
+  claim if (old self).has_no_token_ahead() {
+    every hash: Text, now: Moment {
+      holder = (old self).token_holder(hash, now)
+      @token_holder(hash, now) == if holder == person { none } else { holder }
     }
-
-    @tokens.remove(hash)
   }
+
+  // A full store refuses a change that adds data, so one token makes room for the generation's
+  // row. The rest stay until they expire.
+  claim @tokens.size() + @generations.size() <= old @tokens.size() + old @generations.size()
+
+  hash = @tokens.all_with_key(it => it.person, person).limit(1).keys().first() else return
+  @generations.put(person, @generation_of(person) + 1)
+  @forget_token(hash)
+}
+
+pub fn State.forget_token(edit self, hash: Str) {
+  token = @tokens.get(hash) else return
+  @tokens.remove(hash)
+  if @tokens.count_by(it => it.person, token.person) == 0 { @generations.remove(token.person) }
 }
 
 pub fn State.end_links_of(edit self, maker: Str) {
@@ -211,6 +223,6 @@ pub fn State.sweep(edit self, call: Str, limit: Int) -> Int {
 
 // Returns none if the token has expired, has been revoked or was never issued.
 pub fn State.token_holder(self, hash: Str, now: Moment) -> Text? {
-  token = try @tokens.get(hash)
-  if now < token.expires { token.person } else { none }
+  Token { person, expires, generation } = try @tokens.get(hash)
+  if now < expires and generation == @generation_of(person) { person } else { none }
 }

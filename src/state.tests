@@ -68,6 +68,16 @@ test "only the media system issues or revokes tokens" {
   }) == media
 }
 
+test "a revocation isn't undone while any of its tokens is stored" {
+  var before = sample_state()
+  before.generations.put("ann", 2)
+  before.end_links_of("ann")
+  var after = copy before, tx = saved_state.fake_tx(media, Moment.epoch(), media_role)
+  if each(true, false) { after.generations.put("ann", 1) } else { after.generations.remove("ann") }
+  saved_state.run_rules(before, after, edit tx)
+  expect tx.broken_rule is not none
+}
+
 test "only the media system says who takes part and who hosts" {
   expect who_may(state => state.participants.put(("call", "ann"), :host)) == media
 }
@@ -195,6 +205,7 @@ test "only its maker removes a link before it expires" {
 
 test "a token isn't revoked without its holder's links" {
   expect who_may(state => state.end_tokens_of("ann")) == ""
+  expect who_may(state => state.tokens.remove("live")) == ""
 }
 
 test "nobody saves more grants or links than one change can remove" {

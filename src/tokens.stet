@@ -28,7 +28,8 @@ fn issue(media: Staff<Text>, request: Request, person: Name) -> Response {
     .write(request, media, (state, tx) => {
       access.only_media(tx)
       expires = tx.now + lifetime
-      state.tokens.insert(codec.hex(token.hash), Token { person, expires })
+      generation = state.generation_of(person)
+      state.tokens.insert(codec.hex(token.hash), Token { person, expires, generation })
       Created(Issued { person, expires_at_ms: expires.ms() }).respond()
     })
     .with_token("token", token)
@@ -46,5 +47,5 @@ fn revoke_all(media: Staff<Text>, request: Request, person: Name) -> Response {
 }
 
 fn forget(edit state: State, edit tx: Tx, hash: Str) {
-  if state.token_holder(hash, tx.now) is none { state.tokens.remove(hash) }
+  if state.tokens.get(hash) is some(token) and token.expires <= tx.now { state.forget_token(hash) }
 }

@@ -1,4 +1,4 @@
-import server/scenarios { TestClient, stored_rows, wait }
+import server/scenarios { TestClient, kill, start, stored_rows, wait }
 import ./scenes { media, person, with_server }
 
 with scenarios
@@ -27,5 +27,36 @@ test "revoking ends all of one person's tokens, and nobody else's" {
     (phone, laptop, bo) = (person("ann"), person("ann"), person("bo"))
     expect media().delete("/people/ann/tokens").status() == 204
     expect not is_signed_in(phone) and not is_signed_in(laptop) and is_signed_in(bo)
+  })
+}
+
+test "a revoked token stays so through later tokens and revocations, and then leaves no rows" {
+  with_server(() => {
+    var revoked = List<TestClient>()
+    for _ in 0..5 {
+      devices = List.filled_by(3, _ => person("ann"))
+      wait(200h)
+      expect devices.all(ann => is_signed_in(ann)) and not revoked.any(ann => is_signed_in(ann))
+      expect media().delete("/people/ann/tokens").status() == 204
+      revoked.append(devices)
+    }
+
+    last = person("ann")
+    wait(719h)
+    expect is_signed_in(last)
+    wait(2h)
+    expect media().delete("/people/nobody/tokens").status() == 204
+    expect stored_rows("tokens").is_empty() and stored_rows("generations").is_empty()
+  })
+}
+
+test "tokens that expire while the server is down are all forgotten" {
+  with_server(() => {
+    for _ in 0..20 { _ = person("ann") }
+    kill()
+    wait(721h)
+    start([])
+    wait(1s)
+    expect stored_rows("tokens").is_empty()
   })
 }
