@@ -1,6 +1,6 @@
 import tasks
-import server/scenarios
-import ./scenes { new_call, person, report, with_server }
+import server/scenarios { stored_rows }
+import ./scenes { media, new_call, person, report, with_server }
 
 with scenarios
 
@@ -70,5 +70,17 @@ test "events that are sent at the same time all count" {
       () => tasks.map_index(3, i => report(call, "{i + 1} {i} joined ann main").status()),
     )
     expect statuses == [200, 200, 200] and report(call, "").int_at("next_sequence") == 4
+  })
+}
+
+// The store keeps 100,000 keys a day for a caller, and one call may have that many events.
+test "a report uses up none of the media system's idempotency keys" {
+  with_server(() => {
+    (call, keyed) = (new_call("hana"), media().with_header("idempotency-key", "once"))
+    second = `{"events":[{"sequence":2,"at_ms":20,"type":"left","person":"ann"}]}`
+    expect keyed.post("{call}/events", second).body == `{"next_sequence":1,"waiting":1}`
+    expect stored_rows("kit_keys_used").is_empty()
+    _ = report(call, "1 10 joined ann main")
+    expect keyed.post("{call}/events", second).body == `{"next_sequence":3,"waiting":0}`
   })
 }

@@ -1,11 +1,17 @@
-// Revokes someone who has been issued a token every half a minute for all of the 30 days that one
-// lasts, as a screen that signs in each time that it refreshes would be.
+// Revokes someone who has been issued a token every 25 seconds for all of the 30 days that one
+// lasts, as a screen that signs in each time that it refreshes would be. Each request has an
+// idempotency key, and there are more than the 100,000 that the store keeps for one caller.
 import exec
 import tasks
 import web
 import ./support/running { client, media_token, person, start, timed }
 
-const token_count = 2 * 60 * 24 * 30
+const token_count = 30 * 86_400 / 25
+
+fn send_with_key(media: web.Client, method: Str, key: Str) {
+  request = web.Request { method, headers: [("idempotency-key", key)] }
+  _ = media.request("/people/kiosk/tokens", request)
+}
 
 fn check_status(caller: web.Client, status: u16) {
   if caller.send("/calls", web.Request {}).status() != some(status) {
@@ -17,16 +23,12 @@ fn main() {
   var server = start()
   (media, first, other) = (client(media_token), person("kiosk"), person("ann"))
   timed("{token_count} tokens", () => {
-    _ = tasks.map_index(token_count, max_tasks: 64, _ => {
-      _ = media.post("/people/kiosk/tokens", :empty)
-    })
+    _ = tasks.map_index(token_count, max_tasks: 64, i => send_with_key(media, "POST", "issue-{i}"))
   })
 
   last = person("kiosk")
   check_status(first, 200)
-  timed("revoking them", () => {
-    _ = media.request("/people/kiosk/tokens", web.Request { method: "DELETE" })
-  })
+  timed("revoking them", () => send_with_key(media, "DELETE", "revoke"))
 
   _ = exec.stop(server, :kill, 0s)
   server = start()
