@@ -7,6 +7,7 @@ import error
 import format
 import json { Json }
 import server/http { Request, Response, Staff }
+import server/rules
 import server/verbs { Verbs }
 import ./access
 import ./inputs { Name }
@@ -67,8 +68,9 @@ data Report is Json { events: Batch }
 // `waiting` is how many events have arrived but don't count yet, because an earlier one is missing.
 data Progress is Json { next_sequence: Int, waiting: Int }
 
+// A repeat is harmless, and saving a key for each report would use up the media system's quota.
 fn receive(media: Staff<Text>, request: Request, call: Str, body: Report) -> Response {
-  database.write(request, media, (state, tx) => {
+  database.write(request, rules.staff(media).ignore_idempotency_key(), (state, tx) => {
     access.only_media(tx)
     var row = error.found(state.calls.get(call))
     for Reported { sequence, at_ms, kind } in body.events {

@@ -4,6 +4,7 @@ import json { Json }
 import server/auth
 import server/http { Created, Reply, Request, Response, Staff }
 import server/jobs
+import server/rules
 import server/saved_state { Tx }
 import server/verbs { Verbs }
 import ./access
@@ -22,10 +23,12 @@ pub fn add_routes(edit router: http.Router<Text>) {
 
 data Issued is Json { person: Text, expires_at_ms: Int }
 
+// A repeat gets a new token, since the first can't be sent again. Saving a key for each sign-in
+// would use up the media system's quota.
 fn issue(media: Staff<Text>, request: Request, person: Name) -> Response {
   token = auth.new_token()
   database
-    .write(request, media, (state, tx) => {
+    .write(request, rules.staff(media).ignore_idempotency_key(), (state, tx) => {
       access.only_media(tx)
       expires = tx.now + lifetime
       generation = state.generation_of(person)

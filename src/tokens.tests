@@ -1,4 +1,4 @@
-import server/scenarios { TestClient, kill, start, stored_rows, wait }
+import server/scenarios { TestClient, as_user, kill, start, stored_rows, wait }
 import ./scenes { media, person, with_server }
 
 with scenarios
@@ -58,5 +58,14 @@ test "tokens that expire while the server is down are all forgotten" {
     start([])
     wait(1s)
     expect stored_rows("tokens").is_empty()
+  })
+}
+
+test "a request for a token that's repeated under its idempotency key gets one that works" {
+  with_server(() => {
+    keyed = media().with_header("idempotency-key", "once")
+    for _ in 0..2 {
+      expect is_signed_in(as_user("ann").with_login(keyed.post("/people/ann/tokens", "")))
+    }
   })
 }
