@@ -16,9 +16,26 @@ Where the spec can be read two ways, the service takes the reading that shows le
 - **Can someone be in two rooms at once, on two devices?** No. The media system reports people and
   not connections, and its latest report about a person says where they are.
 - **May a guest learn when something last happened in another room?** Today they can, during a call.
-  While they're in a room that's being recorded, their playlist ends at the time of the call's
-  latest event, wherever that was. It doesn't say what happened, or where. Hiding that would make
-  playlists lag further, unless the media system reported the time regularly.
+  While a room that they're in or were granted is being recorded, their playlist ends at the time of
+  the call's latest event, wherever that was. It doesn't say what happened, or where. Hiding that
+  would make playlists lag further, unless the media system reported the time regularly. A playlist
+  also takes longer when other rooms have many recordings, which hints at their number.
+- **Should ejecting a host end their role?** Today it doesn't. Until the media system removes the
+  role, they can grant themselves any room, and lift a withdrawal that names them.
+- **Should revoking a host's tokens undo what they did?** Today it ends only their links. Grants
+  that a thief made stay until a host takes them back, or the media system removes the role.
+- **Should there be a limit on forgiven time?** Today each drop is judged alone, so someone who
+  reconnects for an instant every 30 seconds gets all of that room.
+- **Does pausing one of a room's two recordings take the room off the record?** Today it doesn't,
+  and the other recording is played.
+- **What if an event can never be accepted?** Today the call stops there, and nothing later plays
+  until the media system sends an acceptable event with that number. That happens when it reuses a
+  recording's name, or its clock steps back. A call that's at a limit on events, or has a waiting
+  event with too high a number, may never go on. Skipping an event could show too much.
+- **Should a withdrawal that covers nothing recorded be refused?** Today it's accepted, so that a
+  host can withdraw what's still to come. So is one whose times were sent in seconds by mistake.
+- **Should links have a quota of bytes?** Today one person's can take about 35 MB, so a few guests
+  could fill a small server. Events, grants and even withdrawals can then be refused with 507.
 
 ## Rules that must always hold
 1. Nobody gets a moment from a room they weren't in, unless a host granted it or it falls within a
@@ -36,7 +53,8 @@ Where the spec can be read two ways, the service takes the reading that shows le
 10. A link is never lengthened or widened. Only its maker ends it early, unless their tokens are
     revoked or the call is removed.
 11. A guest, or a link's holder, learns nothing of a room that the guest wasn't in or granted, apart
-    from the time in the last question above, or of anyone else's grants, withdrawals and links.
+    from the timing in the question above, or of anyone else's grants, withdrawals and links.
+12. Revoking ends all of a person's tokens at once and for good, however many they have.
 
 ## Other rules
 - Playlists reach only as far as the latest event that counts, so during a call they lag behind it.
