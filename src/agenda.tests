@@ -1,6 +1,6 @@
 import tasks
 import server/scenarios
-import ./scenes { add_item, board_meeting, media, new_call, person, played, with_server }
+import ./scenes { add_item, board_meeting, media, new_call, person, played, report, with_server }
 
 with scenarios
 
@@ -78,5 +78,19 @@ test "a grant that races with its host's stepping down doesn't outlive their rol
     }))
 
     expect statuses is [204 | 403, 204] and played(person("ann"), call) == "a 200-500"
+  })
+}
+
+test "a grant that races with its host's ejection doesn't outlive their role" {
+  with_server(() => {
+    (call, hana) = (board_meeting(), person("hana"))
+    item = add_item(hana, call, "side", 0, 1000)
+    statuses = simulate(only: [], () => tasks.map_index(2, i => if i == 0 {
+      hana.put("{item}/grants/hana", "").status()
+    } else {
+      report(call, "9 1000 ejected hana").status()
+    }))
+
+    expect statuses is [204 | 403, 200] and played(hana, call) == "a 0-1000"
   })
 }

@@ -1,6 +1,6 @@
 import tasks
-import server/scenarios { stored_rows }
-import ./scenes { media, new_call, person, report, with_server }
+import server/scenarios { TestClient, stored_rows }
+import ./scenes { add_item, media, new_call, person, played, report, with_server }
 
 with scenarios
 
@@ -82,5 +82,85 @@ test "a report uses up none of the media system's idempotency keys" {
     expect stored_rows("kit_keys_used").is_empty()
     _ = report(call, "1 10 joined ann main")
     expect keyed.post("{call}/events", second).body == `{"next_sequence":3,"waiting":0}`
+  })
+}
+
+const an_item = `{"title":"The rest","room":"main","from_ms":160000,"to_ms":200000}`
+const a_passage = `{"room":"main","from_ms":20000,"to_ms":30000}`
+const hals_ejection = "4 160000 ejected hal"
+
+// Hana and Hal host it, and its first two events have arrived.
+fn call_with_hal() -> Text {
+  call = new_call("hana")
+  _ = media().put("{call}/hosts/hal", "")
+  _ = report(call, "1 0 recording_started r1 main; 2 0 joined hal main")
+  call
+}
+
+fn can_add_item(client: TestClient, call: Str) -> Bool {
+  reply = client.post("{call}/agenda", an_item)
+  expect reply.status() == 201 or (reply.status() == 403 and reply.text_at("error") == "not_a_host")
+  reply.status() == 201
+}
+
+test "an ejected host loses their role and their grants, until the role alone is given back" {
+  with_server(() => {
+    (call, hana, hal, ann) = (call_with_hal(), person("hana"), person("hal"), person("ann"))
+    _ = report(call, "3 100000 joined ann main")
+    grant = "{add_item(hal, call, "main", 0, 10_000)}/grants/ann"
+    expect hal.put(grant, "").status() == 204
+    withdrawal = "{call}/withdrawals/{hal.post("{call}/withdrawals", a_passage).text_at("id")}"
+    expect report(call, "{hals_ejection}; 5 200000 recording_stopped r1").status() == 200
+
+    expect not can_add_item(hal, call)
+    for refused in [
+      hal.delete(withdrawal),
+      hal.put(grant, ""),
+      hal.post("{call}/withdrawals", a_passage),
+    ] {
+      expect refused.status() == 403 and refused.text_at("error") == "not_a_host"
+    }
+
+    expect hana.get("{call}/participants").json_at("participants.1")
+      == `{"person":"hal","role":"attendee"}`
+    expect played(hal, call) == "r1 0-20000, r1 30000-160000"
+    expect played(ann, call) == "r1 100000-200000"
+
+    _ = media().put("{call}/hosts/hal", "")
+    expect report(call, hals_ejection).status() == 200
+    expect can_add_item(hal, call) and played(ann, call) == "r1 100000-200000"
+
+    refused = report(call, "6 210000 ejected hana; 5 200001 recording_stopped r1")
+    expect refused.status() == 409 and refused.text_at("error") == "event_differs"
+    expect can_add_item(hana, call)
+  })
+}
+
+test "an ejection ends a role when it arrives and not when it counts, and only in its own call" {
+  with_server(() => {
+    (call, other, hal) = (call_with_hal(), call_with_hal(), person("hal"))
+    expect report(call, hals_ejection).body == `{"next_sequence":3,"waiting":1}`
+    expect not can_add_item(hal, call) and can_add_item(hal, other)
+
+    _ = media().put("{call}/hosts/hal", "")
+    expect report(call, "3 100000 joined ann main").int_at("waiting") == 0
+    expect can_add_item(hal, call)
+  })
+}
+
+test "a call's only host can be ejected, and rejoins as an attendee" {
+  with_server(() => {
+    call = new_call("hana")
+    expect report(call, "1 0 ejected hana; 2 1 joined hana main").status() == 200
+    expect not can_add_item(person("hana"), call)
+  })
+}
+
+test "an ejected host isn't sent the reply to an earlier write again" {
+  with_server(() => {
+    (call, keyed) = (call_with_hal(), person("hal").with_header("idempotency-key", "once"))
+    expect can_add_item(keyed, call)
+    _ = report(call, hals_ejection)
+    expect keyed.post("{call}/agenda", an_item).text_at("error") == "already_done"
   })
 }
