@@ -165,8 +165,7 @@ fn switch_role(edit call: Model, name: Str) {
   path = "{call.path}/hosts/{name}"
   if call.hosts.has(name) {
     expect media().delete(path).status() == 204
-    _ = call.hosts.swap_remove(name)
-    for edit item in call.items { item.grants.retain((_, host) => host != name) }
+    call.end_role(name)
   } else {
     expect media().put(path, "").status() == 204
     call.hosts.add(name)

@@ -45,8 +45,11 @@ pub data Model {
 }
 
 pub fn Model.receive(edit self, index: Int) {
+  if @arrived.has(index) { return }
   @arrived.add(index)
-  if @script[index].kind == "joined" { @participants.add(@script[index].who) }
+  Line { kind, who, .. } = @script[index]
+  if kind == "joined" { @participants.add(who) }
+  if kind == "ejected" { @end_role(who) }
   while @arrived.has(@counted) {
     line = @script[@counted]
     while @now < line.at { @tick() }
@@ -58,6 +61,11 @@ pub fn Model.receive(edit self, index: Int) {
 
     @counted += 1
   }
+}
+
+pub fn Model.end_role(edit self, name: Str) {
+  _ = @hosts.swap_remove(name)
+  for edit item in @items { item.grants.retain((_, host) => host != name) }
 }
 
 fn Model.tick(edit self) {

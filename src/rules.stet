@@ -122,6 +122,15 @@ pub State is saved_state.Stored {
       tx.keeps_rule("whoever joins is a participant for good", joiners_take_part)
     proved require kept_joiners_take_part
 
+    ejected_dont_host = events.all_changes(before.events, ((call, _), _, event) => {
+      some(:movement(person, :eject)) = event?.happening else return true
+      not after.is_host(call, person)
+    })
+
+    kept_ejected_dont_host =
+      tx.keeps_rule("whoever is ejected stops being a host", ejected_dont_host)
+    proved require kept_ejected_dont_host
+
     events_by_media = events.all_changes(before.events, (_, _, event) => is_media or event is none)
     kept_events_by_media = tx.keeps_rule("only the media system reports events", events_by_media)
     proved require kept_events_by_media

@@ -93,6 +93,16 @@ test "whoever joins is a participant for good" {
   expect who_may(state => state.participants.remove(("call", "ann"))) == ""
 }
 
+test "whoever is ejected stops being a host, even while the event waits" {
+  ejection = Event { at: 30, happening: :movement("host", :eject) }
+  expect who_may(state => state.events.put(("call", 3), ejection)) == ""
+  expect who_may(state => {
+    state.events.put(("call", 3), ejection)
+    state.participants.put(("call", "host"), :attendee)
+    state.grants.remove(old_grant)
+  }) == media
+}
+
 test "only the media system reports events, and nobody rewrites one" {
   event = Event { at: 10, happening: :movement("ann", :join("closed")) }
   expect who_may(state => state.events.put(("call", 3), event)) == media
