@@ -20,8 +20,6 @@ Where the spec can be read two ways, the service takes the reading that shows le
   the call's latest event, wherever that was. It doesn't say what happened, or where. Hiding that
   would make playlists lag further, unless the media system reported the time regularly. A playlist
   also takes longer when other rooms have many recordings, which hints at their number.
-- **Should ejecting a host end their role?** Today it doesn't. Until the media system removes the
-  role, they can grant themselves any room, and lift a withdrawal that names them.
 - **Should revoking a host's tokens undo what they did?** Today it ends only their links. Grants
   that a thief made stay until a host takes them back, or the media system removes the role.
 - **Should there be a limit on forgiven time?** Today each drop is judged alone, so someone who
@@ -55,6 +53,8 @@ Where the spec can be read two ways, the service takes the reading that shows le
 11. A guest, or a link's holder, learns nothing of a room that the guest wasn't in or granted, apart
     from the timing in the question above, or of anyone else's grants, withdrawals and links.
 12. Revoking ends all of a person's tokens at once and for good, however many they have.
+13. Once a host's ejection has been accepted, they can't grant, withdraw or put back anything in
+    that call until the media system makes them a host again.
 
 ## Other rules
 - Playlists reach only as far as the latest event that counts, so during a call they lag behind it.
@@ -69,6 +69,9 @@ Where the spec can be read two ways, the service takes the reading that shows le
 - A batch of events is refused whole if one of them differs from an earlier report of its number,
   has a time that's out of order, or is more than five minutes ahead of the server's clock.
 - A participant is anyone who has joined the call or been its host. Only they can be granted items.
+- A host's `ejected` event ends their role when it first arrives, even if it's waiting for earlier
+  ones or they're the only host. A repeat of it ends nothing, and nor does one in a refused batch or
+  one that a release without this rule stored.
 - When someone stops being a host, the grants that they made end for good, and their withdrawals
   stay. A grant belongs to the host who made it last.
 - A withdrawal is refused if no recording has started in its room, or its person isn't a

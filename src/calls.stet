@@ -100,15 +100,11 @@ fn add_host(media: Staff<Text>, request: Request, call: Str, person: Name) -> Re
   })
 }
 
-// Their grants go too, or they would keep whatever they had granted themselves.
 fn remove_host(media: Staff<Text>, request: Request, call: Str, person: Name) -> Response {
   database.write(request, media, (state, tx) => {
     access.only_media(tx)
     if not state.is_host(call, person) { fail error.not_found() }
-    tx.allow_when_full()
-    state.participants.put((call, person), :attendee)
-    state.end_grants_by(call, person)
-    tx.withhold_stored_responses(person)
+    state.end_role(edit tx, call, person)
     http.empty(204)
   })
 }

@@ -8,6 +8,7 @@ import format
 import json { Json }
 import server/http { Request, Response, Staff }
 import server/rules
+import server/saved_state { Tx }
 import server/verbs { Verbs }
 import ./access
 import ./inputs { Name }
@@ -73,12 +74,16 @@ fn receive(media: Staff<Text>, request: Request, call: Str, body: Report) -> Res
   database.write(request, rules.staff(media).ignore_idempotency_key(), (state, tx) => {
     access.only_media(tx)
     var row = error.found(state.calls.get(call))
+    spec before = state
     for Reported { sequence, at_ms, kind } in body.events {
+      invariant only_ends_grants(before, state)
+
       if at_ms > (tx.now + max_clock_lead).ms() {
         fail error.bad_request("event {sequence} is in the future", code: "in_the_future")
       }
 
-      add(edit state, call, sequence, Event { at: at_ms, happening: kind.value.happening() })
+      event = Event { at: at_ms, happening: kind.value.happening() }
+      add(edit state, edit tx, call, sequence, event)
     }
 
     catch_up(state, call, edit row)
@@ -86,6 +91,17 @@ fn receive(media: Staff<Text>, request: Request, call: Str, body: Report) -> Res
     waiting = state.events.count_under(call) - row.known_events
     http.json_of(200, Progress { next_sequence: row.known_events + 1, waiting })
   })
+}
+
+// No grant is made or changed, and none outlasts its maker's role.
+spec fn only_ends_grants(before: State, after: State) -> Bool {
+  every key: (Text, Text, Text) {
+    if after.grants.row(key) is some(grant) {
+      maker = (key.0, grant.host)
+      before.grants.row(key) == grant
+        and if before.participants.row(maker) == :host { after.participants.row(maker) == :host }
+    }
+  }
 }
 
 // Counts each event that's no longer waiting for an earlier one.
@@ -124,8 +140,9 @@ fn fits_in(state: State, call: Str, sequence: Int, at: Time) -> Bool {
   earlier <= at <= later
 }
 
-fn add(edit state: State, call: Str, sequence: Int, event: Event) {
+fn add(edit state: State, edit tx: Tx, call: Str, sequence: Int, event: Event) {
   claim if (old state).is_valid() { state.is_valid() }
+  claim only_ends_grants(old state, state)
 
   key: (Text, Int) = (call, sequence)
   if state.events.get(key) is some(stored) {
@@ -148,6 +165,11 @@ fn add(edit state: State, call: Str, sequence: Int, event: Event) {
 
   if event.happening is :movement(person, :join(_)) and not state.participants.has((call, person)) {
     state.participants.insert((call, person), :attendee)
+  }
+
+  // This doesn't wait for the event to count, or a gap before it would leave them a host.
+  if event.happening is :movement(person, :eject) and state.is_host(call, person) {
+    state.end_role(edit tx, call, person)
   }
 }
 

@@ -157,8 +157,22 @@ pub fn State.end_grants_of(edit self, call: Str, item: Str) {
   for key in @grants.all_with_key(it => it.item, (call, item)).keys() { @grants.remove(key) }
 }
 
-pub fn State.end_grants_by(edit self, call: Str, host: Str) {
+// Makes a host an ordinary participant. Their grants go too, or they would keep whatever they had
+// granted themselves.
+pub fn State.end_role(edit self, edit tx: Tx, call: Str, host: Str) {
+  tx.allow_when_full()
+  @participants.put((call, host), :attendee)
+  @end_grants_by(call, host)
+  tx.withhold_stored_responses(host)
+}
+
+fn State.end_grants_by(edit self, call: Str, host: Str) {
   claim @grants.count_by(it => it.host, (call, host)) == 0
+  claim every key: (Text, Text, Text) {
+    if @grants.row(key) is some(grant) {
+      (old @grants).row(key) == grant and not (key.0 == call and grant.host == host)
+    }
+  }
 
   for key in @grants.all_with_key(it => it.host, (call, host)).keys() { @grants.remove(key) }
 }
