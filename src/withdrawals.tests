@@ -1,5 +1,8 @@
-import server/scenarios
-import ./scenes { add_item, board_meeting, media, person, played, with_server }
+import json
+import server/scenarios { TestClient }
+import ./scenes {
+  add_item, board_meeting, media, new_call, person, played, report, tell, with_server,
+}
 
 with scenarios
 
@@ -38,6 +41,54 @@ test "a withdrawal with a misspelled room or person is refused" {
     (path, hana) = ("{board_meeting()}/withdrawals", person("hana"))
     expect hana.post(path, remark.replace("main", "Main")).text_at("error") == "room_not_recorded"
     expect hana.post(path, `{"room":"main","from_ms":0,"to_ms":1,"person":"Ann"}`).status() == 404
+  })
+}
+
+// Returns "withdrawn", or the code of the 409 that refused it.
+fn try_withdrawing(host: TestClient, call: Str, from: Int, to: Int, room: Str = "main") -> Text {
+  body = json.object().put("room", room).put("from_ms", from).put("to_ms", to)
+  reply = host.post("{call}/withdrawals", body.finish())
+  if reply.status() == 201 { return "withdrawn" }
+  expect reply.status() == 409
+  reply.text_at("error")
+}
+
+test "a withdrawal has to cover something recorded, or reach past what's known" {
+  with_server(() => {
+    (call, hana, t) = (new_call("hana"), person("hana"), 1_700_000_000_000)
+    tell(call, [
+      "{t} recording_started r1 main",
+      "{t + 60_000} recording_paused r1",
+      "{t + 120_000} recording_resumed r1",
+      "{t + 180_000} joined ann main",
+    ])
+
+    expect try_withdrawing(hana, call, 1_700_000_010, 1_700_000_020) == "nothing_recorded"
+    expect try_withdrawing(hana, call, t + 60_000, t + 120_000) == "nothing_recorded"
+    expect hana.get("{call}/withdrawals").int_at("withdrawals.size") == 0
+    expect try_withdrawing(hana, call, t + 60_000, t + 120_001) == "withdrawn"
+    expect try_withdrawing(hana, call, t + 59_999, t + 120_000) == "withdrawn"
+
+    _ = report(call, "5 {t + 200_000} recording_paused r1; 6 {t + 300_000} left ann")
+    expect try_withdrawing(hana, call, t + 250_000, t + 300_000) == "nothing_recorded"
+    expect try_withdrawing(hana, call, t + 250_000, t + 300_001) == "withdrawn"
+  })
+}
+
+test "another room's recording doesn't justify a withdrawal, and other refusals come first" {
+  with_server(() => {
+    (call, hana) = (board_meeting(), person("hana"))
+    expect try_withdrawing(hana, call, 0, 300, "side") == "nothing_recorded"
+    expect try_withdrawing(hana, call, 0, 300, "hall") == "room_not_recorded"
+    from_stranger = `{"room":"side","from_ms":0,"to_ms":300,"person":"stranger"}`
+    expect hana.post("{call}/withdrawals", from_stranger).status() == 404
+    expect person("ann").post("{call}/withdrawals", from_stranger).status() == 403
+
+    for _ in 0..2000 {
+      expect try_withdrawing(hana, call, 0, 301, "side") == "withdrawn"
+    }
+
+    expect try_withdrawing(hana, call, 0, 300, "side") == "too_many"
   })
 }
 
