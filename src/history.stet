@@ -84,6 +84,19 @@ pub fn has_recorded(state: State, call: Str, room: Str) -> Bool {
   events.any(event => event.happening is :start(_, recorded) and recorded == room)
 }
 
+// Whether any of the passage was recorded, or it reaches past what's known and so still may be.
+pub fn may_be_recorded(state: State, call: Str, passage: Passage) -> Bool {
+  claim result
+    == (state.calls.row(call) is some(row)
+      and (passage.to > row.known_until or any time in passage.from..passage.to {
+        rights.is_recorded(state, call, passage.room, time)
+      }))
+
+  row = state.calls.get(call) else return false
+  if passage.to > row.known_until { return true }
+  recordings_of(state, call).any(recording => recording.has_any_of(passage))
+}
+
 fn movements_of(state: State, call: Str, person: Str) -> Timeline<Movement> {
   claim every movements: Timeline<Movement> {
     (result == movements) == are_movements_of(state, call, person, movements)

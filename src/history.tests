@@ -141,10 +141,12 @@ fn Stage.withdraw(edit self, edit call: Model, host: Str) {
   body = if from is some(name) { span.fields().put("person", name) } else { span.fields() }
   status = if not call.participants.has(from else host) {
     404
-  } else if call.has_started_recording(span.room) {
-    201
-  } else {
+  } else if not call.has_started_recording(span.room) {
     409
+  } else if span.to_ms <= call.now and not call.has_taped_any(span.instants()) {
+    409
+  } else {
+    201
   }
 
   reply = @clients[host].post("{call.path}/withdrawals", body.finish())

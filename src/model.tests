@@ -136,6 +136,10 @@ pub fn Model.has_started_recording(self, room: Str) -> Bool {
   @arrived.any(i => @script[i].kind == "recording_started" and @script[i].room == room)
 }
 
+pub fn Model.has_taped_any(self, instants: Set<Instant>) -> Bool {
+  @tapes.any((_, tape) => tape.frames.any(instant => instants.has(instant)))
+}
+
 // The status that a host's route gives this caller, where `success` is what a host would get.
 pub fn Model.status_for(self, name: Str, success: Int) -> Int {
   if @hosts.has(name) { success } else if @participants.has(name) { 403 } else { 404 }

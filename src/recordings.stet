@@ -81,6 +81,15 @@ pub fn Recording.takes(self) -> List<Piece> {
   takes
 }
 
+pub fn Recording.has_any_of(self, passage: Passage) -> Bool {
+  claim result
+    == (passage.room == @room and any time in passage.from..passage.to { @is_rolling(time) })
+
+  parts = passage.inside(@stretches())
+  prove every part in parts { covers(parts, passage.room, part.from) }
+  not parts.is_empty()
+}
+
 fn Recording.stretches(self) -> List<Passage> {
   claim every time: Int { covers(result, @room, time) == @is_rolling(time) }
   claim every passage in result { passage.room == @room and @started <= passage.from }

@@ -236,6 +236,17 @@ pub State is saved_state.Stored {
       tx.keeps_rule("only a host withdraws a passage or puts it back", withdrawals_by_hosts)
     proved require kept_withdrawals_by_hosts
 
+    withdrawals_take_effect = withdrawals.all_changes(before.withdrawals, ((call, _), _, row) => {
+      withdrawal = row else return true
+      history.may_be_recorded(before, call, withdrawal.passage)
+    })
+
+    kept_withdrawals_take_effect = tx.keeps_rule(
+      "a withdrawal covers something recorded, or reaches past what's known",
+      withdrawals_take_effect,
+    )
+    proved require kept_withdrawals_take_effect
+
     links_by_makers = links.all_changes(before.links, ((call, maker, _), _, link) => {
       link is none or (maker == tx.user_id and calls.has(call) and participants.has((call, maker)))
     })

@@ -5,6 +5,7 @@ import error
 import server/saved_state { Tx }
 import server/store
 import ./attendance { Movement }
+import ./history
 import ./inputs { Title }
 import ./passages { Passage, Time }
 import ./recordings { Control }

@@ -183,10 +183,18 @@ test "a host's grants have to go when they step down" {
   }) == media
 }
 
+fn withdraw_until(edit state: State, to: Time) {
+  passage = Passage { ..opening, to }
+  state.withdrawals.put(("call", "new"), Withdrawal { passage, person: none })
+}
+
 test "only a host withdraws a passage or puts it back" {
-  withdrawal = Withdrawal { passage: opening, person: none }
-  expect who_may(state => state.withdrawals.put(("call", "new"), withdrawal)) == "host"
+  expect who_may(state => withdraw_until(edit state, 11)) == "host"
   expect who_may(state => state.withdrawals.remove(("call", "old"))) == "host"
+}
+
+test "nobody withdraws what's known not to have been recorded" {
+  expect who_may(state => withdraw_until(edit state, 10)) == ""
 }
 
 test "only a participant makes a link, in their own name and for at most 30 days" {
