@@ -30,8 +30,6 @@ Where the spec can be read two ways, the service takes the reading that shows le
   until the media system sends an acceptable event with that number. That happens when it reuses a
   recording's name, or its clock steps back. A call that's at a limit on events, or has a waiting
   event with too high a number, may never go on. Skipping an event could show too much.
-- **Should a withdrawal that covers nothing recorded be refused?** Today it's accepted, so that a
-  host can withdraw what's still to come. So is one whose times were sent in seconds by mistake.
 - **Should links have a quota of bytes?** Today one person's can take about 35 MB, so a few guests
   could fill a small server. Events, grants and even withdrawals can then be refused with 507.
 
@@ -55,6 +53,8 @@ Where the spec can be read two ways, the service takes the reading that shows le
 12. Revoking ends all of a person's tokens at once and for good, however many they have.
 13. Once a host's ejection has been accepted, they can't grant, withdraw or put back anything in
     that call until the media system makes them a host again.
+14. A withdrawal that's accepted covers something recorded, or reaches past what's known of the
+    call.
 
 ## Other rules
 - Playlists reach only as far as the latest event that counts, so during a call they lag behind it.

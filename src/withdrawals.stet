@@ -54,6 +54,10 @@ fn withdraw(caller: SignedIn<Text>, request: Request, call: Str, new: NewWithdra
       fail error.conflict("the call has too many withdrawals", code: "too_many")
     }
 
+    if not history.may_be_recorded(state, host.call, withdrawal.passage) {
+      fail error.conflict("nothing was recorded in that room then", code: "nothing_recorded")
+    }
+
     tx.allow_when_full()
     id = tx.new_id()
     state.withdrawals.insert((host.call, id), withdrawal)
