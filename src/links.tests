@@ -1,6 +1,8 @@
 import tasks
 import server/scenarios { anonymous, kill, start, wait }
-import ./scenes { add_item, board_meeting, media, new_call, person, pieces_in, share, with_server }
+import ./scenes {
+  add_item, board_meeting, media, new_call, person, pieces_in, report, share, with_server,
+}
 
 with scenarios
 
@@ -82,6 +84,57 @@ test "a person has at most 200 links in all their calls, and expired ones make r
     expect ann.post("{board_meeting()}/links", for_an_hour).text_at("error") == "too_many"
     wait(61m)
     expect ann.post(path, for_an_hour).status() == 201
+  })
+}
+
+// Returns a call in which Ann's playlist has 1,000 pieces.
+fn call_of_many_visits() -> Text {
+  call = new_call("hana")
+  _ = report(call, "1 0 recording_started a main")
+  visits = List.filled_by(1000, i => {
+    "{2 * i + 2} {2 * i} joined ann main; {2 * i + 3} {2 * i + 1} left ann"
+  })
+
+  for batch in visits.chunks(500) { expect report(call, batch.join(";")).status() == 200 }
+  call
+}
+
+test "a person's links hold at most 10,000 pieces in all their calls, and ended ones make room" {
+  set_time_limit(120s)
+  with_server(() => {
+    (call, other, ann) = (call_of_many_visits(), board_meeting(), person("ann"))
+    for _ in 0..10 { expect ann.post("{call}/links", for_an_hour).status() == 201 }
+    refused = ann.post("{other}/links", for_an_hour)
+    expect refused.status() == 409 and refused.text_at("error") == "too_many"
+    expect person("bo").post("{other}/links", for_an_hour).status() == 201
+
+    _ = ann.delete("{call}/links/{ann.get("{call}/links").text_at("links.0.id")}")
+    expect ann.post("{call}/links", for_an_hour).status() == 201
+
+    // A link counts the pieces that it started with, whatever it offers now.
+    _ = person("hana").post("{call}/withdrawals", `{"room":"main","from_ms":0,"to_ms":2000}`)
+    kill()
+    start([])
+    expect ann.post("{other}/links", for_an_hour).text_at("error") == "too_many"
+
+    match each(0..3) {
+      0 => wait(1h)
+      1 => _ = media().delete("/people/ann/tokens")
+      else => _ = media().delete(call)
+    }
+
+    wait(1m)
+    expect person("ann").post("{other}/links", for_an_hour).status() == 201
+  })
+}
+
+test "links that are made at the same time don't share the last 1,000 pieces" {
+  set_time_limit(120s)
+  with_server(() => {
+    (path, ann) = ("{call_of_many_visits()}/links", person("ann"))
+    for _ in 0..9 { _ = ann.post(path, for_an_hour) }
+    statuses = tasks.map_index(3, _ => ann.post(path, for_an_hour).status())
+    expect statuses.sorted() == [201, 409, 409]
   })
 }
 
