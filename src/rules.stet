@@ -315,6 +315,15 @@ pub State is saved_state.Stored {
     kept_links_are_few = tx.keeps_rule("a person's links fit in one change", links_are_few)
     proved require kept_links_are_few
 
+    // Someone whose stored links are over the limit keeps them, and can still end them.
+    links_are_small = links.all_changes(before.links, ((_, maker, _), _, link) => {
+      link is none or links.sum_by(it => it.maker, maker) <= max_pieces_per_maker
+    })
+
+    kept_links_are_small =
+      tx.keeps_rule("no new link takes its maker past their quota of pieces", links_are_small)
+    proved require kept_links_are_small
+
     tokens_go_singly = tokens.size() >= before.tokens.size() - 1
     kept_tokens_go_singly = tx.keeps_rule("tokens are removed one at a time", tokens_go_singly)
     proved require kept_tokens_go_singly

@@ -18,6 +18,9 @@ pub const media_role = 1
 pub const max_grants = 10_000
 pub const max_links = 200
 
+// What all of a person's links may hold together, so that a few guests can't fill the server.
+pub const max_pieces_per_maker = 10_000
+
 // The longest connection drop that a call forgives, in milliseconds.
 pub type Allowance = Int where 0 <= it <= 3_600_000
 
@@ -87,7 +90,7 @@ pub data LinkIndexes { token_hash: store.Index<Text>, maker: store.Index<Text>, 
 pub LinkIndexes is store.Indexes<(Text, Text, Text), Link> {
   fn add_keys(edit self, key: (Text, Text, Text), link: Link) {
     @token_hash.add_unique(link.token_hash)
-    @maker.add(key.1)
+    @maker.add_amount(key.1, link.shared.size)
     @expires.add(link.expires)
   }
 }

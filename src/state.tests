@@ -244,6 +244,26 @@ test "nobody saves more grants or links than one change can remove" {
   ) == (over == 0)
 }
 
+fn link_of(pieces: Size) -> Link {
+  Link { ..link_for(1h, "large"), shared: List.filled(pieces, opening) }
+}
+
+// Ann's two links have a piece each.
+test "no new link takes its maker past 10,000 pieces" {
+  expect who_may(state => state.links.put(("call", "ann", "new"), link_of(9998))) == "ann"
+  expect who_may(state => state.links.put(("call", "ann", "new"), link_of(9999))) == ""
+  expect who_may(state => state.links.put(("call", "host", "new"), link_of(10_000))) == "host"
+}
+
+test "someone who is over the quota of pieces can still end a link" {
+  var before = sample_state()
+  before.links.insert(("call", "ann", "large"), link_of(20_000))
+  var after = copy before, tx = saved_state.fake_tx("ann", Moment.epoch(), 0)
+  after.links.remove(old_link)
+  saved_state.run_rules(before, after, edit tx)
+  expect tx.broken_rule is none
+}
+
 test "tokens have no quota, so they're removed one at a time" {
   expect who_may(state => {
     for hash in ["live", "expired"] { state.tokens.remove(hash) }
