@@ -30,8 +30,6 @@ Where the spec can be read two ways, the service takes the reading that shows le
   until the media system sends an acceptable event with that number. That happens when it reuses a
   recording's name, or its clock steps back. A call that's at a limit on events, or has a waiting
   event with too high a number, may never go on. Skipping an event could show too much.
-- **Should links have a quota of bytes?** Today one person's can take about 35 MB, so a few guests
-  could fill a small server. Events, grants and even withdrawals can then be refused with 507.
 
 ## Rules that must always hold
 1. Nobody gets a moment from a room they weren't in, unless a host granted it or it falls within a
@@ -55,6 +53,7 @@ Where the spec can be read two ways, the service takes the reading that shows le
     that call until the media system makes them a host again.
 14. A withdrawal that's accepted covers something recorded, or reaches past what's known of the
     call.
+15. No new link takes its maker past 10,000 shared pieces.
 
 ## Other rules
 - Playlists reach only as far as the latest event that counts, so during a call they lag behind it.

@@ -16,7 +16,7 @@ import ./playback
 import ./playlists { Frame, Playlist, plays, shows }
 import ./rights
 import ./sharing { Link }
-import ./state { State, database, max_links }
+import ./state { State, database, max_links, max_pieces_per_maker }
 
 const max_shared_pieces = 1000
 
@@ -70,6 +70,10 @@ fn create(caller: SignedIn<Text>, request: Request, call: Str, new: NewLink) -> 
     (id, expires) = (tx.new_id(), tx.now + Duration.from_seconds(new.expires_in_seconds))
     link = Link { token_hash: codec.hex(token.hash), expires, shared }
     state.links.insert((maker.call, maker.person, id), link)
+    if state.links.sum_by(it => it.maker, maker.person) > max_pieces_per_maker {
+      fail error.conflict("your links would hold too many pieces", code: "too_many")
+    }
+
     Created(LinkReply { id, expires_at_ms: expires.ms() }).respond()
   })
 
