@@ -6,11 +6,11 @@ import web
 pub const media_token = "a-media-token-for-this-script"
 
 // Starts the server, and waits until it says that it's ready.
-pub fn start() -> exec.Child {
+pub fn start(variables: [exec.Variable] = []) -> exec.Child {
   program = settings.program("PROGRAM") else panic("PROGRAM isn't set")
   options = exec.Start {
     output: :pipe,
-    env: [exec.Variable { name: "MEDIA_TOKENS", value: "sfu:{media_token}" }],
+    env: [exec.Variable { name: "MEDIA_TOKENS", value: "sfu:{media_token}" }] + variables,
     overrides: exec.any_environment(),
   }
 

@@ -1,0 +1,45 @@
+// Access has to be able to end on a server that's too full for ordinary writes. A scene has no
+// memory limit, so this fills its disk, which lets the same changes through. test/full_memory.stet
+// fills the built program's memory.
+import server/scenarios { Reply, anonymous, main_host }
+import ./scenes {
+  add_item, board_meeting, media, person, pieces_in, played, report, share, with_server,
+}
+
+with scenarios
+
+test "every way of ending access works on a full disk" {
+  with_server(() => {
+    (call, hana, ann) = (board_meeting(), person("hana"), person("ann"))
+    item = add_item(hana, call, "main", 0, 10)
+    _ = hana.put("{item}/grants/ann", "")
+    link = share(ann, call)
+    link_id = ann.get("{call}/links").text_at("links.0.id")
+
+    main_host().edit_disk(disk => disk.free_bytes = 0)
+    expect hana.put("{item}/grants/bo", "").status() == 507
+
+    // The reply, its status, and what the link offers afterward if it still opens.
+    (reply, status, offered): (Reply, Int, Text?) = match each(0..8) {
+      0 => (
+        hana.post("{call}/withdrawals", `{"room":"main","from_ms":0,"to_ms":300}`),
+        201,
+        "a 300-500",
+      )
+      1 => (hana.delete("{item}/grants/ann"), 204, "a 200-500")
+      2 => (hana.delete(item), 204, "a 200-500")
+      3 => (media().delete("{call}/hosts/hana"), 204, "a 200-500")
+      4 => (report(call, "9 1000 ejected hana"), 200, "a 200-500")
+      5 => (ann.delete("{call}/links/{link_id}"), 204, none)
+      6 => (media().delete("/people/ann/tokens"), 204, none)
+      else => (media().delete(call), 204, none)
+    }
+
+    expect reply.status() == status
+    if offered is some(pieces) {
+      expect played(ann, call) == pieces and pieces_in(anonymous().get(link)) == pieces
+    } else {
+      expect anonymous().get(link).status() == 404
+    }
+  })
+}

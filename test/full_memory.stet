@@ -1,0 +1,112 @@
+// Fills the built server's memory until a new grant gets 507, and then ends access in each way.
+import exec
+import json { Json }
+import web
+import ./support/running { client, media_token, person, start, timed }
+
+data Piece { start_ms: Int, end_ms: Int }
+data Playlist is Json { pieces: List<Piece> }
+
+fn status_of(caller: web.Client, method: Str, path: Url, body: json.Whole = "\{}") -> u16 {
+  reply = caller.send(path, web.Request { method, body: :json(body) })
+  reply.status() else panic("the server didn't reply")
+}
+
+fn check_status(name: Str, found: u16, wanted: u16) {
+  if found != wanted { panic("expected {wanted} from {name}, but got {found}") }
+}
+
+fn new_call(hosts: List<Text>) -> json.Writer {
+  json.object().put("title", "Board").put("hosts", hosts)
+}
+
+// Ann attends from 100 to 200, and each host grants her 10 ms. `items` has each host's.
+data Meeting { call: Text, hana: web.Client, ann: web.Client, items: List<Text>, link: Text }
+
+fn hold_meeting() -> Meeting {
+  (media, hosts): (web.Client, List<Text>) = (client(media_token), ["hana", "hal", "hugo"])
+  call: Text = media.post("/calls", :json(new_call(hosts).finish())).json().at("id").text()
+  events = `
+    {"events":[
+      {"sequence":1,"at_ms":0,"type":"recording_started","recording":"r1","room":"main"},
+      {"sequence":2,"at_ms":100,"type":"joined","person":"ann","room":"main"},
+      {"sequence":3,"at_ms":200,"type":"left","person":"ann"}]}
+    `
+  _ = media.post("/calls/{call}/events", :json(events))
+
+  var items = List<Text>()
+  for i, name in hosts {
+    host = person(name)
+    body = json.object()
+      .put("title", "Item")
+      .put("room", "main")
+      .put("from_ms", i * 20)
+      .put("to_ms", i * 20 + 10)
+    item: Text = host.post("/calls/{call}/agenda", :json(body.finish())).json().at("id").text()
+    check_status("a grant", status_of(host, "PUT", "/calls/{call}/agenda/{item}/grants/ann"), 204)
+    items.push(item)
+  }
+
+  ann = person("ann")
+  made = ann.post("/calls/{call}/links", :json(`{"expires_in_seconds":3600}`)).json()
+  Meeting { call, hana: person("hana"), ann, items, link: made.at("token").text() }
+}
+
+// Adds calls until a new grant is refused. Large ones are quicker, but are refused a little sooner.
+fn Meeting.fill_memory(self) {
+  (media, names) = (client(media_token), List.filled_by(500, i => i.zero_pad(100)))
+  while status_of(media, "POST", "/calls", new_call(names).finish()) == 201 {}
+
+  grant: Url = "/calls/{@call}/agenda/{@items[0]}/grants/hana"
+  loop {
+    status = status_of(@hana, "PUT", grant)
+    if status != 204 { return check_status("a grant on a full server", status, 507) }
+    check_status("taking it back", status_of(@hana, "DELETE", grant), 204)
+    check_status(
+      "a small call",
+      status_of(media, "POST", "/calls", new_call(copy names[..10]).finish()),
+      201,
+    )
+  }
+}
+
+// Checks both Ann's playlist and her link's.
+fn Meeting.check_played(self, wanted: Str) {
+  paths: List<Url> = ["/calls/{@call}/playlist", "/shared/{@link}"]
+  for path in paths {
+    pieces = @ann.get_json<Playlist>(path).pieces
+    found = pieces.map(piece => "{piece.start_ms}-{piece.end_ms}").join(" ")
+    if found != wanted { panic("expected {wanted} to play, but got {found}") }
+  }
+}
+
+fn main() {
+  var server = start([exec.Variable { name: "STET_MEMORY", value: "128M" }])
+  (media, meeting) = (client(media_token), hold_meeting())
+  Meeting { call, hana, ann, items, link } = meeting
+  timed("filling the memory", () => meeting.fill_memory())
+
+  passage = `{"room":"main","from_ms":100,"to_ms":150}`
+  check_status("a withdrawal", status_of(hana, "POST", "/calls/{call}/withdrawals", passage), 201)
+  meeting.check_played("0-10 20-30 40-50 150-200")
+
+  meeting.fill_memory()
+  grant: Url = "/calls/{call}/agenda/{items[0]}/grants/ann"
+  check_status("taking back a grant", status_of(hana, "DELETE", grant), 204)
+  meeting.check_played("20-30 40-50 150-200")
+
+  meeting.fill_memory()
+  check_status("removing a host", status_of(media, "DELETE", "/calls/{call}/hosts/hal"), 204)
+  meeting.check_played("40-50 150-200")
+
+  meeting.fill_memory()
+  ejection = `{"events":[{"sequence":4,"at_ms":200,"type":"ejected","person":"hugo"}]}`
+  check_status("ejecting a host", status_of(media, "POST", "/calls/{call}/events", ejection), 200)
+  meeting.check_played("150-200")
+
+  meeting.fill_memory()
+  check_status("revoking tokens", status_of(media, "DELETE", "/people/ann/tokens"), 204)
+  check_status("a revoked token", status_of(ann, "GET", "/calls"), 401)
+  check_status("its holder's link", status_of(hana, "GET", "/shared/{link}"), 404)
+  if exec.stop(server, :term, 30s) is not :exited(0) { panic("the server didn't stop cleanly") }
+}
