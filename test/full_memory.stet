@@ -52,6 +52,29 @@ fn hold_meeting() -> Meeting {
   Meeting { call, hana: person("hana"), ann, items, link: made.at("token").text() }
 }
 
+// Returns a call that Hana hosts, with as many recording events as it may have. They start as many
+// recordings, or else start one and keep pausing and resuming it.
+fn call_of_many_takes(are_starts: Bool) -> Text {
+  media = client(media_token)
+  call: Text = media.post("/calls", :json(new_call(["hana"]).finish())).json().at("id").text()
+  events = List.filled_by(2000, i => {
+    name = (if are_starts { i } else { 0 }).zero_pad(100)
+    event = json.object().put("sequence", i + 1).put("at_ms", i).put("recording", name)
+    if are_starts or i == 0 {
+      event.put("type", "recording_started").put("room", "main").finish_raw()
+    } else {
+      event.put("type", if i % 2 == 0 { "recording_resumed" } else { "recording_paused" })
+        .finish_raw()
+    }
+  })
+
+  for batch in events.chunks(1000) {
+    _ = media.post("/calls/{call}/events", :json(json.object().put("events", copy batch).finish()))
+  }
+
+  call
+}
+
 // Adds calls until a new grant is refused. Large ones are quicker, but are refused a little sooner.
 fn Meeting.fill_memory(self) {
   (media, names) = (client(media_token), List.filled_by(500, i => i.zero_pad(100)))
@@ -81,14 +104,19 @@ fn Meeting.check_played(self, wanted: Str) {
 }
 
 fn main() {
-  var server = start([exec.Variable { name: "STET_MEMORY", value: "128M" }])
+  var server = start([exec.Variable { name: "STET_MEMORY", value: "80M" }])
   (media, meeting) = (client(media_token), hold_meeting())
   Meeting { call, hana, ann, items, link } = meeting
+  large_calls = [call_of_many_takes(true), call_of_many_takes(false)]
   timed("filling the memory", () => meeting.fill_memory())
 
   passage = `{"room":"main","from_ms":100,"to_ms":150}`
   check_status("a withdrawal", status_of(hana, "POST", "/calls/{call}/withdrawals", passage), 201)
   meeting.check_played("0-10 20-30 40-50 150-200")
+  for large in large_calls {
+    status = status_of(hana, "POST", "/calls/{large}/withdrawals", passage)
+    check_status("a withdrawal from a large call", status, 201)
+  }
 
   meeting.fill_memory()
   grant: Url = "/calls/{call}/agenda/{items[0]}/grants/ann"
