@@ -94,7 +94,19 @@ pub fn may_be_recorded(state: State, call: Str, passage: Passage) -> Bool {
 
   row = state.calls.get(call) else return false
   if passage.to > row.known_until { return true }
-  recordings_of(state, call).any(recording => recording.has_any_of(passage))
+
+  // A full server gives a request little memory, so this reads one recording at a time.
+  keys = state.events.all_with_key(it => it.any_recording, call).keys()
+  prove every start in 1..row.known_events + 1 {
+    if state.events.row((call, start))?.happening is some(:start(_, _)) { keys.has((call, start)) }
+  }
+
+  keys.any(((_, sequence)) => {
+    1 <= sequence <= row.known_events
+      and state.events.get((call, sequence)) is some(event)
+      and started_by(state, call, sequence, event) is some(recording)
+      and recording.has_any_of(passage)
+  })
 }
 
 fn movements_of(state: State, call: Str, person: Str) -> Timeline<Movement> {
@@ -123,7 +135,8 @@ fn counted_events(state: State, call: Str, subject: Subject, after: Size) -> Lis
   }
 
   // A proof doesn't know what `after` and `through` do to an index's walk, so this filters.
-  rows = walk.to_list().filter(((key, _)) => after < key.1 <= last)
+  var rows = walk.to_list()
+  rows.retain(((key, _)) => after < key.1 <= last)
   prove every (key, event) in rows {
     key.0 == call and state.events.row(key) == event and is_about(event, subject)
   }
@@ -143,7 +156,11 @@ fn counted_events(state: State, call: Str, subject: Subject, after: Size) -> Lis
     rows.map(row => row.0.1),
     rows.map(row => row.1),
   )
-  rows.map(row => row.1)
+
+  // This moves the events, where `map` would copy them, since a full server has no room for both.
+  var events = List<Event>()
+  for (_, event) in take rows { events.push(event) }
+  events
 }
 
 // A list that has each of a subject's events in a range, in order, is the one that `events_about`
