@@ -80,8 +80,11 @@ fn started_by(state: State, call: Str, sequence: Int, start: Event) -> Recording
 
 // This includes a start that's waiting for earlier events, so that a host can act before it counts.
 pub fn has_recorded(state: State, call: Str, room: Str) -> Bool {
-  events = state.events.all_with_key(it => it.any_recording, call).values()
-  events.any(event => event.happening is :start(_, recorded) and recorded == room)
+  for row in state.events.all_with_key(it => it.any_recording, call) {
+    if row.value().happening is :start(_, recorded) and recorded == room { return true }
+  }
+
+  false
 }
 
 // Whether any of the passage was recorded, or it reaches past what's known and so still may be.
