@@ -164,3 +164,20 @@ test "an ejected host isn't sent the reply to an earlier write again" {
     expect keyed.post("{call}/agenda", an_item).text_at("error") == "already_done"
   })
 }
+
+// README.md gives these steps.
+test "a call that has stalled for good can be replaced without a withdrawn passage playing" {
+  with_server(() => {
+    (stalled, hana, ann) = (new_call("hana"), person("hana"), person("ann"))
+    _ = report(stalled, "1 0 recording_started r1 main; 2 0 joined ann main; 100000 5 left bo")
+    expect report(stalled, "3 40000 left ann").text_at("error") == "out_of_order"
+
+    call = new_call("hana")
+    _ = report(call, "2 0 recording_started r1 main; 3 0 joined ann main; 4 40000 left ann")
+    expect played(ann, call) == ""
+    expect hana.post("{call}/withdrawals", a_passage).status() == 201
+    _ = report(call, "1 0 left nobody")
+    expect media().delete(stalled).status() == 204
+    expect played(ann, call) == "r1 0-20000, r1 30000-40000"
+  })
+}
