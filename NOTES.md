@@ -1,16 +1,14 @@
 # Notes
 
 ## Open questions
-- **Should a role be able to end before its grants are removed?** Today they go in one change, which
-  keeps rule 9. So on a server whose memory is full, removing or ejecting a host who made thousands
-  of grants gets 507 (README.md has the limit). Ending the role first, and removing the void grants
-  later, would mend that, but an earlier release would play those grants.
+None.
 
 ## Rules that must always hold
 1. Nobody gets a moment from a room they weren't in, unless a host granted it or it falls within a
    forgiven connection drop.
 2. Time after being ejected is never forgiven.
-3. I get every recorded moment that I attended or was granted, unless a host withdrew it.
+3. I get every recorded moment that I attended or was granted, unless a host withdrew it, or it's in
+   a closed session that I'm not a member of.
 4. A withdrawn passage doesn't play for anyone it was withdrawn from.
 5. Playlist pieces are in order, exact to the millisecond, and never overlap.
 6. A share link offers only what its maker can still play, and nothing once it has expired.
@@ -24,11 +22,17 @@
 11. A guest, or a link's holder, learns nothing of a room that the guest wasn't in or granted, apart
     from the timing in README.md's limits, or of anyone else's grants, withdrawals and links.
 12. Revoking ends all of a person's tokens at once and for good, however many they have.
-13. Once a host's ejection has been accepted, they can't grant, withdraw or put back anything in
-    that call until the media system makes them a host again.
-14. A withdrawal that's accepted covers something recorded, or reaches past what's known of the
-    call.
+13. Once a host's ejection has been accepted, they can't grant, withdraw, close or put back anything
+    in that call, or change a session, until the media system makes them a host again.
+14. A withdrawal or a new closed session that's accepted covers something recorded, or reaches past
+    what's known of the call.
 15. No new link takes its maker past 10,000 shared pieces.
+16. A closed moment plays only for members of every session that covers it, and never through a
+    link.
+17. Closing a passage never gives anyone a moment.
+18. Only a call's hosts close a passage, or change or reopen a session. While a member is a host,
+    only members can change or reopen that session.
+19. To a non-member who isn't a host, a session looks just like a withdrawal.
 
 ## Other rules
 - Playlists reach only as far as the latest event that counts, so during a call they lag behind it.
@@ -55,13 +59,23 @@
 - A host's `ejected` event ends their role when it first arrives, even if it's waiting for earlier
   ones or they're the only host. A repeat of it ends nothing, and nor does one in a refused batch or
   one that a release without this rule stored.
-- When someone stops being a host, the grants that they made end for good, and their withdrawals
-  stay. A grant belongs to the host who made it last.
+- When someone stops being a host, the grants that they made end for good, and their withdrawals,
+  sessions and memberships stay. A grant belongs to the host who made it last.
+- A host's role and grants end together or not at all, even on a full server.
 - A withdrawal is refused if no recording has started in its room, or its person isn't a
   participant, since that's probably a misspelling.
 - A link never offers more than it did when it was made, even if its maker is granted more.
 - A link that would offer nothing is refused. If its maker loses a passage and gets it back, so does
   the link.
+- A new link leaves closed moments out for good, and its refusals and piece limits go by what's
+  left. An earlier link gets them back once they're open again, and so may one whose request was
+  already under way when they were closed.
 - Revoking a person's tokens ends all their links. A token that merely expires doesn't.
 - Revoking a host's tokens undoes nothing else that they did. Grants that a thief made stay until a
   host takes them back, or the role ends.
+- Membership of a session gives nothing by itself. A member still needs attendance, a forgiven drop
+  or a grant, and a withdrawal still wins. Whoever closes a passage is a member only if they're named.
+- A session's `end` may be in the past, which opens what came after it, and is accepted even if the
+  session then covers nothing recorded.
+- A change to a session is refused for `not_a_host`, then an unknown session, then `not_a_member`,
+  and only then for what it asks. `already_ended` comes before `empty_passage`.
