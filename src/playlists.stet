@@ -5,7 +5,7 @@ import ./passages { Passage, Time, are_parts_of, covers }
 pub type Position = Int where 0 <= it <= 253_402_300_800_000
 
 // A passage that a recording holds with no pause in it, starting at `position`.
-pub data Piece { recording: Text, position: Position, passage: Passage }
+pub data Piece { recording: Text, position: Position, passage: Passage, is_closed: Bool = false }
   where position <= passage.from
 
 pub fn Piece.end_position(self) -> Position { @position + (@passage.to - @passage.from) }
@@ -92,6 +92,25 @@ pub fn Playlist.inside(self, passages: [Passage]) -> Playlist { @narrowed(passag
 // Cuts out the moments that `passages` cover.
 pub fn Playlist.outside(self, passages: [Passage]) -> Playlist { @narrowed(passages, keeps: false) }
 
+// Marks just the moments that `closed` covers. A piece is split where closed meets open, and not
+// where two closed passages meet.
+pub fn Playlist.marked(self, closed: [Passage]) -> Playlist {
+  claim every frame: Frame { plays(result.pieces, frame) == plays(@pieces, frame) }
+  claim every room: Text, time: Int {
+    shows(result.pieces, room, time) == shows(@pieces, room, time)
+  }
+
+  claim every piece in result.pieces {
+    every room: Text, time: Int {
+      if piece.passage.has(room, time) { piece.is_closed == covers(closed, room, time) }
+    }
+  }
+
+  open_pieces = @outside(closed).pieces.map(piece => Piece { ..piece, is_closed: false })
+  closed_pieces = @inside(closed).pieces.map(piece => Piece { ..piece, is_closed: true })
+  in_order(open_pieces + closed_pieces)
+}
+
 fn Playlist.narrowed(self, passages: [Passage], keeps: Bool) -> Playlist {
   claim every frame: Frame {
     plays(result.pieces, frame)
@@ -138,6 +157,7 @@ fn Piece.cut_to(self, parts: [Passage]) -> List<Piece> {
     recording: @recording,
     position: @position + (part.from - @passage.from),
     passage: part,
+    is_closed: @is_closed,
   })
 }
 

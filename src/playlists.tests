@@ -21,4 +21,22 @@ test "two recordings of a room play each moment once, but two rooms both play" {
   expect Playlist.of(takes).pieces == [takes[0], takes[2], piece("b", 50, "main", 200, 250)]
 }
 
+test "marking splits a piece where closed meets open, and not where closed passages meet" {
+  whole = Playlist.of([piece("a", 0, "main", 100, 200), piece("b", 0, "side", 100, 200)])
+  closed = [
+    Passage { room: "main", from: 150, to: 170 },
+    Passage { room: "main", from: 120, to: 150 },
+    Passage { room: "main", from: 160, to: 180 },
+  ]
+
+  expect whole.marked(closed).pieces == [
+    piece("a", 0, "main", 100, 120),
+    piece("b", 0, "side", 100, 200),
+    Piece { ..piece("a", 20, "main", 120, 180), is_closed: true },
+    piece("a", 80, "main", 180, 200),
+  ]
+
+  expect whole.marked([]).pieces == whole.pieces
+}
+
 expect Playlist.of([]).inside([]).pieces.is_empty()
