@@ -1,5 +1,7 @@
 import server/scenarios { anonymous, kill, start, stored_rows, wait }
-import ./scenes { add_item, board_meeting, media, new_call, person, share, with_server }
+import ./scenes {
+  add_item, board_meeting, close_passage, media, new_call, person, share, with_server,
+}
 
 with scenarios
 
@@ -44,6 +46,7 @@ test "removing a call ends its playlists and links, and its rows go even after a
     (call, hana, ann) = (board_meeting(), person("hana"), person("ann"))
     _ = hana.put("{add_item(hana, call, "main", 0, 10)}/grants/ann", "")
     link = share(ann, call)
+    expect close_passage(hana, call, 0, 10, []).status() == 201
     expect media().delete(call).status() == 204
     expect ann.get("{call}/playlist").status() == 404 and anonymous().get(link).status() == 404
     expect ann.get("/calls").int_at("calls.size") == 0
@@ -51,7 +54,7 @@ test "removing a call ends its playlists and links, and its rows go even after a
     kill()
     start([])
     wait(1m)
-    for name in ["participants", "events", "agenda", "grants", "links", "removals"] {
+    for name in ["participants", "events", "agenda", "grants", "sessions", "links", "removals"] {
       expect stored_rows(name).is_empty()
     }
   })

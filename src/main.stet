@@ -10,6 +10,7 @@ import server/saved_state
 import ./access
 import ./agenda
 import ./calls
+import ./closing
 import ./events
 import ./links
 import ./playback
@@ -25,6 +26,7 @@ fn add_routes(edit router: http.Router<Text>) {
   playback.add_routes(edit router)
   agenda.add_routes(edit router)
   withdrawals.add_routes(edit router)
+  closing.add_routes(edit router)
   links.add_routes(edit router)
   router.health("/healthz", () => true)
 }
@@ -38,7 +40,7 @@ pub fn main() {
     max_body: 65_536,
     cpu: 1s,  // The largest call's changes and playlists can take more than the usual 250 ms.
     staff_role: media_role,
-    logged_params: ["call", "item", "withdrawal"],  // never "token", which is a secret
+    logged_params: ["call", "item", "withdrawal", "session"],  // never "token", which is a secret
   }
 
   // Check the settings first, since opening the data may upgrade it, and that can't be undone.

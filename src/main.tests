@@ -4,7 +4,7 @@ import server/access_test { Customer }
 import server/request_search
 import server/scenarios { anonymous }
 import server/two_worlds
-import ./scenes { add_item, media, new_call, person, share, tell, with_server }
+import ./scenes { add_item, close_passage, media, new_call, person, share, tell, with_server }
 
 // One call, with its host and a guest, and a second host who is later shut out.
 fn set_up_customer(name: Str) -> Customer {
@@ -22,6 +22,7 @@ fn set_up_customer(name: Str) -> Customer {
   _ = host.put("{add_item(host, call, "{name}-room", 0, 10)}/grants/{guest.name}", "")
   withdrawal = json.object().put("room", "{name}-room").put("from_ms", 60).put("to_ms", 70)
   _ = host.post("{call}/withdrawals", withdrawal.finish())
+  _ = close_passage(host, call, 80, none, [name, spare.name], "{name}-room")
   _ = anonymous().get(share(host, call))
 
   Customer {
@@ -59,5 +60,6 @@ test "attendees can't tell what a host has put on the agenda" with scenarios {
     _ = worlds.secretly(owner: hana, outsiders: [ann], () => hana.post("{call}/agenda", item))
     _ = ann.post("{call}/links", `{"expires_in_seconds":60}`)
     _ = ann.post("{call}/withdrawals", `{"room":"main","from_ms":600,"to_ms":900}`)
+    _ = close_passage(ann, call, 600, 900, ["ann"])
   })
 }

@@ -1,7 +1,9 @@
 // Stretches of a room's time, and how to cut one by others.
 
-// A clock time, in milliseconds since 1970 UTC. The last is at the end of the year 9999.
-pub type Time = Int where 0 <= it <= 253_402_300_800_000
+pub const end_of_time = 253_402_300_800_000  // the end of the year 9999
+
+// A clock time, in milliseconds since 1970 UTC.
+pub type Time = Int where 0 <= it <= end_of_time
 
 // What happened in a room from one time up to, but not including, another.
 pub data Passage { room: Text, from: Time, to: Time } where from < to

@@ -72,6 +72,7 @@ pub State is saved_state.Stored {
       agenda,
       grants,
       withdrawals,
+      sessions,
       links,
       removals: _,
     } = after
@@ -246,6 +247,25 @@ pub State is saved_state.Stored {
       withdrawals_take_effect,
     )
     proved require kept_withdrawals_take_effect
+
+    sessions_by_hosts = sessions.all_changes(before.sessions, ((call, _), _, row) => {
+      before.is_host(call, tx.user_id) or after.is_swept(call, row)
+    })
+
+    kept_sessions_by_hosts =
+      tx.keeps_rule("only a host closes a passage, or changes a session", sessions_by_hosts)
+    proved require kept_sessions_by_hosts
+
+    sessions_take_effect = sessions.all_changes(before.sessions, ((call, _), old_row, row) => {
+      session = row else return true
+      old_row is not none or history.may_close_anything(before, call, session)
+    })
+
+    kept_sessions_take_effect = tx.keeps_rule(
+      "a new session covers something recorded, or reaches past what's known",
+      sessions_take_effect,
+    )
+    proved require kept_sessions_take_effect
 
     links_by_makers = links.all_changes(before.links, ((call, maker, _), _, link) => {
       link is none or (maker == tx.user_id and calls.has(call) and participants.has((call, maker)))

@@ -89,3 +89,49 @@ pub fn add_item(host: TestClient, call: Str, room: Str, from: Int, to: Int) -> T
 pub fn share(maker: TestClient, call: Str) -> Text {
   "/shared/" + maker.post("{call}/links", `{"expires_in_seconds":3600}`).text_at("token")
 }
+
+pub fn close_passage(
+  host: TestClient,
+  call: Str,
+  from: Int,
+  to: Int?,
+  members: [Text],
+  room: Str = "main",
+) -> Reply {
+  body = json.object()
+    .put("title", "{host.name}'s session")
+    .put("room", room)
+    .put("from_ms", from)
+    .put("members", copy members)
+  host.post(
+    "{call}/closed-sessions",
+    (if to is some(end) { body.put("to_ms", end) } else { body }).finish(),
+  )
+}
+
+// The paths of a call, of its closed session, and of a link to all that Ann had before that.
+pub data ClosedMeeting { call: Text, session: Text, earlier_link: Text }
+
+// Hana and Hal host. Hana closes 100,000 to 200,000, with the members Hana, Ann and Bo.
+pub fn closed_meeting() -> ClosedMeeting {
+  created = media().post("/calls", `{"title":"Board","hosts":["hana","hal"]}`)
+  call = "/calls/{created.text_at("id")}"
+  tell(call, [
+    "0 recording_started r1 main",
+    "0 joined hana main",
+    "0 joined hal main",
+    "0 joined ann main",
+    "0 joined gil main",
+    "110000 left gil",
+    "120000 dropped ann",
+    "130000 joined ann main",
+    "150000 recording_paused r1",
+    "160000 recording_resumed r1",
+    "250000 joined bo main",
+    "300000 recording_stopped r1",
+  ])
+
+  earlier_link = share(person("ann"), call)
+  closed = close_passage(person("hana"), call, 100_000, 200_000, ["hana", "ann", "bo"])
+  ClosedMeeting { call, session: "{call}/closed-sessions/{closed.text_at("id")}", earlier_link }
+}

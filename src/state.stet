@@ -9,6 +9,7 @@ import ./history
 import ./inputs { Title }
 import ./passages { Passage, Time }
 import ./recordings { Control }
+import ./sessions { Session }
 import ./sharing { Link }
 
 // The role that the media system signs in with. People have role 0.
@@ -133,6 +134,8 @@ pub type State {
   pub grants: store.Table<(Text, Text, Text), Grant, store.InMemory, GrantIndexes> = store.Table(),
   // By call and id.
   pub withdrawals: store.Table<(Text, Text), Withdrawal> = store.Table(),
+  // By call and id.
+  pub sessions: store.Table<(Text, Text), Session> = store.Table(),
   // By call, maker and id.
   pub links: store.Table<(Text, Text, Text), Link, store.InMemory, LinkIndexes> = store.Table(),
   // By call.
@@ -236,6 +239,7 @@ pub fn State.sweep(edit self, call: Str, limit: Int) -> Int {
     + @agenda.remove_range(:under(call), limit).size
     + @grants.remove_range(:under(call), limit).size
     + @withdrawals.remove_range(:under(call), limit).size
+    + @sessions.remove_range(:under(call), limit).size
     + @links.remove_range(:under(call), limit).size
 }
 

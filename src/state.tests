@@ -197,6 +197,16 @@ test "nobody withdraws what's known not to have been recorded" {
   expect who_may(state => withdraw_until(edit state, 10)) == ""
 }
 
+fn session_until(to: Time?, members: [Text] = []) -> Session {
+  Session { title: "Pay", room: "main", from: 0, to, members }
+}
+
+test "only a host closes a passage, and not one that's known not to have been recorded" {
+  expect who_may(state => state.sessions.put(("call", "new"), session_until(11))) == "host"
+  expect who_may(state => state.sessions.put(("call", "new"), session_until(none))) == "host"
+  expect who_may(state => state.sessions.put(("call", "new"), session_until(10))) == ""
+}
+
 test "only a participant makes a link, in their own name and for at most 30 days" {
   expect who_may(state => state.links.put(("call", "ann", "new"), link_for(720h, "new"))) == "ann"
   expect who_may(state => state.links.put(("call", "ann", "new"), link_for(720h + 1ms, "new")))

@@ -1,0 +1,91 @@
+// The routes by which hosts close a passage to all but its members.
+import error
+import json { Json }
+import server/http { Created, Reply, Request, Response, SignedIn }
+import server/verbs { Verbs }
+import ./access
+import ./history
+import ./inputs { Name, Title }
+import ./passages { Time }
+import ./sessions { Session }
+import ./state { database }
+
+const max_sessions = 100
+const max_members = 200
+
+pub fn add_routes(edit router: http.Router<Text>) {
+  router.read("GET /calls/:call/closed-sessions", list)
+  router.write("POST /calls/:call/closed-sessions", close)
+}
+
+data SessionReply is Json {
+  id: Text,
+  title: Text,
+  room: Text,
+  from_ms: Int,
+  to_ms: Int?,
+  members: List<Text>,
+}
+
+data Sessions is Json { sessions: List<SessionReply> }
+
+fn describe(id: Str, session: Session) -> SessionReply {
+  Session { title, room, from, to, members } = session
+  SessionReply { id, title, room, from_ms: from, to_ms: to, members }
+}
+
+fn list(caller: SignedIn<Text>, request: Request, call: Str) -> Sessions {
+  database.read(request, state => {
+    host = access.host(state, call, caller.id)
+    rows = state.sessions.all().under(host.call)
+
+    // The ids are in the order that they were made, and the sort is stable.
+    var found = rows.map(row => row.read(session => describe(row.key().1, session)))
+    found.sort_by(session => session.from_ms)
+    Sessions { sessions: found }
+  })
+}
+
+data NewSession is Json {
+  title: Title,
+  room: Name,
+  from_ms: Time,
+  to_ms: Time? = none,
+  members: List<Name>,
+}
+
+fn close(caller: SignedIn<Text>, request: Request, call: Str, new: NewSession) -> Response {
+  if new.to_ms is some(to) { _ = inputs.passage(new.room, new.from_ms, to) }
+  var members: List<Text> = new.members.map(name => name)
+  members.sort()
+  members.dedup()
+  session = Session { title: new.title, room: new.room, from: new.from_ms, to: new.to_ms, members }
+
+  database.write(request, caller, (state, tx) => {
+    host = access.host(state, call, tx.user_id)
+    for member in session.members { _ = access.participant(state, host.call, member) }
+    if not history.has_recorded(state, host.call, session.room) {
+      fail error.conflict("no recording has started in that room", code: "room_not_recorded")
+    }
+
+    if state.sessions.count_under(host.call) >= max_sessions {
+      fail error.conflict("the call has too many closed sessions", code: "too_many")
+    }
+
+    check_size(session)
+    if not history.may_close_anything(state, host.call, session) {
+      fail error.conflict("nothing was recorded in that room then", code: "nothing_recorded")
+    }
+
+    tx.allow_when_full()
+    id = tx.new_id()
+    state.sessions.insert((host.call, id), session)
+    Created(describe(id, session)).respond()
+  })
+}
+
+fn check_size(session: Session) {
+  if session.members.size > max_members {
+    fail error.conflict("the session has too many members", code: "too_many")
+  }
+}

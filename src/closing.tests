@@ -1,0 +1,77 @@
+import server/scenarios
+import ./scenes {
+  board_meeting, close_passage, closed_meeting, media, new_call, person, tell, with_server,
+}
+
+with scenarios
+
+// A reply's status and its error's code, as in "409 too_many".
+fn refusal(reply: scenarios.Reply) -> Text { "{reply.status()} {reply.text_at("error")}" }
+
+test "closing replies with the session, whose members are sorted and have no repeats" {
+  with_server(() => {
+    (path, hana) = ("{board_meeting()}/closed-sessions", person("hana"))
+    fields = `"title":"Pay","room":"main","from_ms":5,"to_ms":9,"members":`
+    closed = hana.post(path, "\{{fields}[\"hana\",\"ann\",\"hana\",\"bo\"]}")
+    expect closed.status() == 201
+    expect closed.body == "\{\"id\":\"{closed.text_at("id")}\",{fields}[\"ann\",\"bo\",\"hana\"]}"
+    expect hana.get(path).json_at("sessions") == "[{closed.body}]"
+
+    unended = hana.post(path, `{"title":"Pay","room":"main","from_ms":5,"members":[]}`)
+    expect unended.status() == 201 and not unended.contains("to_ms")
+    expect hana.post(path, `{"title":"Pay","room":"main","from_ms":5}`).status() == 400
+  })
+}
+
+test "sessions are listed by their start, and oldest first on a tie" {
+  with_server(() => {
+    (call, hana) = (board_meeting(), person("hana"))
+    made = [300, 100, 300, 200, 100].map(from => close_passage(hana, call, from, 900, []).body)
+    expect hana.get("{call}/closed-sessions").json_at("sessions")
+      == "[{[1, 4, 3, 0, 2].map(i => made[i]).join(",")}]"
+  })
+}
+
+test "closing has a withdrawal's refusals" {
+  with_server(() => {
+    (call, hana) = (closed_meeting().call, person("hana"))
+    expect refusal(close_passage(hana, call, 150_000, 160_000, [])) == "409 nothing_recorded"
+    expect refusal(close_passage(hana, call, 0, 10_000, [], "mian")) == "409 room_not_recorded"
+    expect close_passage(hana, call, 0, 10_000, ["ann", "zed"]).status() == 404
+    expect refusal(close_passage(hana, call, 10_000, each(0, 10_000), [])) == "400 empty_passage"
+    expect refusal(close_passage(person("ann"), call, 0, 10_000, [])) == "403 not_a_host"
+    expect close_passage(person("zed"), call, 0, 10_000, []).status() == 404
+    expect hana.get("{call}/closed-sessions").int_at("sessions.size") == 1
+  })
+}
+
+test "a session may reach past what's known, as one with no end always does" {
+  with_server(() => {
+    (call, hana) = (board_meeting(), person("hana"))
+    expect refusal(close_passage(hana, call, 800, 1000, [], "side")) == "409 nothing_recorded"
+    expect close_passage(hana, call, 800, 1001, [], "side").status() == 201
+    expect close_passage(hana, call, each(800, 253_402_300_800_000), none, [], "side").status()
+      == 201
+    expect refusal(close_passage(hana, call, 0, none, [], "hall")) == "409 room_not_recorded"
+  })
+}
+
+// Returns a call that Hana hosts, and its 201 guests.
+fn crowded_call() -> (Text, List<Text>) {
+  (call, guests) = (new_call("hana"), List.filled_by(201, i => "guest{i}"))
+  joins = guests.map(guest => "0 joined {guest} main")
+  tell(call, joins + ["0 recording_started a main"])
+  (call, guests)
+}
+
+test "a call has up to 100 sessions, of up to 200 members" {
+  with_server(() => {
+    ((call, guests), hana) = (crowded_call(), person("hana"))
+    expect refusal(close_passage(hana, call, 0, 1, guests)) == "409 too_many"
+    expect close_passage(hana, call, 0, 1, guests[..200] + guests[..200]).int_at("members.size")
+      == 200
+    for _ in 1..100 { expect close_passage(hana, call, 0, 1, []).status() == 201 }
+    expect refusal(close_passage(hana, call, 0, 1, [])) == "409 too_many"
+    expect close_passage(hana, board_meeting(), 0, 1, []).status() == 201
+  })
+}
