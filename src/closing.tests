@@ -1,6 +1,7 @@
-import server/scenarios
+import server/scenarios { power_loss, start }
 import ./scenes {
-  board_meeting, close_passage, closed_meeting, media, new_call, person, tell, with_server,
+  add_item, times_of, with_session, without_session, report, board_meeting, close_passage,
+  closed_meeting, media, new_call, person, tell, with_server,
 }
 
 with scenarios
@@ -73,5 +74,75 @@ test "a call has up to 100 sessions, of up to 200 members" {
     for _ in 1..100 { expect close_passage(hana, call, 0, 1, []).status() == 201 }
     expect refusal(close_passage(hana, call, 0, 1, [])) == "409 too_many"
     expect close_passage(hana, board_meeting(), 0, 1, []).status() == 201
+  })
+}
+
+test "a closed moment plays only for members who attended it, even after a restart" {
+  with_server(() => {
+    call = closed_meeting().call
+    if each(false, true) {
+      power_loss()
+      start([])
+    }
+
+    expect times_of("ann", call) == with_session and times_of("hana", call) == with_session
+    expect times_of("hal", call) == without_session
+    expect times_of("gil", call) == "0-100000" and times_of("bo", call) == "250000-300000"
+
+    playlist = person("ann").get("{call}/playlist")
+    expect playlist.json_at("pieces.0")
+      == `{"recording":"r1","start_ms":0,"end_ms":100000,"room":"main","from_ms":0,"to_ms":100000}`
+    expect playlist.json_at("pieces.2")
+      == `{"recording":"r1","start_ms":150000,"end_ms":190000,"room":"main","from_ms":160000,"to_ms":200000,"closed":true}`
+    expect media().get("{call}/participants/ann/playlist").body == playlist.body
+  })
+}
+
+test "a grant gives a closed moment only to a member, and a withdrawal still wins" {
+  with_server(() => {
+    (call, hana) = (closed_meeting().call, person("hana"))
+    item = add_item(hana, call, "main", 0, 300_000)
+    for name in ["bo", "gil"] { _ = hana.put("{item}/grants/{name}", "") }
+    expect times_of("bo", call) == with_session and times_of("gil", call) == without_session
+
+    _ = hana.post(
+      "{call}/withdrawals",
+      `{"room":"main","from_ms":100000,"to_ms":120000,"person":"bo"}`,
+    )
+    expect times_of("bo", call) == with_session.replace("100000-150000", "120000-150000")
+  })
+}
+
+test "where sessions overlap, a person must be a member of each" {
+  with_server(() => {
+    call = closed_meeting().call
+    _ = close_passage(person("hal"), call, 180_000, 220_000, ["hana", "hal"])
+    before = "0-100000, 100000-150000 closed"
+    expect times_of("hana", call) == "{before}, 160000-220000 closed, 220000-300000"
+    expect times_of("ann", call) == "{before}, 160000-180000 closed, 220000-300000"
+    expect times_of("hal", call) == "0-100000, 200000-220000 closed, 220000-300000"
+  })
+}
+
+test "a session with no end covers what's still to come, in its own room and call" {
+  with_server(() => {
+    (call, other, hana) = (board_meeting(), board_meeting(), person("hana"))
+    _ = close_passage(hana, call, 400, none, ["hana"])
+    _ = close_passage(hana, call, 253_402_300_800_000, none, [])
+    _ = report(call, "9 2000 recording_started c main; 10 2000 joined ann main; 11 3000 left ann")
+    expect times_of("hana", call) == "0-400, 400-1000 closed, 2000-3000 closed"
+    expect times_of("ann", call) == "200-400" and times_of("bo", call) == "300-800"
+    expect times_of("ann", other) == "200-500"
+  })
+}
+
+test "whatever fails, an acknowledged session holds and a retry doesn't save it twice" {
+  with_server(() => {
+    call = board_meeting()
+    hana = person("hana").with_header("idempotency-key", "once")
+    reply = simulate(() => close_passage(hana, call, 400, none, []))
+    if reply.end is :status(201) { expect times_of("ann", call) == "200-400" }
+    expect close_passage(hana, call, 400, none, []).status() == 201
+    expect hana.get("{call}/closed-sessions").int_at("sessions.size") == 1
   })
 }

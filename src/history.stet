@@ -3,7 +3,7 @@
 import ./access { Participant }
 import ./attendance { Movement }
 import ./entitlements { Entitlement }
-import ./passages { Passage, covers }
+import ./passages { Passage, covers, end_of_time }
 import ./playlists { Frame, Playlist, plays, shows }
 import ./recordings { Recording }
 import ./rights {
@@ -23,14 +23,23 @@ pub fn playlist_of(state: State, viewer: Participant) -> Playlist {
     if plays(result.pieces, frame) { rights.is_on_tape(state, viewer.call, frame) }
   }
 
+  claim every piece in result.pieces {
+    every room: Text, time: Int {
+      if piece.passage.has(room, time) {
+        piece.is_closed == rights.is_closed(state, viewer.call, room, time)
+      }
+    }
+  }
+
+  // To anyone but its members, a session is just a withdrawal.
   entitlement = Entitlement {
     movements: movements_of(state, viewer.call, viewer.person),
     forgiven_drop_ms: state.call(viewer.call).forgiven_drop_ms,
     granted: granted_to(state, viewer),
-    withdrawn: withdrawn_from(state, viewer),
+    withdrawn: withdrawn_from(state, viewer) + closed_to(state, viewer),
   }
 
-  entitlement.playlist(recordings_of(state, viewer.call))
+  entitlement.playlist(recordings_of(state, viewer.call)).marked(closed_in(state, viewer.call))
 }
 
 // Returns a call's recordings, in the order that they started.
@@ -264,4 +273,31 @@ fn withdrawn_from(state: State, viewer: Participant) -> List<Passage> {
   }
 
   withdrawals_for(state, viewer).map(((_, withdrawal)) => withdrawal.passage)
+}
+
+fn closed_in(state: State, call: Str) -> List<Passage> {
+  claim every room: Text, time: Int {
+    covers(result, room, time) == (rights.is_closed(state, call, room, time) and time < end_of_time)
+  }
+
+  passages_of_sessions(state, call, without: none)
+}
+
+fn closed_to(state: State, viewer: Participant) -> List<Passage> {
+  claim every room: Text, time: Int {
+    covers(result, room, time)
+      == (rights.is_shut_out(state, viewer.call, viewer.person, room, time) and time < end_of_time)
+  }
+
+  passages_of_sessions(state, viewer.call, without: viewer.person)
+}
+
+// Leaves out the sessions that have `without` as a member.
+fn passages_of_sessions(state: State, call: Str, without: Text?) -> List<Passage> {
+  // A call's lists of members can take megabytes, so this doesn't copy them.
+  state.sessions.all().under(call).keys().filter_map(key => {
+    try state.sessions.read(key, session => {
+      if without is some(person) and session.members.has(person) { none } else { session.passage() }
+    })
+  })
 }

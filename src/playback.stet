@@ -22,6 +22,7 @@ data PieceReply {
   room: Text,
   from_ms: Int,
   to_ms: Int,
+  closed: Bool?,  // It's left out unless it's true.
 }
 
 data PlaylistReply is Json { pieces: List<PieceReply> }
@@ -35,6 +36,7 @@ pub fn respond_with(playlist: Playlist) -> Response {
     room: piece.passage.room,
     from_ms: piece.passage.from,
     to_ms: piece.passage.to,
+    closed: if piece.is_closed { true } else { none },
   })
 
   http.json_of(200, PlaylistReply { pieces }).header("cache-control", "no-store")

@@ -116,8 +116,24 @@ pub spec fn is_withdrawn(state: State, call: Text, person: Text, room: Text, tim
   }
 }
 
+pub spec fn is_closed(state: State, call: Text, room: Text, time: Int) -> Bool {
+  any id: Text {
+    state.sessions.row((call, id)) is some(session) and session.has(room, time)
+  }
+}
+
+// One of the sessions that cover the moment doesn't have them as a member.
+pub spec fn is_shut_out(state: State, call: Text, person: Text, room: Text, time: Int) -> Bool {
+  any id: Text {
+    state.sessions.row((call, id)) is some(session)
+      and session.has(room, time)
+      and not session.members.has(person)
+  }
+}
+
 pub spec fn may_play(state: State, call: Text, person: Text, room: Text, time: Int) -> Bool {
   is_recorded(state, call, room, time)
     and not is_withdrawn(state, call, person, room, time)
+    and not is_shut_out(state, call, person, room, time)
     and (attended(state, call, person, room, time) or is_granted(state, call, person, room, time))
 }

@@ -1,5 +1,5 @@
 // Helpers for the tests that run the real server on a simulated network, disk and clock.
-import json
+import json { Json }
 import server/scenarios { Reply, TestClient, as_user }
 import ./main
 
@@ -135,3 +135,23 @@ pub fn closed_meeting() -> ClosedMeeting {
   closed = close_passage(person("hana"), call, 100_000, 200_000, ["hana", "ann", "bo"])
   ClosedMeeting { call, session: "{call}/closed-sessions/{closed.text_at("id")}", earlier_link }
 }
+
+data TimedPiece { from_ms: Int, to_ms: Int, closed: Bool? }
+data TimedPieces is Json { pieces: List<TimedPiece> }
+
+// A playlist's clock times, as in "0-40, 40-90 closed".
+pub fn times_in(reply: Reply) -> Text {
+  expect reply.status() == 200
+  json.decode<TimedPieces>(reply.body).pieces
+    .map(piece => {
+      expect piece.closed != false
+      "{piece.from_ms}-{piece.to_ms}" + if piece.closed is none { "" } else { " closed" }
+    })
+    .join(", ")
+}
+
+pub fn times_of(name: Str, call: Str) -> Text { times_in(person(name).get("{call}/playlist")) }
+
+// What those who attended all of a `closed_meeting` get.
+pub const with_session = "0-100000, 100000-150000 closed, 160000-200000 closed, 200000-300000"
+pub const without_session = "0-100000, 200000-300000"
