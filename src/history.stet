@@ -42,6 +42,20 @@ pub fn playlist_of(state: State, viewer: Participant) -> Playlist {
   entitlement.playlist(recordings_of(state, viewer.call)).marked(closed_in(state, viewer.call))
 }
 
+// Returns what someone's links may offer now. That has no closed moment, even if they're a member.
+pub fn shareable_by(state: State, maker: Participant) -> Playlist {
+  claim every room: Text, time: Int {
+    shows(result.pieces, room, time)
+      == rights.may_share(state, maker.call, maker.person, room, time)
+  }
+
+  claim every frame: Frame {
+    if plays(result.pieces, frame) { rights.is_on_tape(state, maker.call, frame) }
+  }
+
+  playlist_of(state, maker).open_part()
+}
+
 // Returns a call's recordings, in the order that they started.
 pub fn recordings_of(state: State, call: Str) -> List<Recording> {
   claim every recording: Recording {

@@ -84,20 +84,20 @@ fn passages_to_share(state: State, maker: access.Participant, only: Excerpt?) ->
   claim if succeeds {
     every room: Text, time: Int {
       covers(result, room, time)
-        == (rights.may_play(state, maker.call, maker.person, room, time)
+        == (rights.may_share(state, maker.call, maker.person, room, time)
           and if only is some(excerpt) {
             excerpt.room == room and excerpt.from_ms <= time < excerpt.to_ms
           })
     }
   }
 
-  var playlist = history.playlist_of(state, maker)
+  var playlist = history.shareable_by(state, maker)
   if only is some(excerpt) {
     playlist = playlist.inside([inputs.passage(excerpt.room, excerpt.from_ms, excerpt.to_ms)])
   }
 
   if playlist.pieces.is_empty() {
-    fail error.conflict("you can't play any of that", code: "nothing_to_share")
+    fail error.conflict("you can't share any of that", code: "nothing_to_share")
   }
 
   if playlist.pieces.size > max_shared_pieces {
@@ -128,7 +128,7 @@ fn open(_: Anyone, request: Request, token: Str) -> Response {
 }
 
 fn offer_of(state: State, token_hash: Str, now: Moment) -> Playlist {
-  // It's just the shared part of what the link's own maker may play now, in the link's own call.
+  // It's just the shared part of what the link's own maker may share now, in the link's own call.
   claim if succeeds {
     any key: (Text, Text, Text) {
       state.links.row(key) is some(link)
@@ -137,7 +137,7 @@ fn offer_of(state: State, token_hash: Str, now: Moment) -> Playlist {
         and (every room: Text, time: Int {
           shows(result.pieces, room, time)
             == (covers(link.shared, room, time)
-              and rights.may_play(state, key.0, key.1, room, time))
+              and rights.may_share(state, key.0, key.1, room, time))
         })
         and every frame: Frame {
           if plays(result.pieces, frame) { rights.is_on_tape(state, key.0, frame) }
@@ -157,7 +157,7 @@ fn offer_of(state: State, token_hash: Str, now: Moment) -> Playlist {
   }
 
   ((call, maker, _), link) = error.found(state.links.find(it => it.token_hash, token_hash))
-  makers = history.playlist_of(state, access.participant(state, call, maker))
+  makers = history.shareable_by(state, access.participant(state, call, maker))
   error.found(link.offer(makers, now))
 }
 

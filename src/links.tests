@@ -1,7 +1,8 @@
 import tasks
 import server/scenarios { anonymous, kill, start, wait }
 import ./scenes {
-  add_item, board_meeting, media, new_call, person, pieces_in, report, share, with_server,
+  close_passage, closed_meeting, times_in, without_session, add_item, board_meeting, media,
+  new_call, person, pieces_in, report, share, with_server,
 }
 
 with scenarios
@@ -146,5 +147,28 @@ test "a link that's being made as its maker's token is revoked doesn't survive" 
     }))
 
     expect person("ann").get(path).int_at("links.size") == 0
+  })
+}
+
+test "no link offers a closed moment, not even a member's or an earlier one" {
+  with_server(() => {
+    (meeting, ann) = (closed_meeting(), person("ann"))
+    for link in [meeting.earlier_link, share(ann, meeting.call)] {
+      expect times_in(anonymous().get(link)) == without_session
+    }
+
+    body = `{"expires_in_seconds":60,"only":{"room":"main","from_ms":120000,"to_ms":140000}}`
+    refused = ann.post("{meeting.call}/links", body)
+    expect refused.status() == 409 and refused.text_at("error") == "nothing_to_share"
+  })
+}
+
+test "a new link's limit on pieces goes by what's left once closed moments are out" {
+  with_server(() => {
+    (call, ann) = (call_of_many_visits(), person("ann"))
+    _ = report(call, "2002 2000 joined ann main; 2003 2001 left ann")
+    expect ann.post("{call}/links", for_an_hour).text_at("error") == "too_many"
+    _ = close_passage(person("hana"), call, 0, 1, ["ann"])
+    expect anonymous().get(share(ann, call)).int_at("pieces.size") == 1000
   })
 }

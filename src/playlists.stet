@@ -111,6 +111,14 @@ pub fn Playlist.marked(self, closed: [Passage]) -> Playlist {
   in_order(open_pieces + closed_pieces)
 }
 
+pub fn Playlist.open_part(self) -> Playlist {
+  claim every piece: Piece {
+    result.pieces.has(piece) == (@pieces.has(piece) and not piece.is_closed)
+  }
+
+  in_order(@pieces.filter(piece => not piece.is_closed))
+}
+
 fn Playlist.narrowed(self, passages: [Passage], keeps: Bool) -> Playlist {
   claim every frame: Frame {
     plays(result.pieces, frame)

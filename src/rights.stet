@@ -137,3 +137,7 @@ pub spec fn may_play(state: State, call: Text, person: Text, room: Text, time: I
     and not is_shut_out(state, call, person, room, time)
     and (attended(state, call, person, room, time) or is_granted(state, call, person, room, time))
 }
+
+pub spec fn may_share(state: State, call: Text, person: Text, room: Text, time: Int) -> Bool {
+  may_play(state, call, person, room, time) and not is_closed(state, call, room, time)
+}

@@ -7,7 +7,7 @@ pub data Link { token_hash: Text, expires: Moment, shared: List<Passage> }
 
 pub fn Link.is_live(self, now: Moment) -> Bool { now < @expires }
 
-// `makers` is the playlist that the link's maker has now. Returns none if the link has expired.
+// `makers` is all that the link's maker may share now. Returns none if the link has expired.
 pub fn Link.offer(self, makers: Playlist, now: Moment) -> Playlist? {
   claim (result is none) == (now >= @expires)
   claim if result is some(offered) {
