@@ -5,6 +5,7 @@ import server/auth
 import server/config
 import server/http
 import server/saved_state { Tx }
+import ./sessions { Session }
 import ./state { State, database, media_role }
 
 pub fn sign_in(media_tokens: config.Tokens, request: http.SignInRequest) -> auth.SignIn<Text> {
@@ -45,4 +46,15 @@ pub fn host(state: State, call: Str, person: Str) -> Host {
   }
 
   Host { call, person }
+}
+
+// While any of a session's members is a host, the other hosts can't change or reopen it.
+pub fn session_to_change(state: State, by: Host, id: Str) -> Session {
+  session = error.found(state.sessions.get((by.call, id)))
+  if not session.members.has(by.person)
+      and session.members.any(member => state.is_host(by.call, member)) {
+    fail error.forbidden("only a host who is a member may do this", code: "not_a_member")
+  }
+
+  session
 }

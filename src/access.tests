@@ -3,7 +3,8 @@
 // fills the built program's memory.
 import server/scenarios { Reply, anonymous, main_host }
 import ./scenes {
-  add_item, board_meeting, media, person, pieces_in, played, report, share, with_server,
+  add_item, board_meeting, close_passage, media, person, pieces_in, played, report, share,
+  with_server,
 }
 
 with scenarios
@@ -41,5 +42,22 @@ test "every way of ending access works on a full disk" {
     } else {
       expect anonymous().get(link).status() == 404
     }
+  })
+}
+
+test "closing a passage and removing a member work on a full disk" {
+  with_server(() => {
+    (call, hana, ann) = (board_meeting(), person("hana"), person("ann"))
+    (item, link) = (add_item(hana, call, "main", 0, 10), share(ann, call))
+    main_host().edit_disk(disk => disk.free_bytes = 0)
+    expect hana.put("{item}/grants/bo", "").status() == 507
+
+    closed = close_passage(hana, call, 0, 300, ["ann"])
+    expect closed.status() == 201
+    expect played(hana, call) == "a 300-1000" and pieces_in(anonymous().get(link)) == "a 300-500"
+    expect played(ann, call) == "a 200-300, a 300-500"
+
+    expect hana.delete("{call}/closed-sessions/{closed.text_at("id")}/members/ann").status() == 204
+    expect played(ann, call) == "a 300-500"
   })
 }

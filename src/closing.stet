@@ -1,4 +1,4 @@
-// The routes by which hosts close a passage to all but its members.
+// The routes by which hosts close a passage to all but its members, and change or reopen it.
 import error
 import json { Json }
 import server/http { Created, Reply, Request, Response, SignedIn }
@@ -16,6 +16,10 @@ const max_members = 200
 pub fn add_routes(edit router: http.Router<Text>) {
   router.read("GET /calls/:call/closed-sessions", list)
   router.write("POST /calls/:call/closed-sessions", close)
+  router.write("DELETE /calls/:call/closed-sessions/:session", reopen)
+  router.write("POST /calls/:call/closed-sessions/:session/end", end)
+  router.write("PUT /calls/:call/closed-sessions/:session/members/:person", add_member)
+  router.write("DELETE /calls/:call/closed-sessions/:session/members/:person", remove_member)
 }
 
 data SessionReply is Json {
@@ -88,4 +92,72 @@ fn check_size(session: Session) {
   if session.members.size > max_members {
     fail error.conflict("the session has too many members", code: "too_many")
   }
+}
+
+fn reopen(caller: SignedIn<Text>, request: Request, call: Str, session: Str) -> Response {
+  database.write(request, caller, (state, tx) => {
+    host = access.host(state, call, tx.user_id)
+    _ = access.session_to_change(state, host, session)
+    state.sessions.remove((host.call, session))
+    http.empty(204)
+  })
+}
+
+data Ending is Json { to_ms: Time }
+
+fn end(
+  caller: SignedIn<Text>,
+  request: Request,
+  call: Str,
+  session: Str,
+  ending: Ending,
+) -> Response {
+  database.write(request, caller, (state, tx) => {
+    host = access.host(state, call, tx.user_id)
+    var row = access.session_to_change(state, host, session)
+    if row.to is not none {
+      fail error.conflict("the session has already ended", code: "already_ended")
+    }
+
+    row.to = inputs.passage(row.room, row.from, ending.to_ms).to
+    state.sessions.put((host.call, session), row)
+    http.json_of(200, describe(session, row))
+  })
+}
+
+fn add_member(
+  caller: SignedIn<Text>,
+  request: Request,
+  call: Str,
+  session: Str,
+  person: Name,
+) -> Response {
+  database.write(request, caller, (state, tx) => {
+    host = access.host(state, call, tx.user_id)
+    var row = access.session_to_change(state, host, session)
+    member = access.participant(state, host.call, person)
+    row.members.push_unique(member.person)
+    row.members.sort()
+    check_size(row)
+    state.sessions.put((host.call, session), row)
+    http.empty(204)
+  })
+}
+
+fn remove_member(
+  caller: SignedIn<Text>,
+  request: Request,
+  call: Str,
+  session: Str,
+  person: Name,
+) -> Response {
+  database.write(request, caller, (state, tx) => {
+    host = access.host(state, call, tx.user_id)
+    var row = access.session_to_change(state, host, session)
+    if not row.members.has(person) { fail error.not_found() }
+    row.members.retain(member => member != person)
+    tx.allow_when_full()
+    state.sessions.put((host.call, session), row)
+    http.empty(204)
+  })
 }

@@ -1,7 +1,8 @@
-import server/scenarios { power_loss, start }
+import tasks
+import server/scenarios { anonymous, power_loss, start }
 import ./scenes {
-  add_item, times_of, with_session, without_session, report, board_meeting, close_passage,
-  closed_meeting, media, new_call, person, tell, with_server,
+  ClosedMeeting, share, times_in, add_item, times_of, with_session, without_session, report,
+  board_meeting, close_passage, closed_meeting, media, new_call, person, tell, with_server,
 }
 
 with scenarios
@@ -144,5 +145,102 @@ test "whatever fails, an acknowledged session holds and a retry doesn't save it 
     if reply.end is :status(201) { expect times_of("ann", call) == "200-400" }
     expect close_passage(hana, call, 400, none, []).status() == 201
     expect hana.get("{call}/closed-sessions").int_at("sessions.size") == 1
+  })
+}
+
+test "members are added and removed" {
+  with_server(() => {
+    (ClosedMeeting { call, session, .. }, hana) = (closed_meeting(), person("hana"))
+    expect hana.delete("{session}/members/ann").status() == 204
+    expect times_of("ann", call) == without_session
+    expect hana.delete("{session}/members/ann").status() == 404
+
+    for _ in 0..2 { expect hana.put("{session}/members/gil", "").status() == 204 }
+    expect times_of("gil", call) == "0-100000, 100000-110000 closed"
+    expect hana.put("{session}/members/zed", "").status() == 404
+    expect hana.put("{call}/closed-sessions/unknown/members/gil", "").status() == 404
+    expect hana.get("{call}/closed-sessions").json_at("sessions.0.members") == `["bo","gil","hana"]`
+  })
+}
+
+test "members who are added at the same time don't share a session's last place" {
+  with_server(() => {
+    ((call, guests), hana) = (crowded_call(), person("hana"))
+    path = "{call}/closed-sessions/{close_passage(hana, call, 0, 1, guests[..199]).text_at("id")}"
+    statuses = tasks.map_index(2, i => hana.put("{path}/members/{guests[199 + i]}", "").status())
+    expect statuses.sorted() == [204, 409]
+    expect refusal(hana.put("{path}/members/hana", "")) == "409 too_many"
+    expect hana.put("{path}/members/{guests[0]}", "").status() == 204
+  })
+}
+
+test "reopening gives a passage back to an earlier link, and not to one that was made meanwhile" {
+  with_server(() => {
+    ClosedMeeting { call, session, earlier_link } = closed_meeting()
+    later_link = share(person("ann"), call)
+    expect person("hana").delete(session).status() == 204
+    expect times_of("ann", call) == "0-150000, 160000-300000"
+    expect times_in(anonymous().get(earlier_link)) == "0-150000, 160000-300000"
+    expect times_in(anonymous().get(later_link)) == without_session
+    expect person("hana").delete(session).status() == 404
+  })
+}
+
+test "other hosts can't change a session until none of its members is a host" {
+  with_server(() => {
+    (ClosedMeeting { call, session, .. }, hal, ann) =
+      (closed_meeting(), person("hal"), person("ann"))
+    expect hal.get("{call}/closed-sessions").int_at("sessions.size") == 1
+    expect refusal(hal.put("{session}/members/hal", "")) == "403 not_a_member"
+    expect refusal(hal.delete("{session}/members/hana")) == "403 not_a_member"
+    expect refusal(hal.post("{session}/end", `{"to_ms":100001}`)) == "403 not_a_member"
+    expect refusal(hal.delete(session)) == "403 not_a_member"
+    expect refusal(ann.get("{call}/closed-sessions")) == "403 not_a_host"
+    expect refusal(ann.delete(session)) == "403 not_a_host"
+
+    names = ["hana", "hal", "ann", "gil", "bo"]
+    before = names.map(name => times_of(name, call))
+    expect report(call, "13 310000 ejected hana").status() == 200
+    expect names.map(name => times_of(name, call)) == before
+    expect refusal(person("hana").delete(session)) == "403 not_a_host"
+
+    // It goes by who is a host now.
+    _ = media().put("{call}/hosts/bo", "")
+    expect refusal(hal.delete(session)) == "403 not_a_member"
+    _ = media().delete("{call}/hosts/bo")
+    expect hal.delete(session).status() == 204
+  })
+}
+
+test "two hosts who remove each other at the same time don't both succeed" {
+  with_server(() => {
+    (session, hosts) = (closed_meeting().session, [person("hana"), person("hal")])
+    _ = hosts[0].put("{session}/members/hal", "")
+    statuses = simulate(only: [], () => tasks.map_index(2, i => {
+      hosts[i].delete("{session}/members/{hosts[1 - i].name}").status()
+    }))
+
+    expect statuses.sorted() == [204, 403]
+  })
+}
+
+test "a session is ended once, after its start" {
+  with_server(() => {
+    (call, hana) = (new_call("hana"), person("hana"))
+    tell(call, ["0 recording_started r1 main", "0 joined hana main", "0 joined gil main"])
+    path =
+      "{call}/closed-sessions/{close_passage(hana, call, 50_000, none, ["hana"]).text_at("id")}/end"
+    _ = report(call, "4 90000 joined ann main")
+    expect times_of("gil", call) == "0-50000"
+
+    expect refusal(hana.post(path, `{"to_ms":50000}`)) == "400 empty_passage"
+    ended = hana.post(path, `{"to_ms":70000}`)
+    expect ended.status() == 200 and ended.int_at("to_ms") == 70_000
+    expect hana.get("{call}/closed-sessions").json_at("sessions.0") == ended.body
+    expect times_of("gil", call) == "0-50000, 70000-90000"
+
+    expect refusal(hana.post(path, each(`{"to_ms":70000}`, `{"to_ms":0}`))) == "409 already_ended"
+    expect refusal(hana.post("{closed_meeting().session}/end", `{"to_ms":150000}`))
+      == "409 already_ended"
   })
 }

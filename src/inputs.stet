@@ -20,7 +20,7 @@ expect not is_name("a".repeat(101))
 
 pub type Title = Text where 1 <= it.size <= 500
 
-pub fn passage(room: Name, from: Time, to: Time) -> Passage {
+pub fn passage(room: Str, from: Time, to: Time) -> Passage {
   if from >= to {
     fail error.bad_request("to_ms must be after from_ms", code: "empty_passage")
   }

@@ -256,6 +256,19 @@ pub State is saved_state.Stored {
       tx.keeps_rule("only a host closes a passage, or changes a session", sessions_by_hosts)
     proved require kept_sessions_by_hosts
 
+    sessions_by_members = sessions.all_changes(before.sessions, ((call, _), old_row, row) => {
+      session = old_row else return true
+      session.members.has(tx.user_id)
+        or session.members.all(member => not before.is_host(call, member))
+        or after.is_swept(call, row)
+    })
+
+    kept_sessions_by_members = tx.keeps_rule(
+      "while a member is a host, only members change or reopen a session",
+      sessions_by_members,
+    )
+    proved require kept_sessions_by_members
+
     sessions_take_effect = sessions.all_changes(before.sessions, ((call, _), old_row, row) => {
       session = row else return true
       old_row is not none or history.may_close_anything(before, call, session)

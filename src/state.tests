@@ -22,6 +22,7 @@ fn sample_state() -> State {
   })
 
   state.participants.insert(("call", "host"), :host)
+  state.participants.insert(("call", "chair"), :host)
   state.participants.insert(("call", "ann"), :attendee)
   state.participants.insert(("other call", "stranger"), :host)
   state.events.insert(("call", 1), Event { at: 10, happening: :movement("ann", :eject) })
@@ -29,6 +30,9 @@ fn sample_state() -> State {
   state.agenda.insert(("call", "item"), AgendaItem { title: "Budget", passage: opening })
   state.grants.insert(("call", "host", "item"), Grant { host: "host" })
   state.withdrawals.insert(("call", "old"), Withdrawal { passage: opening, person: none })
+  state.sessions.insert(("call", "guarded"), session_until(none, ["ann", "chair"]))
+  state.sessions.insert(("call", "host's"), session_until(none, ["chair", "host"]))
+  state.sessions.insert(("call", "unguarded"), session_until(none, ["ann", "stranger"]))
   state.links.insert(old_link, link_for(1h))
   state.links.insert(("call", "ann", "expired"), link_for(0s, "expired"))
   state.tokens.insert("live", Token { person: "ann", expires: Moment.epoch() + 1ms })
@@ -207,6 +211,18 @@ test "only a host closes a passage, and not one that's known not to have been re
   expect who_may(state => state.sessions.put(("call", "new"), session_until(10))) == ""
 }
 
+test "only a host changes or reopens a session, and while a member is a host, only a member" {
+  changed: Session? =
+    [none, some(session_until(5)), some(session_until(none, ["host"]))][each(0..3)]
+  for (id, allowed) in [("guarded", ""), ("host's", "host"), ("unguarded", "host")] {
+    expect who_may(state => if changed is some(row) {
+      state.sessions.put(("call", id), row)
+    } else {
+      state.sessions.remove(("call", id))
+    }) == allowed
+  }
+}
+
 test "only a participant makes a link, in their own name and for at most 30 days" {
   expect who_may(state => state.links.put(("call", "ann", "new"), link_for(720h, "new"))) == "ann"
   expect who_may(state => state.links.put(("call", "ann", "new"), link_for(720h + 1ms, "new")))
@@ -288,6 +304,6 @@ test "only the media system removes a call" {
 test "a removed call is swept a part at a time, and other calls are left alone" {
   var state = sample_state()
   state.remove_call("call", Moment.epoch())
-  for removed in [6, 3, 0] { expect state.sweep("call", 1) == removed }
+  for removed in [7, 4, 2, 0] { expect state.sweep("call", 1) == removed }
   expect state.participants.all().keys() == [("other call", "stranger")]
 }
