@@ -6,7 +6,7 @@ import server/jobs
 import server/saved_state { Tx }
 import server/verbs { Verbs }
 import ./access
-import ./inputs { Name, Title }
+import ./inputs { Name, Title, WantedPage }
 import ./state { Allowance, Call, Role, State, database }
 
 const rows_per_sweep = 2000
@@ -55,9 +55,6 @@ fn sweep(edit state: State, edit tx: Tx, call: Str) {
     _ = state.removals.update(call, removal => { removal.due += 1ms })
   }
 }
-
-type PageSize = Int where 1 <= it <= 1000
-data WantedPage is http.Query { cursor: Text = "", limit: PageSize = 100 }
 
 data OwnCall { id: Text, title: Text, role: Role }
 data OwnCalls is Json { calls: List<OwnCall>, next: Text? }

@@ -50,8 +50,10 @@ pub fn Entitlement.playlist(self, all: [Recording]) -> Playlist {
 
   claim is_exact(result, all)
 
-  allowed = attendance.stays(@movements)
-    + attendance.forgiven_drops(@movements, @forgiven_drop_ms)
-    + @granted
-  footage(all).outside(@withdrawn).inside(allowed)
+  footage(all).outside(@withdrawn).inside(@given())
+}
+
+// Returns what they attended, were forgiven or were granted, before anything is withdrawn.
+pub fn Entitlement.given(self) -> List<Passage> {
+  attendance.stays(@movements) + attendance.forgiven_drops(@movements, @forgiven_drop_ms) + @granted
 }

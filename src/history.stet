@@ -31,15 +31,18 @@ pub fn playlist_of(state: State, viewer: Participant) -> Playlist {
     }
   }
 
-  // To anyone but its members, a session is just a withdrawal.
-  entitlement = Entitlement {
+  entitlement = entitlement_of(state, viewer)
+  entitlement.playlist(recordings_of(state, viewer.call)).marked(closed_in(state, viewer.call))
+}
+
+pub fn entitlement_of(state: State, viewer: Participant) -> Entitlement {
+  Entitlement {
     movements: movements_of(state, viewer.call, viewer.person),
     forgiven_drop_ms: state.call(viewer.call).forgiven_drop_ms,
     granted: granted_to(state, viewer),
+    // To anyone but its members, a session is just a withdrawal.
     withdrawn: withdrawn_from(state, viewer) + closed_to(state, viewer),
   }
-
-  entitlement.playlist(recordings_of(state, viewer.call)).marked(closed_in(state, viewer.call))
 }
 
 // Returns what someone's links may offer now. That has no closed moment, even if they're a member.

@@ -1,5 +1,6 @@
 // The values that several routes read from their callers.
 import error
+import server/http
 import ./passages { Passage, Time }
 
 const name_bytes =
@@ -19,6 +20,9 @@ expect not is_name(each("", "..", "a/b", "media:sfu", "ann "))
 expect not is_name("a".repeat(101))
 
 pub type Title = Text where 1 <= it.size <= 500
+
+pub type PageSize = Int where 1 <= it <= 1000
+pub data WantedPage is http.Query { cursor: Text = "", limit: PageSize = 100 }
 
 pub fn passage(room: Str, from: Time, to: Time) -> Passage {
   if from >= to {

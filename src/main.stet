@@ -9,6 +9,7 @@ import server/http
 import server/saved_state
 import ./access
 import ./agenda
+import ./audience
 import ./calls
 import ./closing
 import ./events
@@ -27,6 +28,7 @@ fn add_routes(edit router: http.Router<Text>) {
   agenda.add_routes(edit router)
   withdrawals.add_routes(edit router)
   closing.add_routes(edit router)
+  audience.add_routes(edit router)
   links.add_routes(edit router)
   router.health("/healthz", () => true)
 }
