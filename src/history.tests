@@ -3,8 +3,8 @@
 import json { Json }
 import random { Rng }
 import server/scenarios { Reply, TestClient, anonymous, kill, start, wait }
-import ./model { Instant, Item, Line, Link, Model, Withdrawn }
-import ./scenes { media, person, report, with_server }
+import ./model { Closed, Instant, Item, Line, Link, Model, Withdrawn }
+import ./scenes { close_passage, media, person, report, with_server }
 
 const names: List<Text> = ["hana", "ann", "bo"]
 const rooms: List<Text> = ["main", "side"]
@@ -163,6 +163,61 @@ fn Stage.lift(edit self, edit call: Model, host: Str) {
   }
 }
 
+fn Stage.close(edit self, edit call: Model, host: Str) {
+  span = @span(call)
+  to: Int? = if @rng.below(3) == 0 { none } else { span.to_ms }
+  var members = List<Text>()
+  for _ in 0..@rng.below(5) { members.push(@pick(names)) }
+  status = if not members.all(name => call.participants.has(name)) {
+    404
+  } else if not call.has_started_recording(span.room) {
+    409
+  } else if to is some(end) and end <= call.now and not call.has_taped_any(span.instants()) {
+    409
+  } else {
+    201
+  }
+
+  reply = close_passage(@clients[host], call.path, span.from_ms, to, members, span.room)
+  if is_done(reply, call.status_for(host, status)) {
+    path = "{call.path}/closed-sessions/{reply.text_at("id")}"
+    call.sessions.push(Closed {
+      path,
+      room: span.room,
+      from: span.from_ms,
+      to,
+      members: Set.of(members),
+    })
+  }
+}
+
+fn Stage.change_session(edit self, edit call: Model, host: Str) {
+  index = @index(call.sessions.size) else return
+  (session, name, client) = (call.sessions[index], @pick(names), @clients[host])
+  member_path = "{session.path}/members/{name}"
+  match @rng.below(4) {
+    0 => {
+      status = call.status_in(session, host, if call.participants.has(name) { 204 } else { 404 })
+      if is_done(client.put(member_path, ""), status) { call.sessions[index].members.add(name) }
+    }
+    1 => {
+      status = call.status_in(session, host, if session.members.has(name) { 204 } else { 404 })
+      if is_done(client.delete(member_path), status) {
+        _ = call.sessions[index].members.swap_remove(name)
+      }
+    }
+    2 => {
+      to = session.from + @rng.below(10)
+      status = if session.to is not none { 409 } else if to == session.from { 400 } else { 200 }
+      reply = client.post("{session.path}/end", json.object().put("to_ms", to).finish())
+      if is_done(reply, call.status_in(session, host, status)) { call.sessions[index].to = to }
+    }
+    else => if is_done(client.delete(session.path), call.status_in(session, host, 204)) {
+      _ = call.sessions.remove(index)
+    }
+  }
+}
+
 fn switch_role(edit call: Model, name: Str) {
   path = "{call.path}/hosts/{name}"
   if call.hosts.has(name) {
@@ -179,7 +234,7 @@ fn switch_role(edit call: Model, name: Str) {
 fn Stage.share(edit self, edit call: Model, maker: Str) {
   hours_left = 1 + @rng.below(3)
   var body = json.object().put("expires_in_seconds", hours_left * 3600 - 1800)
-  var shared = call.playable(maker)
+  var shared = call.shareable(maker)
   if @rng.below(2) == 0 {
     span = @span(call)
     (body, shared) = (body.put("only", span), shared.intersection(span.instants()))
@@ -215,6 +270,8 @@ type Action =
   | remove_item
   | withdraw
   | lift
+  | close
+  | change_session
   | switch_role
   | share
   | unshare
@@ -232,6 +289,11 @@ const actions: List<Action> = Action.all + [
   :grant,
   :withdraw,
   :withdraw,
+  :close,
+  :close,
+  :change_session,
+  :change_session,
+  :change_session,
   :share,
   :share,
   :share,
@@ -249,6 +311,8 @@ fn Stage.step(edit self, edit calls: [Model], which: Int) {
     :remove_item => @remove_item(edit call, host)
     :withdraw => @withdraw(edit call, host)
     :lift => @lift(edit call, host)
+    :close => @close(edit call, host)
+    :change_session => @change_session(edit call, host)
     :switch_role => switch_role(edit call, if call.hosts.size > 1 { host } else { name })
     :share => @share(edit call, name)
     :unshare => @unshare(edit call, name)
@@ -274,7 +338,16 @@ fn change_links(edit calls: [Model], change: fn(edit Link)) {
   }
 }
 
-data SentPiece { recording: Text, start_ms: Int, end_ms: Int, room: Text, from_ms: Int, to_ms: Int }
+data SentPiece {
+  recording: Text,
+  start_ms: Int,
+  end_ms: Int,
+  room: Text,
+  from_ms: Int,
+  to_ms: Int,
+  closed: Bool?,
+}
+
 data Sent is Json { pieces: List<SentPiece> }
 
 // Plays a playlist off the model's tapes, and returns what's seen.
@@ -289,6 +362,7 @@ fn watch(call: Model, reply: Reply) -> Set<Instant> {
     for offset, instant in tape.frames[piece.start_ms..piece.end_ms] {
       expect instant == Instant { room: piece.room, time: piece.from_ms + offset }
       expect call.longest_rolling[instant].has(piece.recording)
+      expect piece.closed == if call.is_closed(instant) { some(true) } else { none }
       expect not seen.has(instant)
       seen.add(instant)
     }
@@ -297,7 +371,21 @@ fn watch(call: Model, reply: Reply) -> Set<Instant> {
   seen
 }
 
-// Compares every playlist and link, and then forgets the links that have ended.
+fn compare_audience(call: Model, session: Closed, reply: Reply) {
+  expect reply.int_at("recorded_ms") == call.length_in(session, Set.of(call.longest_rolling.keys()))
+  expect reply.int_at("audience.size") == call.participants.size
+  for i, name in call.participants.keys().sorted() {
+    expect reply.json_at("audience.{i}")
+      == json.object()
+        .put("person", name)
+        .put("member", session.members.has(name))
+        .put("present_ms", call.length_in(session, call.people.get(name)?.present else Set()))
+        .put("playable_ms", call.length_in(session, call.playable(name)))
+        .finish()
+  }
+}
+
+// Compares every playlist, audience and link, and then forgets the links that have ended.
 fn Stage.compare(self, edit call: Model) {
   for name, client in @clients {
     reply = client.get("{call.path}/playlist")
@@ -306,17 +394,23 @@ fn Stage.compare(self, edit call: Model) {
     }
   }
 
+  if call.hosts.keys().first() is some(host) {
+    for session in call.sessions {
+      compare_audience(call, session, @clients[host].get("{session.path}/audience"))
+    }
+  }
+
   for link in call.links {
     reply = anonymous().get(link.url)
     if is_done(reply, if link.hours_left > 0 { 200 } else { 404 }) {
-      expect watch(call, reply) == link.shared.intersection(call.playable(link.maker))
+      expect watch(call, reply) == link.shared.intersection(call.shareable(link.maker))
     }
   }
 
   call.links.retain(link => link.hours_left > 0)
 }
 
-test "playlists and links play just what the model allows" (seed: u32) with scenarios {
+test "playlists, links and audiences have just what the model allows" (seed: u32) with scenarios {
   set_time_limit(120s)
   with_server(() => {
     var stage = Stage {
@@ -326,7 +420,7 @@ test "playlists and links play just what the model allows" (seed: u32) with scen
 
     var calls = [stage.begin_call(), stage.begin_call()]
     for edit call in calls { stage.send_some(edit call) }
-    for _ in 0..60 {
+    for _ in 0..80 {
       which = stage.pick([0, 0, 0, 1])
       stage.step(edit calls, which)
       stage.compare(edit calls[which])

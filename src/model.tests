@@ -11,7 +11,8 @@ pub data Guest {
   room: Text? = none,
   dropped_from: Instant? = none,
   was_ejected: Bool = false,
-  attended: Set<Instant> = Set(),
+  present: Set<Instant> = Set(),
+  attended: Set<Instant> = Set(),  // with forgiven drops
 }
 
 // An instant's index in `frames` is its position. `rolling_since` is none during a pause.
@@ -25,6 +26,7 @@ pub data Tape {
 // `grants` has the host who last granted it to each person.
 pub data Item { path: Text, instants: Set<Instant>, grants: Map<Text, Text> = Map() }
 pub data Withdrawn { path: Text, instants: Set<Instant>, person: Text? }
+pub data Closed { path: Text, room: Text, from: Int, to: Int?, members: Set<Text> }
 pub data Link { path: Text, url: Text, maker: Text, shared: Set<Instant>, hours_left: Int }
 
 pub data Model {
@@ -41,6 +43,7 @@ pub data Model {
   longest_rolling: Map<Instant, List<Text>> = Map(),  // the tapes that may play each instant
   items: List<Item> = [],
   withdrawals: List<Withdrawn> = [],
+  sessions: List<Closed> = [],
   links: List<Link> = [],
 }
 
@@ -70,7 +73,9 @@ pub fn Model.end_role(edit self, name: Str) {
 
 fn Model.tick(edit self) {
   for _, edit guest in @people {
-    if guest.room is some(room) { guest.attended.add(Instant { room, time: @now }) }
+    instant = Instant { room: guest.room else continue, time: @now }
+    guest.present.add(instant)
+    guest.attended.add(instant)
   }
 
   for id in @tapes.keys() {
@@ -128,8 +133,31 @@ pub fn Model.playable(self, name: Str) -> Set<Instant> {
     if (withdrawal.person else name) == name { instants = instants.difference(withdrawal.instants) }
   }
 
+  for session in @sessions {
+    if not session.members.has(name) { instants.retain(instant => not session.covers(instant)) }
+  }
+
   instants.retain(instant => @longest_rolling.has(instant))
   instants
+}
+
+pub fn Closed.covers(self, instant: Instant) -> Bool {
+  instant.room == @room and instant.time >= @from and not (@to is some(to) and instant.time >= to)
+}
+
+pub fn Model.is_closed(self, instant: Instant) -> Bool {
+  @sessions.any(session => session.covers(instant))
+}
+
+pub fn Model.shareable(self, name: Str) -> Set<Instant> {
+  var instants = @playable(name)
+  instants.retain(instant => not @is_closed(instant))
+  instants
+}
+
+// How many of the instants are in the session, and were recorded.
+pub fn Model.length_in(self, session: Closed, instants: Set<Instant>) -> Int {
+  instants.count(instant => session.covers(instant) and @longest_rolling.has(instant))
 }
 
 pub fn Model.has_started_recording(self, room: Str) -> Bool {
@@ -143,4 +171,10 @@ pub fn Model.has_taped_any(self, instants: Set<Instant>) -> Bool {
 // The status that a host's route gives this caller, where `success` is what a host would get.
 pub fn Model.status_for(self, name: Str, success: Int) -> Int {
   if @hosts.has(name) { success } else if @participants.has(name) { 403 } else { 404 }
+}
+
+// The same for a route that changes a session.
+pub fn Model.status_in(self, session: Closed, name: Str, success: Int) -> Int {
+  is_kept_out = session.members.has_any(@hosts) and not session.members.has(name)
+  @status_for(name, if is_kept_out { 403 } else { success })
 }

@@ -6,7 +6,7 @@
 import server/scenarios { TestClient, anonymous }
 import server/two_worlds
 import ./scenes {
-  add_item, board_meeting, media, new_call, person, report, share, tell, with_server,
+  add_item, board_meeting, close_passage, media, new_call, person, report, share, tell, with_server,
 }
 
 with scenarios
@@ -68,6 +68,32 @@ test "a guest and their link's holder can't tell what others were granted or den
     _ = ann.post("{call}/links", link_to_side_room)
     _ = ann.delete(grant)
     _ = ann.delete("{call}/withdrawals/{withdrawn.text_at("id")}")
+  })
+}
+
+test "to a guest who isn't a member, and to their link's holder, a session looks like a withdrawal" {
+  set_time_limit(5m)
+  two_worlds.run(with_server, except: media_writes, worlds => {
+    (call, hana, ann) = (new_call("hana"), person("hana"), person("ann"))
+    tell(call, ["0 recording_started main main", "0 joined ann main", "4 left ann"])
+    made = worlds.secretly_either(
+      owner: hana,
+      outsiders: [ann],
+      () => close_passage(hana, call, 1, 2, ["hana"]),
+      () => hana.post("{call}/withdrawals", `{"room":"main","from_ms":1,"to_ms":2}`),
+    )
+
+    worlds.also_get([share(ann, call)])
+    session = "{call}/closed-sessions/{made.text_at("id")}"
+    _ = ann.post(
+      "{call}/links",
+      `{"expires_in_seconds":3600,"only":{"room":"main","from_ms":1,"to_ms":2}}`,
+    )
+    _ = close_passage(ann, call, 1, 2, ["ann"])
+    _ = ann.put("{session}/members/ann", "")
+    _ = ann.delete("{session}/members/hana")
+    _ = ann.post("{session}/end", `{"to_ms":2}`)
+    _ = ann.delete(session)
   })
 }
 
