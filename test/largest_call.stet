@@ -115,6 +115,63 @@ fn status_of_post(caller: web.Client, path: Url, body: json.Whole) -> u16? {
   caller.send(path, web.Request { method: "POST", body: :json(body) }).status()
 }
 
+// Returns the new session's id. Its 200 members are Ann, Hana and people with the longest names.
+fn close(hana: web.Client, call: Str, from: Int, to: Int?) -> Text {
+  members: List<Text> = long_names() + ["ann", "hana"]
+  var body = json.object()
+    .put("title", "t".repeat(500))
+    .put("room", main_room)
+    .put("from_ms", from)
+    .put("members", members)
+  if to is some(end) { body = body.put("to_ms", end) }
+  hana.post("/calls/{call}/closed-sessions", :json(body.finish())).json().at("id").text()
+}
+
+fn long_names() -> List<Text> { List.filled_by(198, i => i.zero_pad(100)) }
+
+data Listener { person: Text, present_ms: Int, playable_ms: Int }
+data Audience is Json { recorded_ms: Int, audience: List<Listener>, next: Text? }
+
+fn check_sessions(call: Str, link: Str) {
+  (media, hana, ann) = (client(media_token), person("hana"), person("ann"))
+
+  // The call has no room for more events, but a host is a participant too.
+  for name in long_names() {
+    _ = media.request("/calls/{call}/hosts/{name}", web.Request { method: "PUT" })
+  }
+
+  // Each of these splits one of Ann's visits.
+  timed(
+    "99 sessions",
+    () => for i in 0..99 {
+      _ = close(hana, call, i * 10 * period + 2, (i * 10 + 5) * period)
+    },
+  )
+
+  timed(
+    "a member's playlist",
+    () => check_size(ann.get_json<Playlist>("/calls/{call}/playlist"), 51_089, 487_900),
+  )
+  timed("a member's link", () => check_size(ann.get_json<Playlist>("/shared/{link}"), 502, 4784))
+
+  whole_call = close(hana, call, 0, none)
+  timed("the sessions", () => { _ = hana.get("/calls/{call}/closed-sessions") })
+  var listeners = List<Listener>(), cursor: Text? = ""
+  while cursor.take() is some(from) {
+    timed("a page of the audience", () => {
+      page = hana.get_json<Audience>(
+        "/calls/{call}/closed-sessions/{whole_call}/audience?limit=1000&cursor={from}"
+      )
+      if page.recorded_ms != 990_000 { panic("expected 990,000 ms, but got {page.recorded_ms}") }
+      listeners.extend(page.audience)
+      cursor = page.next
+    })
+  }
+
+  wanted = Listener { person: "ann", present_ms: 489_900, playable_ms: 487_900 }
+  if listeners.size != 220 or not listeners.has(wanted) { panic("the audience is wrong") }
+}
+
 fn main() {
   var server = start()
   media = client(media_token)
@@ -155,6 +212,7 @@ fn main() {
     timed(list, () => { _ = hana.get("/calls/{call}/{list}") })
   }
 
+  check_sessions(call, token)
   timed("removing the host's grants", () => {
     _ = media.request("/calls/{call}/hosts/hana", web.Request { method: "DELETE" })
   })
