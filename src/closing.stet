@@ -8,10 +8,14 @@ import ./history
 import ./inputs { Name, Title }
 import ./passages { Time }
 import ./sessions { Session }
-import ./state { database }
+import ./state { State, database }
 
 const max_sessions = 100
 const max_members = 200
+
+// A block has room for this many of the longest names.
+const block_bytes = 1000
+const members_per_block = 5
 
 pub fn add_routes(edit router: http.Router<Text>) {
   router.read("GET /calls/:call/closed-sessions", list)
@@ -65,27 +69,53 @@ fn close(caller: SignedIn<Text>, request: Request, call: Str, new: NewSession) -
   members.dedup()
   session = Session { title: new.title, room: new.room, from: new.from_ms, to: new.to_ms, members }
 
+  set_memory_aside(caller, request, call, session)
   database.write(request, caller, (state, tx) => {
     host = access.host(state, call, tx.user_id)
-    for member in session.members { _ = access.participant(state, host.call, member) }
-    if not history.has_recorded(state, host.call, session.room) {
-      fail error.conflict("no recording has started in that room", code: "room_not_recorded")
-    }
-
-    if state.sessions.count_under(host.call) >= max_sessions {
-      fail error.conflict("the call has too many closed sessions", code: "too_many")
-    }
-
-    check_size(session)
-    if not history.may_close_anything(state, host.call, session) {
-      fail error.conflict("nothing was recorded in that room then", code: "nothing_recorded")
-    }
-
+    check_new(state, host, session)
     tx.allow_when_full()
+    _ = state.set_aside.remove_range(:all)
     id = tx.new_id()
     state.sessions.insert((host.call, id), session)
     Created(describe(id, session)).respond()
   })
+}
+
+fn check_new(state: State, host: access.Host, session: Session) {
+  for member in session.members { _ = access.participant(state, host.call, member) }
+  if not history.has_recorded(state, host.call, session.room) {
+    fail error.conflict("no recording has started in that room", code: "room_not_recorded")
+  }
+
+  if state.sessions.count_under(host.call) >= max_sessions {
+    fail error.conflict("the call has too many closed sessions", code: "too_many")
+  }
+
+  check_size(session)
+  if not history.may_close_anything(state, host.call, session) {
+    fail error.conflict("nothing was recorded in that room then", code: "nothing_recorded")
+  }
+}
+
+// A full store refuses a change that adds more than about 2 KB, even after `allow_when_full`, and a
+// session can take 30 KB. So this takes that much from the store's reserve in small changes, and
+// the change that saves the session gives it back.
+fn set_memory_aside(caller: SignedIn<Text>, request: Request, call: Str, session: Session) {
+  // A refusal that followed these changes would be marked as partly done. It's left to the write,
+  // since a repeat has to get its first reply.
+  database.read(
+    request,
+    state => check_new(state, access.host(state, call, caller.id), session),
+  ) catch _ {
+    return
+  }
+
+  for block in 0..=session.members.size.ceil_div(members_per_block) {
+    database.change(caller, (state, tx) => {
+      tx.allow_when_full()
+      state.set_aside.put(block, List.filled(block_bytes, u8(0)))
+    })
+  }
 }
 
 fn check_size(session: Session) {

@@ -1,5 +1,5 @@
 import tasks
-import server/scenarios { anonymous, power_loss, start }
+import server/scenarios { anonymous, main_host, power_loss, start }
 import ./scenes {
   ClosedMeeting, share, times_in, add_item, times_of, with_session, without_session, report,
   board_meeting, close_passage, closed_meeting, media, new_call, person, tell, with_server,
@@ -8,7 +8,10 @@ import ./scenes {
 with scenarios
 
 // A reply's status and its error's code, as in "409 too_many".
-fn refusal(reply: scenarios.Reply) -> Text { "{reply.status()} {reply.text_at("error")}" }
+fn refusal(reply: scenarios.Reply) -> Text {
+  expect not reply.contains("x-partly-done")
+  "{reply.status()} {reply.text_at("error")}"
+}
 
 test "closing replies with the session, whose members are sorted and have no repeats" {
   with_server(() => {
@@ -72,7 +75,14 @@ test "a call has up to 100 sessions, of up to 200 members" {
     expect refusal(close_passage(hana, call, 0, 1, guests)) == "409 too_many"
     expect close_passage(hana, call, 0, 1, guests[..200] + guests[..200]).int_at("members.size")
       == 200
-    for _ in 1..100 { expect close_passage(hana, call, 0, 1, []).status() == 201 }
+    for _ in 2..100 { expect close_passage(hana, call, 0, 1, []).status() == 201 }
+
+    // A retry of the last is no new session.
+    retrier = hana.with_header("idempotency-key", "last")
+    for _ in 0..2 {
+      expect close_passage(retrier, call, 0, 1, []).status() == 201
+    }
+
     expect refusal(close_passage(hana, call, 0, 1, [])) == "409 too_many"
     expect close_passage(hana, board_meeting(), 0, 1, []).status() == 201
   })
@@ -242,5 +252,17 @@ test "a session is ended once, after its start" {
     expect refusal(hana.post(path, each(`{"to_ms":70000}`, `{"to_ms":0}`))) == "409 already_ended"
     expect refusal(hana.post("{closed_meeting().session}/end", `{"to_ms":150000}`))
       == "409 already_ended"
+  })
+}
+
+test "the largest session can be closed on a full disk" {
+  with_server(() => {
+    (call, hana) = (board_meeting(), person("hana"))
+    members = List.filled_by(200, i => i.zero_pad(100))
+    for name in members { _ = media().put("{call}/hosts/{name}", "") }
+    ann = person("ann")
+    main_host().edit_disk(disk => disk.free_bytes = 0)
+    expect close_passage(hana, call, 0, 300, members).status() == 201
+    expect times_in(ann.get("{call}/playlist")) == "300-500"
   })
 }

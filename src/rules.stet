@@ -75,6 +75,7 @@ pub State is saved_state.Stored {
       sessions,
       links,
       removals: _,
+      set_aside: _,
     } = after
 
     is_media = tx.role == media_role

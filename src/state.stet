@@ -140,6 +140,8 @@ pub type State {
   pub links: store.Table<(Text, Text, Text), Link, store.InMemory, LinkIndexes> = store.Table(),
   // By call.
   pub removals: store.Table<Text, Removal, store.InMemory, RemovalIndexes> = store.Table(),
+  // Blocks of memory that closing.stet has set aside, by number. Nothing reads them.
+  pub set_aside: store.Table<Int, List<u8>, store.Unsaved> = store.Table(),
 }
 
 pub State is store.Tables

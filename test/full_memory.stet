@@ -103,11 +103,40 @@ fn Meeting.check_played(self, wanted: Str) {
   }
 }
 
+// Returns the new session's path.
+fn close(hana: web.Client, call: Str, from: Int, to: Int, take members: List<Text>) -> Url {
+  body = json.object()
+    .put("title", "Pay")
+    .put("room", "main")
+    .put("from_ms", from)
+    .put("to_ms", to)
+    .put("members", members)
+  reply = hana.post("/calls/{call}/closed-sessions", :json(body.finish()))
+  "/calls/{call}/closed-sessions/{reply.json().at("id").text()}"
+}
+
+// As many members as a session may have, with the longest names.
+fn most_members() -> List<Text> { List.filled_by(199, i => i.zero_pad(100)) + ["hana"] }
+
+// Gives a call all but one of the sessions that it may have, each as large as it may be.
+fn add_most_sessions(hana: web.Client, call: Str) {
+  for name in most_members() {
+    check_status(
+      "adding a host",
+      status_of(client(media_token), "PUT", "/calls/{call}/hosts/{name}"),
+      204,
+    )
+  }
+
+  for _ in 0..99 { _ = close(hana, call, 0, 1, most_members()) }
+}
+
 fn main() {
   var server = start([exec.Variable { name: "STET_MEMORY", value: "80M" }])
   (media, meeting) = (client(media_token), hold_meeting())
   Meeting { call, hana, ann, items, link } = meeting
   large_calls = [call_of_many_takes(true), call_of_many_takes(false)]
+  for large in large_calls { add_most_sessions(hana, large) }
   timed("filling the memory", () => meeting.fill_memory())
 
   passage = `{"room":"main","from_ms":100,"to_ms":150}`
@@ -131,6 +160,22 @@ fn main() {
   ejection = `{"events":[{"sequence":4,"at_ms":200,"type":"ejected","person":"hugo"}]}`
   check_status("ejecting a host", status_of(media, "POST", "/calls/{call}/events", ejection), 200)
   meeting.check_played("150-200")
+
+  meeting.fill_memory()
+  _ = close(hana, call, 190, 200, [])
+  meeting.check_played("150-190")
+  session = close(hana, call, 180, 190, ["ann", "hana"])
+
+  meeting.fill_memory()
+  check_status("removing a member", status_of(hana, "DELETE", "{session}/members/ann"), 204)
+  meeting.check_played("150-180")
+
+  for large in large_calls {
+    meeting.fill_memory()
+    largest = close(hana, large, 100, 150, most_members())
+    status = status_of(hana, "DELETE", "{largest}/members/hana")
+    check_status("removing a member from the largest session", status, 204)
+  }
 
   meeting.fill_memory()
   check_status("revoking tokens", status_of(media, "DELETE", "/people/ann/tokens"), 204)
