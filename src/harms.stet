@@ -1,4 +1,4 @@
-// What must never happen to the stored events, worded without the rules in rights.stet.
+// What must never happen, worded without the rules in rights.stet.
 part of rights
 
 // The stored event with this number, if it's one of this person's movements.
@@ -78,4 +78,69 @@ spec fn numbers_about(state: State, call: Text, subject: Subject, last: Size) ->
   } else {
     earlier
   }
+}
+
+// Closing a passage never gives anyone a moment, whoever its members are, and nor does it give one
+// to their links. Nothing calls this.
+pub fn closing_gives_nothing(
+  edit state: State,
+  viewer: Participant,
+  key: (Text, Text),
+  session: Session,
+) -> ProofOnly<Bool> fails nothing {
+  claim result
+
+  if state.sessions.has(key) { return proof_only(true) }
+  (played, shared) = (history.playlist_of(state, viewer), history.shareable_by(state, viewer))
+  (call, person) = (viewer.call, viewer.person)
+  spec before = state
+  state.sessions.insert(key, session)
+  prove every room: Text, time: Int {
+    is_recorded(state, call, room, time) == is_recorded(before, call, room, time)
+  }
+
+  prove every room: Text, time: Int {
+    attended(state, call, person, room, time) == attended(before, call, person, room, time)
+  }
+
+  prove every room: Text, time: Int {
+    if is_shut_out(before, call, person, room, time) {
+      is_shut_out(state, call, person, room, time)
+    }
+  }
+
+  prove every room: Text, time: Int {
+    if is_closed(before, call, room, time) { is_closed(state, call, room, time) }
+  }
+
+  prove every room: Text, time: Int {
+    if may_play(state, call, person, room, time) { may_play(before, call, person, room, time) }
+  }
+
+  (plays, shares) = (history.playlist_of(state, viewer), history.shareable_by(state, viewer))
+  proof_only(
+    every room: Text,
+    time: Int {
+      (if shows(plays.pieces, room, time) { shows(played.pieces, room, time) })
+        and if shows(shares.pieces, room, time) { shows(shared.pieces, room, time) }
+    },
+  )
+}
+
+// Whatever else is stored, no piece of a non-member's playlist reaches into a session, and no piece
+// of anyone's link does. Nothing calls this.
+pub fn sessions_stay_closed(state: State, viewer: Participant, id: Text) -> ProofOnly<Bool>
+    fails nothing {
+  claim result
+
+  session = state.sessions.get((viewer.call, id)) else return proof_only(true)
+  (played, shared) = (history.playlist_of(state, viewer), history.shareable_by(state, viewer))
+  proof_only(
+    every time: Int {
+      if shows(shared.pieces, session.room, time)
+          or (shows(played.pieces, session.room, time) and not session.members.has(viewer.person)) {
+        time < session.from or (session.to is some(to) and to <= time)
+      }
+    }
+  )
 }

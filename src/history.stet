@@ -311,10 +311,34 @@ fn closed_to(state: State, viewer: Participant) -> List<Passage> {
 
 // Leaves out the sessions that have `without` as a member.
 fn passages_of_sessions(state: State, call: Str, without: Text?) -> List<Passage> {
-  // A call's lists of members can take megabytes, so this doesn't copy them.
-  state.sessions.all().under(call).keys().filter_map(key => {
-    try state.sessions.read(key, session => {
+  claim every room: Text, time: Int {
+    covers(result, room, time)
+      == (time < end_of_time and any id: Text {
+        state.sessions.row((call, id)) is some(session)
+          and session.has(room, time)
+          and not (without is some(person) and session.members.has(person))
+      })
+  }
+
+  keys = state.sessions.all().under(call).keys()
+  var found = List<Passage>()
+  for at, key in keys {
+    invariant every room: Text, time: Int {
+      covers(found, room, time)
+        == (time < end_of_time and any done in keys[..at] {
+          state.sessions.row(done) is some(session)
+            and session.has(room, time)
+            and not (without is some(person) and session.members.has(person))
+        })
+    }
+
+    // A call's lists of members can take megabytes, so this doesn't copy them.
+    passage = state.sessions.read(key, session => {
       if without is some(person) and session.members.has(person) { none } else { session.passage() }
     })
-  })
+
+    if passage is some(some(it)) { found.push(it) }
+  }
+
+  found
 }

@@ -108,6 +108,17 @@ pub fn Playlist.marked(self, closed: [Passage]) -> Playlist {
 
   open_pieces = @outside(closed).pieces.map(piece => Piece { ..piece, is_closed: false })
   closed_pieces = @inside(closed).pieces.map(piece => Piece { ..piece, is_closed: true })
+
+  // If two passages overlapped, both would have the later of their starts.
+  prove every first in open_pieces {
+    every second in closed_pieces { not first.passage.overlaps(second.passage) }
+  } by {
+    spec start = max(first.passage.from, second.passage.from)
+    prove (shows(open_pieces, first.passage.room, start)
+        and shows(closed_pieces, first.passage.room, start))
+      or not first.passage.overlaps(second.passage)
+  }
+
   in_order(open_pieces + closed_pieces)
 }
 

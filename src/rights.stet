@@ -2,9 +2,12 @@
 // links.stet are proved against. They read rows one at a time by their keys, and use no index.
 part harms
 
+import ./access { Participant }
 import ./attendance { Movement, is_forgiven, was_present }
-import ./playlists { Frame }
+import ./history
+import ./playlists { Frame, shows }
 import ./recordings { Recording }
+import ./sessions { Session }
 import ./state { Event, State }
 import ./timelines { Step, Timeline }
 
