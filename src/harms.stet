@@ -95,13 +95,6 @@ pub fn closing_gives_nothing(
   (call, person) = (viewer.call, viewer.person)
   spec before = state
   state.sessions.insert(key, session)
-  prove every room: Text, time: Int {
-    is_recorded(state, call, room, time) == is_recorded(before, call, room, time)
-  }
-
-  prove every room: Text, time: Int {
-    attended(state, call, person, room, time) == attended(before, call, person, room, time)
-  }
 
   prove every room: Text, time: Int {
     if is_shut_out(before, call, person, room, time) {

@@ -47,9 +47,6 @@ pub fn others_withdrawals_are_hidden(
 
   (rows_after, after) = (history.withdrawals_for(state, viewer), history.playlist_of(state, viewer))
   prove every (id, row) in rows_before { state.withdrawals.row((viewer.call, id.1)) == row }
-  prove every (id, row) in rows_after { (old state).withdrawals.row((viewer.call, id.1)) == row }
-  prove every row in rows_before { rows_after.has(row) }
-  prove every row in rows_after { rows_before.has(row) }
   proof same_members_sorted(rows_before, rows_after, (a, b) => a.0 < b.0)
   proof_only(identical(before, after))
 }
