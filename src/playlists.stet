@@ -106,6 +106,9 @@ pub fn Playlist.marked(self, closed: [Passage]) -> Playlist {
     }
   }
 
+  // Most calls have no sessions, and this saves them several copies of each piece.
+  if closed.is_empty() and not @pieces.any(piece => piece.is_closed) { return self }
+
   open_pieces = @outside(closed).pieces.map(piece => Piece { ..piece, is_closed: false })
   closed_pieces = @inside(closed).pieces.map(piece => Piece { ..piece, is_closed: true })
 
