@@ -74,7 +74,8 @@ None.
 - Revoking a host's tokens undoes nothing else that they did. Grants that a thief made stay until a
   host takes them back, or the role ends.
 - Membership of a session gives nothing by itself. A member still needs attendance, a forgiven drop
-  or a grant, and a withdrawal still wins. Whoever closes a passage is a member only if they're named.
+  or a grant, and a withdrawal still wins. Whoever closes a passage is a member only if they're
+  named.
 - A session's `end` may be in the past, which opens what came after it, and is accepted even if the
   session then covers nothing recorded.
 - A change to a session is refused for `not_a_host`, then an unknown session, then `not_a_member`,
