@@ -1,6 +1,7 @@
 // Access has to be able to end on a server that's too full for ordinary writes. A scene has no
-// memory limit, so this fills its disk, which lets the same changes through. test/full_memory.stet
-// fills the built program's memory.
+// memory limit, so this fills its disk, which lets the same changes through, or pretends that
+// memory is short. test/full_memory.stet fills the built program's memory.
+import runtime
 import server/scenarios { Reply, anonymous, main_host }
 import ./scenes {
   add_item, board_meeting, close_passage, media, person, pieces_in, played, report, share,
@@ -59,5 +60,31 @@ test "closing a passage and removing a member work on a full disk" {
 
     expect hana.delete("{call}/closed-sessions/{closed.text_at("id")}/members/ann").status() == 204
     expect played(ann, call) == "a 300-500"
+  })
+}
+
+test "new calls and events leave the last of the memory for ending access" {
+  with_server(() => {
+    (call, hana) = (board_meeting(), person("hana"))
+    (new, joined) = (`{"title":"Next","hosts":[]}`, "10 1000 joined cy main")
+    runtime.simulate_memory_shortage(true)
+    refused = hana.post("{call}/agenda", `{"title":"Pay","room":"main","from_ms":0,"to_ms":1}`)
+    expect refused.status() == 507
+    for reply in [media().post("/calls", new), report(call, joined)] {
+      expect reply.status() == 507 and reply.body == refused.body
+    }
+
+    // A report that adds nothing gets its usual answer.
+    expect report(call, "8 1000 recording_stopped a").status() == 200
+    expect report(call, "8 1000 left hana").status() == 409
+
+    // A host can still be appointed and sign in, and another can be ejected.
+    expect media().put("{call}/hosts/hal", "").status() == 204
+    expect person("hal").get("{call}/closed-sessions").status() == 200
+    expect report(call, "9 1000 ejected hana").status() == 200
+    expect hana.get("{call}/closed-sessions").status() == 403
+
+    runtime.simulate_memory_shortage(false)
+    expect media().post("/calls", new).status() == 201 and report(call, joined).status() == 200
   })
 }

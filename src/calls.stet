@@ -7,6 +7,7 @@ import server/saved_state { Tx }
 import server/verbs { Verbs }
 import ./access
 import ./inputs { Name, Title, WantedPage }
+import ./reserve
 import ./state { Allowance, Call, Role, State, database }
 
 const rows_per_sweep = 2000
@@ -27,8 +28,10 @@ data NewCall is Json { title: Title, hosts: List<Name>, forgiven_drop_ms: Allowa
 data CallReply is Json { id: Text, title: Text, forgiven_drop_ms: Int }
 
 fn create(media: Staff<Text>, request: Request, new: NewCall) -> Response {
+  is_low = reserve.is_low()
   database.write(request, media, (state, tx) => {
     access.only_media(tx)
+    if is_low { fail reserve.refusal() }
     id = tx.new_id()
     NewCall { title, hosts, forgiven_drop_ms } = new
     state.calls.insert(id, Call { title, forgiven_drop_ms })

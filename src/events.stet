@@ -13,6 +13,7 @@ import server/verbs { Verbs }
 import ./access
 import ./inputs { Name }
 import ./passages { Time }
+import ./reserve
 import ./state { Call, Event, Happening, State, database }
 
 const max_batch = 1000
@@ -71,9 +72,11 @@ data Progress is Json { next_sequence: Int, waiting: Int }
 
 // A repeat is harmless, and saving a key for each report would use up the media system's quota.
 fn receive(media: Staff<Text>, request: Request, call: Str, body: Report) -> Response {
+  may_add = not reserve.is_low() or body.events.any(event => event.kind.value is :ejected(_))
   database.write(request, rules.staff(media).ignore_idempotency_key(), (state, tx) => {
     access.only_media(tx)
     var row = error.found(state.calls.get(call))
+    earlier = state.events.count_under(call)
     spec before = state
     for Reported { sequence, at_ms, kind } in body.events {
       invariant only_ends_grants(before, state)
@@ -86,9 +89,11 @@ fn receive(media: Staff<Text>, request: Request, call: Str, body: Report) -> Res
       add(edit state, edit tx, call, sequence, event)
     }
 
+    arrived = state.events.count_under(call)
+    if arrived > earlier and not may_add { fail reserve.refusal() }
     catch_up(state, call, edit row)
     state.calls.put(call, row)
-    waiting = state.events.count_under(call) - row.known_events
+    waiting = arrived - row.known_events
     http.json_of(200, Progress { next_sequence: row.known_events + 1, waiting })
   })
 }

@@ -75,22 +75,27 @@ fn call_of_many_takes(are_starts: Bool) -> Text {
   call
 }
 
-// Adds calls until a new grant is refused. Large ones are quicker, but are refused a little sooner.
-fn Meeting.fill_memory(self) {
-  (media, names) = (client(media_token), List.filled_by(500, i => i.zero_pad(100)))
-  while status_of(media, "POST", "/calls", new_call(names).finish()) == 201 {}
-
-  grant: Url = "/calls/{@call}/agenda/{@items[0]}/grants/hana"
+fn add_calls_until_refused(host_count: Size) {
+  (media, names) = (client(media_token), List.filled_by(host_count, i => i.zero_pad(100)))
   loop {
+    status = status_of(media, "POST", "/calls", new_call(names).finish())
+    if status != 201 { return check_status("a call on a full server", status, 507) }
+  }
+}
+
+// Adds calls until even the smallest is refused, and so is a new grant. Large ones are quicker.
+fn Meeting.fill_memory(self) {
+  grant: Url = "/calls/{@call}/agenda/{@items[0]}/grants/hana"
+  for _ in 0..10 {
+    for host_count in [500, 10, 0] { add_calls_until_refused(host_count) }
     status = status_of(@hana, "PUT", grant)
     if status != 204 { return check_status("a grant on a full server", status, 507) }
+
+    // The store has just freed some memory, as it does when it has rewritten its journal.
     check_status("taking it back", status_of(@hana, "DELETE", grant), 204)
-    check_status(
-      "a small call",
-      status_of(media, "POST", "/calls", new_call(copy names[..10]).finish()),
-      201,
-    )
   }
+
+  panic("calls are refused while there's still room for a grant")
 }
 
 // Checks both Ann's playlist and her link's.
