@@ -13,8 +13,11 @@ const media_share = 755
 // A change can't ask this, so ask just before it.
 pub fn is_low() -> Bool {
   limit = runtime.read(:memory_limit) else return false
-  used = runtime.read(:memory_long_lived) else return false
-  used > limit / 1000 * media_share
+  rows = runtime.read(:memory_long_lived) else return false
+
+  // The store also counts the code that a small limit has no room for.
+  code = runtime.read(:code_memory) else 0
+  rows + code > limit / 1000 * media_share
 }
 
 // A client can't tell this from the store's own refusal.

@@ -87,7 +87,7 @@ fn add_calls_until_refused(host_count: Size) {
 fn Meeting.fill_memory(self) {
   grant: Url = "/calls/{@call}/agenda/{@items[0]}/grants/hana"
   for _ in 0..10 {
-    for host_count in [500, 10, 0] { add_calls_until_refused(host_count) }
+    for host_count in [500, 10, 3, 0] { add_calls_until_refused(host_count) }
     status = status_of(@hana, "PUT", grant)
     if status != 204 { return check_status("a grant on a full server", status, 507) }
 
@@ -137,7 +137,8 @@ fn add_most_sessions(hana: web.Client, call: Str) {
 }
 
 fn main() {
-  var server = start([exec.Variable { name: "STET_MEMORY", value: "80M" }])
+  // This is so little that some of the program's code counts against it too.
+  var server = start([exec.Variable { name: "STET_MEMORY", value: "72M" }])
   (media, meeting) = (client(media_token), hold_meeting())
   Meeting { call, hana, ann, items, link } = meeting
   large_calls = [call_of_many_takes(true), call_of_many_takes(false)]
