@@ -1,7 +1,10 @@
 # Notes
 
 ## Open questions
-None.
+- Should someone who isn't a host be told that a gap is `closed`? The ticket "Say why a playlist
+  skips" gives that reason to any participant, but that would break rule 19, which it doesn't name.
+  So only hosts get `closed`, and everyone else gets `withdrawn`. Telling them means giving up rule
+  19.
 
 ## Rules that must always hold
 1. Nobody gets a moment from a room they weren't in, unless a host granted it or it falls within a
@@ -33,6 +36,8 @@ None.
 18. Only a call's hosts close a passage, or change or reopen a session. While a member is a host,
     only members can change or reopen that session.
 19. To a non-member who isn't a host, a session looks just like a withdrawal.
+20. In each room, my pieces and gaps together cover every moment from my first piece to my last,
+    exactly once.
 
 ## Other rules
 - Playlists reach only as far as the latest event that counts, so during a call they lag behind it.
@@ -80,3 +85,7 @@ None.
   session then covers nothing recorded.
 - A change to a session is refused for `not_a_host`, then an unknown session, then `not_a_member`,
   and only then for what it asks. `already_ended` comes before `empty_passage`.
+- A gap is `closed` only for someone who is a host of the call now. Anyone else gets `withdrawn`, as
+  one gap with any withdrawal next to it, even if they're a member of another session that covers it.
+- A withdrawal from someone else is never the reason for a gap, even a host's.
+- Gaps that start together are ordered by the bytes of their rooms' names, so `Z` comes before `a`.
