@@ -3,6 +3,7 @@
 import ./access { Participant }
 import ./attendance { Movement }
 import ./entitlements { Entitlement }
+import ./gaps { Causes, Gap }
 import ./passages { Passage, covers, end_of_time }
 import ./playlists { Frame, Playlist, plays, shows }
 import ./recordings { Recording }
@@ -43,6 +44,21 @@ pub fn entitlement_of(state: State, viewer: Participant) -> Entitlement {
     // To anyone but its members, a session is just a withdrawal.
     withdrawn: withdrawn_from(state, viewer) + closed_to(state, viewer),
   }
+}
+
+pub fn gaps_of(state: State, viewer: Participant) -> List<Gap> {
+  entitlement = entitlement_of(state, viewer)
+  footage = entitlements.footage(recordings_of(state, viewer.call))
+  is_host = state.is_host(viewer.call, viewer.person)
+  causes = Causes {
+    given: entitlement.given(),
+    recorded: footage.pieces.map(piece => piece.passage),
+    // Only a host may tell a session that they're shut out of from a withdrawal.
+    withdrawn: if is_host { withdrawn_from(state, viewer) } else { entitlement.withdrawn },
+    closed: closed_to(state, viewer),
+  }
+
+  causes.gaps()
 }
 
 // Returns what someone's links may offer now. That has no closed moment, even if they're a member.

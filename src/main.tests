@@ -36,7 +36,9 @@ fn set_up_customer(name: Str) -> Customer {
       "/calls/:call/events",
       "/calls/:call/participants/:person/playlist",
     ],
-    refused: [(guest, "/calls/:call/* except /calls/:call/playlist /calls/:call/links/*")],
+    refused: [
+      (guest, "/calls/:call/* except /calls/:call/playlist /calls/:call/gaps /calls/:call/links/*"),
+    ],
     leavers: [(spare, media().new_request("DELETE", "/people/{spare.name}/tokens", ""))],
   }
 }

@@ -1,9 +1,10 @@
-// The routes that serve playlists.
+// The routes that serve playlists, and say why they skip.
 import json { Json }
 import server/http { Request, Response, SignedIn, Staff }
 import server/verbs { Verbs }
 import ./access
 import ./entitlements
+import ./gaps { Gap, Reason }
 import ./history
 import ./inputs { Name }
 import ./playlists { Playlist }
@@ -11,6 +12,7 @@ import ./state { database }
 
 pub fn add_routes(edit router: http.Router<Text>) {
   router.read("GET /calls/:call/playlist", show_own)
+  router.read("GET /calls/:call/gaps", show_gaps)
   router.read("GET /calls/:call/participants/:person/playlist", show_to_media)
   router.read("GET /calls/:call/recorded", list_recorded)
 }
@@ -63,6 +65,24 @@ fn show(request: Request, call: Str, person: Str) -> Response {
     state => history.playlist_of(state, access.participant(state, call, person)),
   )
   respond_with(playlist)
+}
+
+data GapReply { room: Text, from_ms: Int, to_ms: Int, reason: Reason }
+data GapsReply is Json { gaps: List<GapReply> }
+
+fn show_gaps(caller: SignedIn<Text>, request: Request, call: Str) -> Response {
+  found = database.read(
+    request,
+    state => history.gaps_of(state, access.participant(state, call, caller.id)),
+  )
+  described = found.map(gap => GapReply {
+    room: gap.passage.room,
+    from_ms: gap.passage.from,
+    to_ms: gap.passage.to,
+    reason: gap.reason,
+  })
+
+  http.json_of(200, GapsReply { gaps: described }).header("cache-control", "no-store")
 }
 
 data Stretch { room: Text, from_ms: Int, to_ms: Int }

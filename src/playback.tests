@@ -1,5 +1,7 @@
-import server/scenarios { power_loss, start }
-import ./scenes { media, new_call, person, played, report, tell, with_server }
+import server/scenarios { anonymous, power_loss, start }
+import ./scenes {
+  add_item, close_passage, media, new_call, person, played, report, share, tell, with_server,
+}
 
 with scenarios
 
@@ -83,5 +85,168 @@ test "of two recordings of a room, the one that has rolled longer without a paus
       "100 left ann",
     ])
     expect played(person("ann"), call) == "a 0-10, b 0-60, a 40-60"
+  })
+}
+
+// Hana and Hal host. Ann's first drop is forgiven and her second isn't, and Gil is away for a
+// while.
+fn skipping_meeting() -> Text {
+  created = media().post("/calls", `{"title":"Board","hosts":["hana","hal"]}`)
+  call = "/calls/{created.text_at("id")}"
+  tell(call, [
+    "0 recording_started r1 main",
+    "0 joined hana main",
+    "0 joined hal main",
+    "0 joined ann main",
+    "0 joined gil main",
+    "60000 dropped ann",
+    "70000 joined ann main",
+    "110000 left gil",
+    "150000 recording_paused r1",
+    "155000 joined gil main",
+    "160000 recording_resumed r1",
+    "200000 dropped ann",
+    "240000 joined ann main",
+    "300000 recording_stopped r1",
+  ])
+
+  call
+}
+
+const the_pause = "main 150000-160000 not_recorded"
+const long_drop = "main 200000-240000 absent"
+
+data SentGap { room: Text, from_ms: Int, to_ms: Int, reason: Text }
+data SentGaps is Json { gaps: List<SentGap> }
+
+// Someone's gaps, each written as "ROOM FROM-TO REASON".
+fn gaps_of(name: Str, call: Str) -> List<Text> {
+  reply = person(name).get("{call}/gaps")
+  expect reply.status() == 200 and reply.header("cache-control") == "no-store"
+  json.decode_strict<SentGaps>(reply.body).gaps
+    .map(gap => "{gap.room} {gap.from_ms}-{gap.to_ms} {gap.reason}")
+}
+
+// Hana withdraws a passage of the main room. Returns the withdrawal's path.
+fn withdraw(call: Str, from: Int, to: Int, name: Text? = none) -> Text {
+  var body = json.object().put("room", "main").put("from_ms", from).put("to_ms", to)
+  if name is some(it) { body = body.put("person", it) }
+  "{call}/withdrawals/{person("hana").post("{call}/withdrawals", body.finish()).text_at("id")}"
+}
+
+test "a pause and an absence are gaps, and a forgiven drop isn't" {
+  with_server(() => {
+    call = skipping_meeting()
+    expect gaps_of("ann", call) == [the_pause, long_drop]
+    expect gaps_of("gil", call) == ["main 110000-155000 absent", "main 155000-160000 not_recorded"]
+    expect gaps_of("hal", call) == [the_pause]
+  })
+}
+
+test "a withdrawal makes gaps only for its own person, until it's lifted" {
+  with_server(() => {
+    call = skipping_meeting()
+    withdrawal = withdraw(call, 140_000, 210_000, "ann")
+    expect gaps_of("ann", call)
+      == ["main 140000-150000 withdrawn", the_pause, "main 160000-200000 withdrawn", long_drop]
+    expect gaps_of("hal", call) == [the_pause]
+
+    _ = person("hana").delete(withdrawal)
+    expect gaps_of("ann", call) == [the_pause, long_drop]
+  })
+}
+
+test "a grant fills part of a gap" {
+  with_server(() => {
+    (call, hana) = (skipping_meeting(), person("hana"))
+    _ = hana.put("{add_item(hana, call, "main", 120_000, 130_000)}/grants/gil", "")
+    expect gaps_of("gil", call) == [
+      "main 110000-120000 absent",
+      "main 130000-155000 absent",
+      "main 155000-160000 not_recorded",
+    ]
+  })
+}
+
+test "a host who isn't a member is told what's closed, unless it's withdrawn from them too" {
+  with_server(() => {
+    call = skipping_meeting()
+    _ = close_passage(person("hana"), call, 20_000, 50_000, ["hana", "ann", "gil"])
+    _ = withdraw(call, 30_000, 35_000)
+    if each(false, true) { _ = withdraw(call, 20_000, 50_000, "gil") }
+    expect gaps_of("hal", call) == [
+      "main 20000-30000 closed",
+      "main 30000-35000 withdrawn",
+      "main 35000-50000 closed",
+      the_pause,
+    ]
+
+    expect gaps_of("ann", call) == ["main 30000-35000 withdrawn", the_pause, long_drop]
+  })
+}
+
+test "a non-member who isn't a host is told that a session was withdrawn" {
+  with_server(() => {
+    (call, hana) = (skipping_meeting(), person("hana"))
+    _ = close_passage(hana, call, 20_000, 50_000, ["hana"])
+    _ = withdraw(call, 30_000, 35_000)
+
+    // Being a member of another session doesn't tell Ann of this one.
+    if each(false, true) {
+      _ = close_passage(hana, call, 10_000, 60_000, ["hal", "ann"])
+    }
+
+    expect gaps_of("ann", call) == ["main 20000-50000 withdrawn", the_pause, long_drop]
+
+    // Nor does having been a host, or being one elsewhere.
+    _ = new_call("hal")
+    _ = media().delete("{call}/hosts/hal")
+    expect gaps_of("hal", call) == ["main 20000-50000 withdrawn", the_pause]
+  })
+}
+
+test "withdrawals that meet are one gap, and those at a playlist's ends are none" {
+  with_server(() => {
+    call = skipping_meeting()
+    for from in [0, 80_000, 290_000] { _ = withdraw(call, from, from + 10_000) }
+    _ = withdraw(call, 90_000, 100_000, "hal")
+    expect gaps_of("hal", call) == ["main 80000-100000 withdrawn", the_pause]
+  })
+}
+
+test "time in another room is a gap only between pieces" {
+  with_server(() => {
+    call = new_call("hana")
+    tell(call, [
+      "0 recording_started r1 main",
+      "0 recording_started r2 b1",
+      "0 joined ann main",
+      "10000 moved ann b1",
+      "20000 moved ann main",
+      "30000 moved ann b1",
+      "40000 left ann",
+    ])
+
+    expect gaps_of("ann", call) == ["main 10000-20000 absent", "b1 20000-30000 absent"]
+    expect gaps_of("hana", call).is_empty()
+    expect person("zed").get("{call}/gaps").status() == 404
+  })
+}
+
+test "gaps have a playlist's refusals, and a link has no gaps" {
+  with_server(() => {
+    (call, removed) = (skipping_meeting(), skipping_meeting())
+    _ = media().delete(removed)
+    for (client, path, status) in [
+      (anonymous(), call, 401),
+      (media(), call, 404),
+      (person("zed"), call, 404),
+      (person("ann"), removed, 404),
+    ] {
+      reply = client.get("{path}/gaps")
+      expect reply.status() == status and reply.body == client.get("{path}/playlist").body
+    }
+
+    expect anonymous().get("{share(person("ann"), call)}/gaps").status() == 404
   })
 }

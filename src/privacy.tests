@@ -100,7 +100,7 @@ test "to a guest who isn't a member, and to their link's holder, a session looks
 // All that a person is sent when they read a call and a link.
 fn view(client: TestClient, call: Str, link: Str) -> List<(Int, Text)> {
   var paths: List<Text> = ["/calls", link]
-  for part in ["playlist", "links", "participants", "recorded", "agenda", "withdrawals"] {
+  for part in ["playlist", "gaps", "links", "participants", "recorded", "agenda", "withdrawals"] {
     paths.push("{call}/{part}")
   }
 
