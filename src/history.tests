@@ -3,7 +3,7 @@
 import json { Json }
 import random { Rng }
 import server/scenarios { Reply, TestClient, anonymous, kill, start, wait }
-import ./model { Closed, Instant, Item, Line, Link, Model, Withdrawn }
+import ./model { Closed, Instant, Item, Line, Link, Model, Skip, Withdrawn }
 import ./scenes { close_passage, media, person, report, with_server }
 
 const names: List<Text> = ["hana", "ann", "bo"]
@@ -349,6 +349,7 @@ data SentPiece {
 }
 
 data Sent is Json { pieces: List<SentPiece> }
+data SentGaps is Json { gaps: List<Skip> }
 
 // Plays a playlist off the model's tapes, and returns what's seen.
 fn watch(call: Model, reply: Reply) -> Set<Instant> {
@@ -385,12 +386,17 @@ fn compare_audience(call: Model, session: Closed, reply: Reply) {
   }
 }
 
-// Compares every playlist, audience and link, and then forgets the links that have ended.
+// Compares every playlist, gap, audience and link, and then forgets the links that have ended.
 fn Stage.compare(self, edit call: Model) {
   for name, client in @clients {
     reply = client.get("{call.path}/playlist")
     if is_done(reply, if call.participants.has(name) { 200 } else { 404 }) {
       expect watch(call, reply) == call.playable(name)
+    }
+
+    skipped = client.get("{call.path}/gaps")
+    if is_done(skipped, reply.status()) {
+      expect json.decode<SentGaps>(skipped.body).gaps == call.gaps(name)
     }
   }
 

@@ -28,6 +28,7 @@ pub data Item { path: Text, instants: Set<Instant>, grants: Map<Text, Text> = Ma
 pub data Withdrawn { path: Text, instants: Set<Instant>, person: Text? }
 pub data Closed { path: Text, room: Text, from: Int, to: Int?, members: Set<Text> }
 pub data Link { path: Text, url: Text, maker: Text, shared: Set<Instant>, hours_left: Int }
+pub data Skip { room: Text, from_ms: Int, to_ms: Int, reason: Text }
 
 pub data Model {
   path: Text,
@@ -139,6 +140,40 @@ pub fn Model.playable(self, name: Str) -> Set<Instant> {
 
   instants.retain(instant => @longest_rolling.has(instant))
   instants
+}
+
+pub fn Model.gaps(self, name: Str) -> List<Skip> {
+  playable = @playable(name)
+  var gaps = List<Skip>()
+  for room, instants in playable.keys().group_by(instant => instant.room) {
+    times = instants.map(instant => instant.time).sorted()
+    for time in times[0]..times[times.size - 1] {
+      if playable.has(Instant { room, time }) { continue }
+      reason = @why_skipped(name, Instant { room, time })
+      if gaps.last() is some(last)
+          and (last.room, last.to_ms, last.reason) == (room, time, reason) {
+        gaps[gaps.size - 1].to_ms += 1
+      } else {
+        gaps.push(Skip { room, from_ms: time, to_ms: time + 1, reason })
+      }
+    }
+  }
+
+  gaps.sorted_by(gap => gap.room[..]).sorted_by(gap => gap.from_ms)
+}
+
+fn Model.why_skipped(self, name: Str, instant: Instant) -> Text {
+  attended = @people.get(name) is some(guest) and guest.attended.has(instant)
+  if not attended and not @items.any(item => item.grants.has(name) and item.instants.has(instant)) {
+    "absent"
+  } else if not @longest_rolling.has(instant) {
+    "not_recorded"
+  } else if @withdrawals.any(it => (it.person else name) == name and it.instants.has(instant)) {
+    "withdrawn"
+  } else {
+    expect @is_closed(instant)
+    if @hosts.has(name) { "closed" } else { "withdrawn" }  // Rule 19.
+  }
 }
 
 pub fn Closed.covers(self, instant: Instant) -> Bool {
