@@ -58,8 +58,22 @@ fn all_events() -> List<Event> {
     events.push(Event { at_ms: begins + 990, kind: "recording_paused", recording })
   }
 
-  for i, edit event in events { event.sequence = i + 1 }
   events
+}
+
+// Returns the id of a new call that Hana hosts, with these events.
+fn new_call(take events: List<Event>) -> Text {
+  media = client(media_token)
+  call: Text =
+    media.post("/calls", :json(`{"title":"Congress","hosts":["hana"]}`)).json().at("id").text()
+  for i, edit event in events { event.sequence = i + 1 }
+
+  // The first batch comes last, so that one request makes every event count.
+  for batch in reverse events.chunks(1000).list() {
+    _ = media.post("/calls/{call}/events", :json(json.object().put("events", copy batch).finish()))
+  }
+
+  call
 }
 
 fn check_size(playlist: Playlist, pieces: Int, length: Int) {
@@ -67,6 +81,20 @@ fn check_size(playlist: Playlist, pieces: Int, length: Int) {
   if found != (pieces, length) {
     panic("expected {pieces} pieces and {length} ms, but got {found.0} and {found.1}")
   }
+}
+
+data Gap { from_ms: Int, to_ms: Int, reason: Text }
+data Gaps is Json { gaps: List<Gap> }
+
+// `expected` has the number of gaps with each reason, and their total length.
+fn check_gaps(viewer: web.Client, call: Str, expected: [(Text, (Int, Int))]) {
+  gaps = viewer.get_json<Gaps>("/calls/{call}/gaps").gaps
+  found = gaps
+    .group_by(gap => gap.reason)
+    .map(
+      (reason, group) => (copy reason, (Int(group.size), group.sum(gap => gap.to_ms - gap.from_ms)))
+    )
+  if found.sorted() != expected { panic("expected the gaps {expected}, but got {found}") }
 }
 
 // Splits two of Ann's visits in each period, and grants every guest the first 500 periods.
@@ -154,6 +182,15 @@ fn check_sessions(call: Str, link: Str) {
   )
   timed("a member's link", () => check_size(ann.get_json<Playlist>("/shared/{link}"), 502, 4784))
 
+  _ = media.request("/calls/{call}/hosts/guest0", web.Request { method: "PUT" })
+  timed("the gaps of a host who isn't a member", () => {
+    check_gaps(person("guest0"), call, [
+      ("closed", (750, 246_900)),
+      ("not_recorded", (499, 4990)),
+      ("withdrawn", (1000, 1000)),
+    ])
+  })
+
   whole_call = close(hana, call, 0, none)
   timed("the sessions", () => { _ = hana.get("/calls/{call}/closed-sessions") })
   var listeners = List<Listener>(), cursor: Text? = ""
@@ -172,23 +209,28 @@ fn check_sessions(call: Str, link: Str) {
   if listeners.size != 220 or not listeners.has(wanted) { panic("the audience is wrong") }
 }
 
+// Another call of 100,000 events, in which Ann goes round 2,000 recorded rooms 49 times.
+fn check_most_rooms() {
+  rooms = List.filled_by(2000, i => i.zero_pad(100))
+  starts = rooms.map(room => Event { at_ms: 0, kind: "recording_started", recording: room, room })
+  visits = List.filled_by(98_000, i => Event {
+    at_ms: i,
+    kind: "joined",
+    person: "ann",
+    room: rooms[i % 2000],
+  })
+
+  call = new_call(starts + visits)
+  timed("Ann's gaps in 2,000 rooms", () => {
+    check_gaps(person("ann"), call, [("absent", (95_999, 95_999 * 1999))])
+  })
+}
+
 fn main() {
   var server = start()
   media = client(media_token)
-  call: Text =
-    media.post("/calls", :json(`{"title":"Congress","hosts":["hana"]}`)).json().at("id").text()
-
-  // The first batch comes last, so that one request makes every event count.
-  timed("100,000 events", () => {
-    events = all_events()
-    for batch in reverse events.chunks(1000).list() {
-      _ = media.post(
-        "/calls/{call}/events",
-        :json(json.object().put("events", copy batch).finish()),
-      )
-    }
-  })
-
+  var call: Text = ""
+  timed("100,000 events", () => call = new_call(all_events()))
   timed("2,000 withdrawals, 500 items and 10,000 grants", () => withdraw_and_grant(call))
   (hana, ann, guest) = (person("hana"), person("ann"), person("guest0"))
   excerpt = json.object().put("room", main_room).put("from_ms", 0).put("to_ms", 19_780)
@@ -207,6 +249,10 @@ fn main() {
     "a guest's playlist",
     () => check_size(guest.get_json<Playlist>("/calls/{call}/playlist"), 1500, 494_000),
   )
+  timed("Ann's gaps", () => {
+    check_gaps(ann, call, [("absent", (48_989, 510_070)), ("withdrawn", (2000, 2000))])
+  })
+
   timed("a link", () => check_size(guest.get_json<Playlist>("/shared/{token}"), 1000, 9560))
   for list in ["agenda", "withdrawals", "recorded", "participants"] {
     timed(list, () => { _ = hana.get("/calls/{call}/{list}") })
@@ -221,5 +267,6 @@ fn main() {
     _ = media.request("/calls/{call}", web.Request { method: "DELETE" })
   })
 
+  check_most_rooms()
   if exec.stop(server, :term, 30s) is not :exited(0) { panic("the server didn't stop cleanly") }
 }
