@@ -137,3 +137,56 @@ pub fn sessions_stay_closed(state: State, viewer: Participant, id: Text) -> Proo
     }
   )
 }
+
+// From the start of someone's first piece of a room to the end of their last, each moment is in a
+// piece or in a gap, and never in both. No other moment is in a gap. Nothing calls this.
+pub fn gaps_fill_the_playlist(
+  state: State,
+  viewer: Participant,
+  room: Text,
+  time: Int,
+) -> ProofOnly<Bool> fails nothing {
+  claim result
+
+  (pieces, skipped) = (history.playlist_of(state, viewer).pieces, history.gaps_of(state, viewer))
+  has_begun = pieces.any(piece => piece.passage.room == room and piece.passage.from <= time)
+  has_more = pieces.any(piece => piece.passage.room == room and time < piece.passage.to)
+  (call, person) = (viewer.call, viewer.person)
+  prove every piece in pieces {
+    shows(pieces, piece.passage.room, piece.passage.from)
+      and shows(pieces, piece.passage.room, piece.passage.to - 1)
+  }
+
+  prove if not shows(pieces, room, time) {
+    is_between_pieces(state, call, person, room, time) == (has_begun and has_more)
+  }
+
+  prove (why_skipped(state, call, person, room, time) is none) == shows(pieces, room, time)
+  prove every gap in skipped {
+    if gap.passage.has(room, time) { gaps.explains(skipped, room, time, gap.reason) }
+  }
+
+  prove if why_skipped(state, call, person, room, time) is some(reason) {
+    gaps.explains(skipped, room, time, reason) == (has_begun and has_more)
+  }
+
+  proof_only(
+    (any gap in skipped { gap.passage.has(room, time) })
+      == (has_begun and has_more and not shows(pieces, room, time))
+  )
+}
+
+// Whatever is stored, no gap tells someone who isn't a host that it's closed. Nothing calls this.
+pub fn only_hosts_hear_of_sessions(state: State, viewer: Participant) -> ProofOnly<Bool>
+    fails nothing {
+  claim result
+
+  skipped = history.gaps_of(state, viewer)
+  prove every gap in skipped {
+    gaps.explains(skipped, gap.passage.room, gap.passage.from, gap.reason)
+  }
+
+  proof_only(
+    state.is_host(viewer.call, viewer.person) or every gap in skipped { gap.reason is not :closed }
+  )
+}

@@ -3,7 +3,7 @@
 import ./access { Participant }
 import ./attendance { Movement }
 import ./entitlements { Entitlement }
-import ./gaps { Causes, Gap }
+import ./gaps { Causes, Gap, Reason, are_separate, explains }
 import ./passages { Passage, covers, end_of_time }
 import ./playlists { Frame, Playlist, plays, shows }
 import ./recordings { Recording }
@@ -47,6 +47,13 @@ pub fn entitlement_of(state: State, viewer: Participant) -> Entitlement {
 }
 
 pub fn gaps_of(state: State, viewer: Participant) -> List<Gap> {
+  claim are_separate(result)
+  claim every room: Text, time: Int, reason: Reason {
+    explains(result, room, time, reason)
+      == (rights.is_between_pieces(state, viewer.call, viewer.person, room, time)
+        and rights.why_skipped(state, viewer.call, viewer.person, room, time) == reason)
+  }
+
   entitlement = entitlement_of(state, viewer)
   footage = entitlements.footage(recordings_of(state, viewer.call))
   is_host = state.is_host(viewer.call, viewer.person)
@@ -56,6 +63,31 @@ pub fn gaps_of(state: State, viewer: Participant) -> List<Gap> {
     // Only a host may tell a session that they're shut out of from a withdrawal.
     withdrawn: if is_host { withdrawn_from(state, viewer) } else { entitlement.withdrawn },
     closed: closed_to(state, viewer),
+  }
+
+  spec call = viewer.call
+  spec person = viewer.person
+  prove every room: Text, time: Int {
+    covers(causes.given, room, time)
+      == (rights.attended(state, call, person, room, time)
+        or rights.is_granted(state, call, person, room, time))
+  }
+
+  prove every room: Text, time: Int {
+    covers(causes.recorded, room, time) == rights.is_recorded(state, call, room, time)
+  }
+
+  prove every room: Text, time: Int {
+    causes.reason_at(room, time) == rights.why_skipped(state, call, person, room, time)
+  }
+
+  prove every room: Text, time: Int {
+    (causes.reason_at(room, time) is none) == rights.may_play(state, call, person, room, time)
+  }
+
+  prove every room: Text, time: Int {
+    causes.is_between_pieces(room, time)
+      == rights.is_between_pieces(state, call, person, room, time)
   }
 
   causes.gaps()

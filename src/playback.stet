@@ -71,6 +71,8 @@ data GapReply { room: Text, from_ms: Int, to_ms: Int, reason: Reason }
 data GapsReply is Json { gaps: List<GapReply> }
 
 fn show_gaps(caller: SignedIn<Text>, request: Request, call: Str) -> Response {
+  claim before history.gaps_of(_, viewer) { viewer.call == call and viewer.person == caller.id }
+
   found = database.read(
     request,
     state => history.gaps_of(state, access.participant(state, call, caller.id)),

@@ -4,6 +4,7 @@ part harms
 
 import ./access { Participant }
 import ./attendance { Movement, is_forgiven, was_present }
+import ./gaps { Reason }
 import ./history
 import ./playlists { Frame, shows }
 import ./recordings { Recording }
@@ -143,4 +144,29 @@ pub spec fn may_play(state: State, call: Text, person: Text, room: Text, time: I
 
 pub spec fn may_share(state: State, call: Text, person: Text, room: Text, time: Int) -> Bool {
   may_play(state, call, person, room, time) and not is_closed(state, call, room, time)
+}
+
+pub spec fn is_between_pieces(
+  state: State,
+  call: Text,
+  person: Text,
+  room: Text,
+  time: Int,
+) -> Bool {
+  (any earlier: Int {
+    earlier < time and may_play(state, call, person, room, earlier)
+  }) and any later: Int { time < later and may_play(state, call, person, room, later) }
+}
+
+// What they're told of a moment that they may not play.
+pub spec fn why_skipped(state: State, call: Text, person: Text, room: Text, time: Int) -> Reason? {
+  if not (attended(state, call, person, room, time)
+      or is_granted(state, call, person, room, time)) {
+    return :absent
+  }
+
+  if not is_recorded(state, call, room, time) { return :not_recorded }
+  if is_withdrawn(state, call, person, room, time) { return :withdrawn }
+  if not is_shut_out(state, call, person, room, time) { return none }
+  if state.participants.row((call, person)) == :host { :closed } else { :withdrawn }
 }
