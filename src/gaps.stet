@@ -103,9 +103,6 @@ fn Causes.gaps_in(self, room: Str) -> List<Gap> {
   if played.is_empty() { return [] }
   span = Passage { room, from: played[0].from, to: played[played.size - 1].to }
   prove @reason_at(room, span.from) is none and @reason_at(room, span.to - 1) is none
-  prove every time: Int {
-    if @reason_at(room, time) is none { span.has(room, time) }
-  }
 
   @gaps_within(span, played)
 }
