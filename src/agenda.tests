@@ -1,6 +1,8 @@
 import tasks
 import server/scenarios
-import ./scenes { add_item, board_meeting, media, new_call, person, played, report, with_server }
+import ./scenes {
+  add_item, board_meeting, live_call, media, new_call, person, played, report, with_server,
+}
 
 with scenarios
 
@@ -43,6 +45,54 @@ test "a host's grants end for good when they stop being a host" {
     _ = media().delete("{call}/hosts/ann")
     _ = media().put("{call}/hosts/ann", "")
     expect played(ann, call) == "a 0-10, a 200-500"
+  })
+}
+
+// Returns the paths of a live call, and of an item that Hana and then Hal have granted Gil.
+fn call_with_joint_grant() -> (Text, Text) {
+  call = live_call()
+  item = add_item(person("hana"), call, "main", 1000, 9000)
+  grant_jointly(item)
+  (call, item)
+}
+
+fn grant_jointly(item: Str) {
+  for host in ["hana", "hal"] {
+    expect person(host).put("{item}/grants/gil", "").status() == 204
+  }
+}
+
+test "a grant that two hosts made lasts until both have gone" {
+  with_server(() => {
+    ((call, _), gil) = (call_with_joint_grant(), person("gil"))
+    expect person("hana").get("{call}/agenda").json_at("items.0.granted_to") == `["gil"]`
+
+    for i, host in each(["hal", "hana"], ["hana", "hal"]) {
+      if host == "hal" {
+        expect report(call, "4 600000 ejected hal").status() == 200
+      } else {
+        expect media().delete("{call}/hosts/hana").status() == 204
+      }
+
+      expect played(gil, call) == if i == 0 { "r1 1000-9000" } else { "" }
+    }
+  })
+}
+
+test "a role that's given back has no part in a grant, and any host takes one back wholly" {
+  with_server(() => {
+    ((call, item), gil) = (call_with_joint_grant(), person("gil"))
+    expect media().delete("{call}/hosts/hal").status() == 204
+    expect media().put("{call}/hosts/hal", "").status() == 204
+    expect played(gil, call) == "r1 1000-9000"
+    expect media().delete("{call}/hosts/hana").status() == 204
+    expect played(gil, call) == ""
+
+    expect media().put("{call}/hosts/hana", "").status() == 204
+    grant_jointly(item)
+    expect played(gil, call) == "r1 1000-9000"
+    expect person("hal").delete("{item}/grants/gil").status() == 204
+    expect played(gil, call) == ""
   })
 }
 

@@ -75,6 +75,14 @@ pub fn board_meeting() -> Text {
   call
 }
 
+// Hana and Hal host. "r1" is recording, Ann has been there from 0, and Gil joins at 600,000.
+pub fn live_call() -> Text {
+  created = media().post("/calls", `{"title":"Live","hosts":["hana","hal"]}`)
+  call = "/calls/{created.text_at("id")}"
+  tell(call, ["0 recording_started r1 main", "0 joined ann main", "600000 joined gil main"])
+  call
+}
+
 // Returns the new item's path.
 pub fn add_item(host: TestClient, call: Str, room: Str, from: Int, to: Int) -> Text {
   body = json.object()
