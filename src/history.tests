@@ -3,7 +3,7 @@
 import json { Json }
 import random { Rng }
 import server/scenarios { Reply, TestClient, anonymous, kill, start, wait }
-import ./model { Closed, Instant, Item, Line, Link, Model, Skip, Withdrawn }
+import ./model { Closed, Given, Instant, Item, Line, Link, Model, Skip, Withdrawn }
 import ./scenes { close_passage, media, person, report, with_server }
 
 const names: List<Text> = ["hana", "ann", "bo"]
@@ -48,7 +48,8 @@ fn Stage.improvise(edit self) -> List<Line> {
 }
 
 fn Stage.begin_call(edit self) -> Model {
-  (allowance, hosts): (Int, List<Text>) = (@pick([0, 2, 5, 10, 100]), ["hana"])
+  (allowance, hosts): (Int, List<Text>) =
+    (@pick([0, 2, 5, 10, 100]), copy names[..1 + @rng.below(names.size)])
   body = json.object().put("title", "Board").put("hosts", hosts).put("forgiven_drop_ms", allowance)
   path = "/calls/{media().post("/calls", body.finish()).text_at("id")}"
   Model { path, allowance, script: @improvise(), hosts: Set.of(hosts), participants: Set.of(hosts) }
@@ -112,19 +113,28 @@ fn Stage.grant(edit self, edit call: Model, host: Str) {
   }
 
   (index, name) = (@rng.below(call.items.size), @pick(names))
+  @grant_item(edit call, host, index, name)
+
+  // Other hosts often make the same grant.
+  for other in call.hosts.keys() {
+    if @rng.below(2) == 0 { @grant_item(edit call, other, index, name) }
+  }
+}
+
+fn Stage.grant_item(self, edit call: Model, host: Str, index: Int, name: Str) {
   status = call.status_for(host, if call.participants.has(name) { 204 } else { 404 })
   if is_done(@clients[host].put("{call.items[index].path}/grants/{name}", ""), status) {
-    call.items[index].grants[name] = host
+    call.items[index].grants.push(Given { to: name, by: host })
   }
 }
 
 fn Stage.take_back(edit self, edit call: Model, host: Str) {
   index = @index(call.items.size) else return
   item = call.items[index]
-  name = item.grants.keys().first() else @pick(names)
-  status = call.status_for(host, if item.grants.has(name) { 204 } else { 404 })
+  name = item.grants.first()?.to else @pick(names)
+  status = call.status_for(host, if item.is_granted_to(name) { 204 } else { 404 })
   if is_done(@clients[host].delete("{item.path}/grants/{name}"), status) {
-    _ = call.items[index].grants.swap_remove(name)
+    call.items[index].grants.retain(grant => grant.to != name)
   }
 }
 
@@ -386,7 +396,20 @@ fn compare_audience(call: Model, session: Closed, reply: Reply) {
   }
 }
 
-// Compares every playlist, gap, audience and link, and then forgets the links that have ended.
+data SentItem { id: Text, granted_to: List<Text> }
+data SentAgenda is Json { items: List<SentItem> }
+
+// This also shows a grant that adds nothing to a playlist.
+fn compare_grants(call: Model, reply: Reply) {
+  sent = json.decode<SentAgenda>(reply.body).items
+  expect Map.of(sent, item => ("{call.path}/agenda/{item.id}", item.granted_to)) == Map.of(
+    call.items,
+    item => (item.path, names.sorted().filter(name => item.is_granted_to(name))),
+  )
+}
+
+// Compares every playlist, gap, grant, audience and link, and then forgets the links that have
+// ended.
 fn Stage.compare(self, edit call: Model) {
   for name, client in @clients {
     reply = client.get("{call.path}/playlist")
@@ -401,6 +424,7 @@ fn Stage.compare(self, edit call: Model) {
   }
 
   if call.hosts.keys().first() is some(host) {
+    compare_grants(call, @clients[host].get("{call.path}/agenda"))
     for session in call.sessions {
       compare_audience(call, session, @clients[host].get("{session.path}/audience"))
     }

@@ -23,8 +23,9 @@ pub data Tape {
   frames: List<Instant> = [],
 }
 
-// `grants` has the host who last granted it to each person.
-pub data Item { path: Text, instants: Set<Instant>, grants: Map<Text, Text> = Map() }
+// `grants` has each grantee, along with each host who granted it to them and has been one since.
+pub data Item { path: Text, instants: Set<Instant>, grants: List<Given> = [] }
+pub data Given { to: Text, by: Text }
 pub data Withdrawn { path: Text, instants: Set<Instant>, person: Text? }
 pub data Closed { path: Text, room: Text, from: Int, to: Int?, members: Set<Text> }
 pub data Link { path: Text, url: Text, maker: Text, shared: Set<Instant>, hours_left: Int }
@@ -69,8 +70,10 @@ pub fn Model.receive(edit self, index: Int) {
 
 pub fn Model.end_role(edit self, name: Str) {
   _ = @hosts.swap_remove(name)
-  for edit item in @items { item.grants.retain((_, host) => host != name) }
+  for edit item in @items { item.grants.retain(grant => grant.by != name) }
 }
+
+pub fn Item.is_granted_to(self, name: Str) -> Bool { @grants.any(grant => grant.to == name) }
 
 fn Model.tick(edit self) {
   for _, edit guest in @people {
@@ -127,7 +130,7 @@ fn Guest.act(edit self, line: Line, allowance: Int) {
 pub fn Model.playable(self, name: Str) -> Set<Instant> {
   var instants = @people.get(name)?.attended else Set()
   for item in @items {
-    if item.grants.has(name) { instants.add_all(item.instants) }
+    if item.is_granted_to(name) { instants.add_all(item.instants) }
   }
 
   for withdrawal in @withdrawals {
@@ -164,7 +167,8 @@ pub fn Model.gaps(self, name: Str) -> List<Skip> {
 
 fn Model.why_skipped(self, name: Str, instant: Instant) -> Text {
   attended = @people.get(name) is some(guest) and guest.attended.has(instant)
-  if not attended and not @items.any(item => item.grants.has(name) and item.instants.has(instant)) {
+  if not attended
+      and not @items.any(item => item.is_granted_to(name) and item.instants.has(instant)) {
     "absent"
   } else if not @longest_rolling.has(instant) {
     "not_recorded"
