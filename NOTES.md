@@ -19,7 +19,8 @@
    has said is never rewritten.
 8. An event counts exactly when all before it have arrived. A call is known up to the time of the
    last that counts, and its events' times never go back.
-9. A grant has its agenda item, and its maker is still a host. Only a host takes it back.
+9. A grant has its agenda item, and lasts just while a host who made it has kept their role. Nobody
+   loses it through one host's going while another who made it stays. Only a host takes it back.
 10. A link is never lengthened or widened. Only its maker ends it early, unless their tokens are
     revoked or the call is removed.
 11. A guest, or a link's holder, learns nothing of a room that the guest wasn't in or granted, apart
@@ -64,8 +65,9 @@
 - A host's `ejected` event ends their role when it first arrives, even if it's waiting for earlier
   ones or they're the only host. A repeat of it ends nothing, and nor does one in a refused batch or
   one that a release without this rule stored.
-- When someone stops being a host, the grants that they made end for good, and their withdrawals,
-  sessions and memberships stay. A grant belongs to the host who made it last.
+- When someone stops being a host, their part in each grant ends for good, and their withdrawals,
+  sessions and memberships stay.
+- A grant that was stored by a release that kept only its last maker has just that one.
 - A host's role and grants end together or not at all, even on a full server.
 - A withdrawal is refused if no recording has started in its room, or its person isn't a
   participant, since that's probably a misspelling.

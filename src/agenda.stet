@@ -81,7 +81,10 @@ fn grant(caller: SignedIn<Text>, request: Request, call: Str, item: Str, person:
     host = access.host(state, call, tx.user_id)
     grantee = access.participant(state, host.call, person)
     if not state.agenda.has((host.call, item)) { fail error.not_found() }
-    state.grants.put((host.call, grantee.person, item), Grant { host: host.person })
+    key: (Text, Text, Text) = (host.call, grantee.person, item)
+    var row = state.grants.get(key) else Grant { hosts: [] }
+    row.hosts.push_unique(host.person)
+    state.grants.put(key, row)
     if state.grants.count_under(host.call) > max_grants {
       fail error.conflict("the call has too many grants", code: "too_many")
     }

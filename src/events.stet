@@ -14,7 +14,7 @@ import ./access
 import ./inputs { Name }
 import ./passages { Time }
 import ./reserve
-import ./state { Call, Event, Happening, State, database }
+import ./state { Call, Event, Happening, State, database, is_maker }
 
 const max_batch = 1000
 const max_events = 100_000
@@ -98,15 +98,24 @@ fn receive(media: Staff<Text>, request: Request, call: Str, body: Report) -> Res
   })
 }
 
-// No grant is made or changed, and none outlasts its maker's role.
+// Nobody gains a role or a part in a grant, and a host's part in one ends just when their role
+// does.
 spec fn only_ends_grants(before: State, after: State) -> Bool {
-  every key: (Text, Text, Text) {
-    if after.grants.row(key) is some(grant) {
-      maker = (key.0, grant.host)
-      before.grants.row(key) == grant
-        and if before.participants.row(maker) == :host { after.participants.row(maker) == :host }
+  (every key: (Text, Text) {
+    if after.participants.row(key) == :host { before.participants.row(key) == :host }
+  })
+    and (every key: (Text, Text, Text) {
+      after.grants.row(key) == before.grants.row(key)
+        or (before.grants.row(key) is some(was)
+          and not was.hosts.is_empty()
+          and if after.grants.row(key) is some(grant) { not grant.hosts.is_empty() })
+    })
+    and every key: (Text, Text, Text), host: Text {
+      has_stepped_down = before.participants.row((key.0, host)) == :host
+        and after.participants.row((key.0, host)) != :host
+      is_maker(host, after.grants.row(key))
+        == (is_maker(host, before.grants.row(key)) and not has_stepped_down)
     }
-  }
 }
 
 // Counts each event that's no longer waiting for an earlier one.

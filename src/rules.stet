@@ -177,9 +177,11 @@ pub State is saved_state.Stored {
     kept_agenda_by_hosts = tx.keeps_rule("only a host changes the agenda", agenda_by_hosts)
     proved require kept_agenda_by_hosts
 
-    grants_by_hosts = grants.all_changes(before.grants, ((call, _, _), _, row) => {
+    grants_by_hosts = grants.all_changes(before.grants, ((call, _, _), old_row, row) => {
       grant = row else return true
-      grant.host == tx.user_id and before.is_host(call, tx.user_id)
+      grant.hosts.all(
+        host => is_maker(host, old_row) or (host == tx.user_id and before.is_host(call, host))
+      )
     })
 
     kept_grants_by_hosts =
@@ -188,23 +190,23 @@ pub State is saved_state.Stored {
 
     taken_back_by_hosts = grants.all_changes(before.grants, ((call, _, _), old_row, row) => {
       grant = old_row else return true
-      before.is_host(call, tx.user_id)
-        or (row is none and not after.is_host(call, grant.host))
+      (row is none and before.is_host(call, tx.user_id))
+        or grant.hosts.all(host => is_maker(host, row) or not after.is_host(call, host))
         or after.is_swept(call, row)
     })
 
     kept_taken_back_by_hosts = tx.keeps_rule(
-      "only a host takes back a grant whose maker is still a host",
+      "a host's part in a grant lasts as long as their role, unless a host takes the grant back",
       taken_back_by_hosts,
     )
     proved require kept_taken_back_by_hosts
 
     // A grant refers to rows in two other tables, so it takes a rule on each of the three.
-    grants_are_backed = grants.all_changes(before.grants, ((call, person, item), _, row) => {
+    grants_are_backed = grants.all_changes(before.grants, ((call, person, item), old_row, row) => {
       grant = row else return true
-      agenda.has((call, item))
-        and participants.has((call, person))
-        and after.is_host(call, grant.host)
+      (old_row is not none or (agenda.has((call, item)) and participants.has((call, person))))
+        and not grant.hosts.is_empty()
+        and grant.hosts.all(host => is_maker(host, old_row) or after.is_host(call, host))
     })
 
     kept_grants_are_backed =
@@ -335,8 +337,8 @@ pub State is saved_state.Stored {
 
     // A change that's too large is refused, and that must never keep someone's access from ending.
     // So each kind of row that gives access either has a quota, or is removed one at a time.
-    grants_are_few = grants.all_changes(before.grants, ((call, _, _), _, grant) => {
-      grant is none or grants.count_under(call) <= max_grants
+    grants_are_few = grants.all_changes(before.grants, ((call, _, _), old_grant, grant) => {
+      grant is none or old_grant is not none or grants.count_under(call) <= max_grants
     })
 
     kept_grants_are_few = tx.keeps_rule("a call's grants fit in one change", grants_are_few)

@@ -69,17 +69,36 @@ pub ParticipantIndexes is store.Indexes<(Text, Text), Role> {
 
 pub data AgendaItem { title: Title, passage: Passage }
 
-// `host` is whoever made the grant most recently.
-pub data Grant { host: Text }
+// `hosts` has each host who made the grant, and has kept their role since.
+pub data Grant { hosts: List<Text> }
+
+pub Grant is store.Row {
+  version = 2
+  fn upgrade(take old: GrantV1) -> Grant { Grant { hosts: [old.host] } }
+}
+
+data GrantV1 { host: Text }
+pub GrantV1 is store.Row
+
+pub fn is_maker(host: Str, grant: Grant?) -> Bool { grant is some(row) and row.hosts.has(host) }
 
 // Each key begins with the call's id.
 pub data GrantIndexes { item: store.Index<(Text, Text)>, host: store.Index<(Text, Text)> }
 
 pub GrantIndexes is store.Indexes<(Text, Text, Text), Grant> {
   fn add_keys(edit self, key: (Text, Text, Text), grant: Grant) {
+    claim every found: (Text, Text) {
+      @item.has(found) == ((old @item).has(found) or found == (key.0, key.2))
+    }
+
+    claim every found: (Text, Text) {
+      @host.has(found)
+        == ((old @host).has(found) or (found.0 == key.0 and grant.hosts.has(found.1)))
+    }
+
     (call, _, item) = key
     @item.add((call, item))
-    @host.add((call, grant.host))
+    for host in grant.hosts { @host.add((call, host)) }
   }
 }
 
@@ -166,8 +185,8 @@ pub fn State.end_grants_of(edit self, call: Str, item: Str) {
   for key in @grants.all_with_key(it => it.item, (call, item)).keys() { @grants.remove(key) }
 }
 
-// Makes a host an ordinary participant. Their grants go too, or they would keep whatever they had
-// granted themselves.
+// Makes a host an ordinary participant. The grants that only they made go too, or they would keep
+// whatever they had granted themselves.
 pub fn State.end_role(edit self, edit tx: Tx, call: Str, host: Str) {
   tx.allow_when_full()
   @participants.put((call, host), :attendee)
@@ -178,12 +197,45 @@ pub fn State.end_role(edit self, edit tx: Tx, call: Str, host: Str) {
 fn State.end_grants_by(edit self, call: Str, host: Str) {
   claim @grants.count_by(it => it.host, (call, host)) == 0
   claim every key: (Text, Text, Text) {
-    if @grants.row(key) is some(grant) {
-      (old @grants).row(key) == grant and not (key.0 == call and grant.host == host)
+    was = (old @grants).row(key)
+    if key.0 == call and is_maker(host, was) {
+      is_without(host, was, @grants.row(key))
+    } else {
+      @grants.row(key) == was
     }
   }
 
-  for key in @grants.all_with_key(it => it.host, (call, host)).keys() { @grants.remove(key) }
+  keys = @grants.all_with_key(it => it.host, (call, host)).keys()
+  for done, key in keys {
+    invariant every other: (Text, Text, Text) {
+      was = (old @grants).row(other)
+      if keys[..done].has(other) {
+        is_without(host, was, @grants.row(other))
+      } else {
+        @grants.row(other) == was
+      }
+    }
+
+    var grant = @grants.get(key) else panic("an index finds only rows that exist")
+    grant.hosts.retain(maker => maker != host)
+    if grant.hosts.is_empty() { @grants.remove(key) } else { @grants.put(key, grant) }
+  }
+
+  spec left = @grants.rows_with(it => it.host, (call, host))
+  prove every key: (Text, Text, Text) {
+    if left.has(key) { key.0 == call and is_maker(host, @grants.row(key)) }
+  }
+
+  prove every key: (Text, Text, Text) { not left.has(key) }
+  prove if left.size() > 0 { left.has(left.keys()[0]) }
+  prove left.size() == 0
+}
+
+// The grant has all of its makers but `host`, and has ended if there are no others.
+spec fn is_without(host: Text, was: Grant?, now: Grant?) -> Bool {
+  (if now is some(grant) { not grant.hosts.is_empty() }) and every maker: Text {
+    is_maker(maker, now) == (is_maker(maker, was) and maker != host)
+  }
 }
 
 pub fn State.generation_of(self, person: Str) -> Size { @generations.get(person) else 0 }

@@ -28,7 +28,7 @@ fn sample_state() -> State {
   state.events.insert(("call", 1), Event { at: 10, happening: :movement("ann", :eject) })
   state.events.insert(("call", 4), leaving_at(40))
   state.agenda.insert(("call", "item"), AgendaItem { title: "Budget", passage: opening })
-  state.grants.insert(("call", "host", "item"), Grant { host: "host" })
+  state.grants.insert(("call", "host", "item"), Grant { hosts: ["host"] })
   state.withdrawals.insert(("call", "old"), Withdrawal { passage: opening, person: none })
   state.sessions.insert(("call", "guarded"), session_until(none, ["ann", "chair"]))
   state.sessions.insert(("call", "host's"), session_until(none, ["chair", "host"]))
@@ -42,7 +42,10 @@ fn sample_state() -> State {
 
 // Returns whether the rules let `caller` make this edit to the sample state.
 fn is_allowed(caller: Str, make_edit: fn(edit State)) -> Bool {
-  before = sample_state()
+  is_allowed_in(sample_state(), caller, make_edit)
+}
+
+fn is_allowed_in(before: State, caller: Str, make_edit: fn(edit State)) -> Bool {
   role = if caller == media { media_role } else { 0 }
   var after = copy before, tx = saved_state.fake_tx(caller, Moment.epoch(), role)
   make_edit(edit after)
@@ -152,9 +155,9 @@ test "only a host changes the agenda" {
 }
 
 test "only a host grants, and in their own name" {
-  expect who_may(state => state.grants.put(("call", "ann", "item"), Grant { host: "host" }))
+  expect who_may(state => state.grants.put(("call", "ann", "item"), Grant { hosts: ["host"] }))
     == "host"
-  expect who_may(state => state.grants.put(("call", "ann", "item"), Grant { host: "ann" })) == ""
+  expect who_may(state => state.grants.put(("call", "ann", "item"), Grant { hosts: ["ann"] })) == ""
 }
 
 const old_grant: (Text, Text, Text) = ("call", "host", "item")
@@ -163,8 +166,40 @@ test "only a host takes a grant back" {
   expect who_may(state => state.grants.remove(old_grant)) == "host"
 }
 
+// Whether `caller` may leave these makers on a grant that "chair" and "host" made, while the roles
+// of `leaving` end.
+fn may_leave_makers(caller: Str, hosts: List<Text>?, leaving: [Text] = []) -> Bool {
+  var before = sample_state()
+  before.grants.put(old_grant, Grant { hosts: ["chair", "host"] })
+  is_allowed_in(before, caller, state => {
+    for host in leaving { state.participants.put(("call", host), :attendee) }
+    if hosts is some(makers) {
+      state.grants.put(old_grant, Grant { hosts: makers })
+    } else {
+      state.grants.remove(old_grant)
+    }
+  })
+}
+
+test "a host's part in a grant ends with their role, and nobody else's does" {
+  expect may_leave_makers(media, ["chair"], leaving: ["host"])
+  expect not may_leave_makers(media, none, leaving: ["host"])
+  expect not may_leave_makers(media, ["chair", "host"], leaving: ["host"])
+  expect may_leave_makers(media, none, leaving: ["chair", "host"])
+  expect not may_leave_makers(media, some([]), leaving: ["chair", "host"])
+  expect may_leave_makers("host", none) and not may_leave_makers("host", [each("host", "chair")])
+}
+
+test "a host may join in a grant, but can't name another" {
+  joint = Grant { hosts: ["host", "chair"] }
+  expect is_allowed("chair", state => state.grants.put(old_grant, joint))
+  expect who_may(state => state.grants.put(old_grant, joint)) == ""
+}
+
+expect Grant.upgrade(GrantV1 { host: "hal" }) == Grant { hosts: ["hal"] }
+
 test "a grant is of an item in its call, to a participant" {
-  grant = Grant { host: "host" }
+  grant = Grant { hosts: ["host"] }
   expect who_may(state => state.grants.put(("call", "ann", "unknown"), grant)) == ""
   expect who_may(state => state.grants.put(("call", "stranger", "item"), grant)) == ""
 }
@@ -258,7 +293,7 @@ test "nobody saves more grants or links than one change can remove" {
     "host",
     state => for i in 1..max_grants + over {
       state.agenda.insert(("call", "{i}"), AgendaItem { title: "Budget", passage: opening })
-      state.grants.insert(("call", "ann", "{i}"), Grant { host: "host" })
+      state.grants.insert(("call", "ann", "{i}"), Grant { hosts: ["host"] })
     },
   ) == (over == 0)
 

@@ -209,6 +209,33 @@ fn check_sessions(call: Str, link: Str) {
   if listeners.size != 220 or not listeners.has(wanted) { panic("the audience is wrong") }
 }
 
+data Item { id: Text, granted_to: List<Text> }
+data Agenda is Json { items: List<Item> }
+
+// Two more hosts make each of Hana's 10,000 grants, which then last until all three have gone.
+fn check_joint_grants(call: Str) {
+  (media, reader) = (client(media_token), person("ann"))
+  _ = media.request("/calls/{call}/hosts/ann", web.Request { method: "PUT" })
+  agenda: Url = "/calls/{call}/agenda"
+  for name in long_names()[..2] {
+    host = person(name)
+    for Item { id, granted_to } in reader.get_json<Agenda>(agenda).items {
+      _ = tasks.map(granted_to, guest => {
+        host.request("{agenda}/{id}/grants/{guest}", web.Request { method: "PUT" })
+      })
+    }
+  }
+
+  for i, name in long_names()[..2] + ["hana"] {
+    timed("removing a host who made 10,000 grants", () => {
+      _ = media.request("/calls/{call}/hosts/{name}", web.Request { method: "DELETE" })
+    })
+
+    left = reader.get_json<Agenda>(agenda).items.sum(item => item.granted_to.size)
+    if left != (if i < 2 { 10_000 } else { 0 }) { panic("{left} grants are left after {name}") }
+  }
+}
+
 // Another call of 100,000 events, in which Ann goes round 2,000 recorded rooms 49 times.
 fn check_most_rooms() {
   rooms = List.filled_by(2000, i => i.zero_pad(100))
@@ -259,10 +286,7 @@ fn main() {
   }
 
   check_sessions(call, token)
-  timed("removing the host's grants", () => {
-    _ = media.request("/calls/{call}/hosts/hana", web.Request { method: "DELETE" })
-  })
-
+  check_joint_grants(call)
   timed("removing the call", () => {
     _ = media.request("/calls/{call}", web.Request { method: "DELETE" })
   })
