@@ -1,10 +1,7 @@
 # Notes
 
 ## Open questions
-- Should someone who isn't a host be told that a gap is `closed`? The ticket "Say why a playlist
-  skips" gives that reason to any participant, but that would break rule 19, which it doesn't name.
-  So only hosts get `closed`, and everyone else gets `withdrawn`. Telling them means giving up rule
-  19.
+None.
 
 ## Rules that must always hold
 1. Nobody gets a moment from a room they weren't in, unless a host granted it or it falls within a

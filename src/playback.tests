@@ -250,3 +250,22 @@ test "gaps have a playlist's refusals, and a link has no gaps" {
     expect anonymous().get("{share(person("ann"), call)}/gaps").status() == 404
   })
 }
+
+test "a drop that's reported after the reconnection counts, until `joined` is sent again" {
+  with_server(() => {
+    call = "/calls/{media().post("/calls", `{"title":"Board","hosts":[]}`).text_at("id")}"
+    tell(call, [
+      "0 recording_started r1 main",
+      "0 joined ann main",
+      "60000 joined ann main",
+      "65000 dropped ann",
+    ])
+
+    (rest, expected) = each(
+      ("5 3600000 left ann", "r1 0-65000"),
+      ("5 66000 joined ann main; 6 3600000 left ann", "r1 0-3600000"),
+    )
+
+    expect report(call, rest).status() == 200 and played(person("ann"), call) == expected
+  })
+}
