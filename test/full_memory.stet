@@ -2,19 +2,10 @@
 import exec
 import json { Json }
 import web
-import ./support/running { client, media_token, person, start, timed }
+import ./support/running { check_status, client, media_token, person, start, status_of, timed }
 
 data Piece { start_ms: Int, end_ms: Int }
 data Playlist is Json { pieces: List<Piece> }
-
-fn status_of(caller: web.Client, method: Str, path: Url, body: json.Whole = "\{}") -> u16 {
-  reply = caller.send(path, web.Request { method, body: :json(body) })
-  reply.status() else panic("the server didn't reply")
-}
-
-fn check_status(name: Str, found: u16, wanted: u16) {
-  if found != wanted { panic("expected {wanted} from {name}, but got {found}") }
-}
 
 fn new_call(hosts: List<Text>) -> json.Writer {
   json.object().put("title", "Board").put("hosts", hosts)

@@ -1,5 +1,6 @@
 // What the scripts share: starting the built server, and calling it.
 import exec
+import json
 import settings
 import web
 
@@ -26,6 +27,15 @@ pub fn client(token: Str) -> web.Client {
 
 pub fn person(name: Str) -> web.Client {
   client(client(media_token).post("/people/{name}/tokens", :empty).json().at("token").text())
+}
+
+pub fn status_of(caller: web.Client, method: Str, path: Url, body: json.Whole = "\{}") -> u16 {
+  reply = caller.send(path, web.Request { method, body: :json(body) })
+  reply.status() else panic("the server didn't reply")
+}
+
+pub fn check_status(name: Str, found: u16, wanted: u16) {
+  if found != wanted { panic("expected {wanted} from {name}, but got {found}") }
 }
 
 pub fn timed<E>(name: Str, work: fn() fails E) {

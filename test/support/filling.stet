@@ -1,0 +1,132 @@
+// What the scripts that fill the server's memory with calls, and then remove them, share.
+import exec
+import json
+import tasks
+import web
+import ./running { check_status, client, media_token, person, start, status_of, timed }
+
+// The server has answered 507.
+pub data Full {}
+
+// Returns the body of a reply that was a success.
+pub fn send(caller: web.Client, method: Str, path: Url, body: json.Whole = "\{}") -> List<u8> {
+  sent = caller.send(path, web.Request { method, body: :json(body) })
+  :response(reply) = sent else panic("the server didn't reply")
+  if reply.status == 507 { fail Full {} }
+  if reply.status >= 300 { panic("{method} {path} got {reply.status}: {reply.body.utf8_lossy()}") }
+  reply.body
+}
+
+// Returns the path of what was made.
+pub fn create(caller: web.Client, path: Url, body: json.Whole) -> Url {
+  "{path}/{json.parse(send(caller, "POST", path, body)).at("id").text()}"
+}
+
+pub fn passage(room: Str, from: Int, to: Int) -> json.Writer {
+  json.object().put("room", room).put("from_ms", from).put("to_ms", to)
+}
+
+// A call with one recording, whose people take turns to join and leave.
+pub data Traffic { events: Size, people: Size, has_long_names: Bool = false }
+
+pub fn Traffic.room(self) -> Text { if @has_long_names { "m".repeat(100) } else { "main" } }
+
+pub fn Traffic.person(self, i: Int) -> Text {
+  if @has_long_names { (i % @people).zero_pad(100) } else { "person{i % @people}@example.com" }
+}
+
+fn Traffic.event(self, i: Int) -> json.RawJson {
+  event = json.object().put("sequence", i + 1).put("at_ms", i)
+  if i == 0 {
+    event.put("type", "recording_started").put("recording", "r1").put("room", @room()).finish_raw()
+  } else if i % 2 == 1 {
+    event.put("type", "joined").put("person", @person(i / 2)).put("room", @room()).finish_raw()
+  } else {
+    event.put("type", "left").put("person", @person(i / 2 - 1)).finish_raw()
+  }
+}
+
+// `call` is the live call that Hana and Hal host, and `others` are those to be removed.
+pub data Server { call: Url, hana: web.Client, others: List<Url> = [] }
+
+// Runs `f` on a new server with this much memory.
+pub fn with_server<E>(memory: Str, f: fn(edit Server) fails E) {
+  var process = start([
+    exec.Variable { name: "STET_MEMORY", value: memory },
+    exec.Variable { name: "DATA", value: "data-{Random.below(1 << 50)}" },
+  ])
+
+  media = client(media_token)
+  call = create(media, "/calls", `{"title":"Live","hosts":["hana","hal"]}`)
+  events = `
+    {"events":[
+      {"sequence":1,"at_ms":0,"type":"recording_started","recording":"r1","room":"main"},
+      {"sequence":2,"at_ms":0,"type":"joined","person":"ann","room":"main"},
+      {"sequence":3,"at_ms":600000,"type":"joined","person":"gil","room":"main"}]}
+    `
+  _ = send(media, "POST", "{call}/events", events)
+
+  var server = Server { call, hana: person("hana") }
+  f(edit server)
+  if exec.stop(process, :term, 30s) is not :exited(0) { panic("the server didn't stop cleanly") }
+}
+
+// Returns the path of another call, which Hana hosts. Its events are sent 200 at a time.
+pub fn Server.add_call(edit self, traffic: Traffic) -> Url {
+  media = client(media_token)
+  call = create(media, "/calls", `{"title":"Other","hosts":["hana"]}`)
+  @others.push(call)
+  for batch in List.filled_by(traffic.events + 1, i => traffic.event(i)).chunks(200) {
+    _ = send(media, "POST", "{call}/events", json.object().put("events", copy batch).finish())
+  }
+
+  call
+}
+
+// Adds an item to a call, and grants it to this many of its people.
+pub fn Server.grant(self, call: Url, traffic: Traffic, count: Size) {
+  item = create(@hana, "{call}/agenda", passage(traffic.room(), 0, 1).put("title", "t").finish())
+  _ = tasks.map_index(count, i => send(@hana, "PUT", "{item}/grants/{traffic.person(i)}"))
+}
+
+// Adds calls until the first 507, and after five seconds until the next.
+pub fn Server.fill(edit self, traffic: Traffic) {
+  for pause in [0s, 5s] {
+    _ = tasks.sleep(pause)
+    { loop { _ = @add_call(traffic) } } catch Full(_) {}
+  }
+}
+
+// Issues tokens to new people until five have been refused, a second apart.
+pub fn issue_tokens_until_refused() {
+  var issued = 0
+  for _ in 0..5 {
+    {
+      loop {
+        _ = send(client(media_token), "POST", "/people/new{issued}/tokens")
+        issued += 1
+      }
+    } catch Full(_) {}
+
+    _ = tasks.sleep(1s)
+  }
+}
+
+// Removes these calls, and checks that ordinary writes work again within a minute.
+pub fn Server.make_room(self, calls: [Url]) {
+  media = client(media_token)
+  for call in calls { check_status("removing a call", status_of(media, "DELETE", call), 204) }
+
+  deadline = Clock.monotonic() + 1m
+  timed("making room", () => loop {
+    {
+      _ = create(media, "/calls", `{"title":"Next","hosts":["hana"]}`)
+      _ = send(media, "POST", "/people/newcomer/tokens")
+      _ = create(@hana, "{@call}/agenda", passage("main", 0, 1).put("title", "Item").finish())
+      return
+    } catch Full(_) {}
+
+    if Clock.monotonic() > deadline { panic("writes are refused a minute after the removals") }
+    _ = tasks.sleep(100ms)
+  })
+}
