@@ -1,0 +1,84 @@
+// Checks that removing calls frees a full server's memory whatever they hold. Each kind of row is
+// tried at its largest, in calls that take a few megabytes.
+import json
+import tasks
+import web
+import ./support/filling { Full, Server, Traffic, create, passage, send, with_server }
+import ./support/running { client, media_token, person, timed }
+
+type Kind = events | hosts | agenda | grants | withdrawals | sessions | links
+
+const crowd = Traffic { events: 400, people: 200, has_long_names: true }
+
+fn repeat_post(count: Size, caller: web.Client, path: Url, body: json.Whole) {
+  _ = tasks.map_index(count, max_tasks: 4, _ => send(caller, "POST", path, body))
+}
+
+fn add_calls_of(edit server: Server, kind: Kind) {
+  (hana, title) = (copy server.hana, "t".repeat(500))
+  names = List.filled_by(crowd.people, i => crowd.person(i))
+  match kind {
+    :events => _ = server.add_call(Traffic { ..crowd, events: 8000, people: 4000 })
+    :hosts => for _ in 0..20 {
+      hosts = List.filled_by(600, i => i.zero_pad(100))
+      body = json.object().put("title", title).put("hosts", hosts).finish()
+      server.others.push(create(client(media_token), "/calls", body))
+    }
+    :agenda => for _ in 0..8 {
+      item = passage(crowd.room(), 0, 1).put("title", title).finish()
+      repeat_post(500, hana, "{server.add_call(Traffic { ..crowd, events: 0 })}/agenda", item)
+    }
+    :grants => {
+      call = server.add_call(crowd)
+      for _ in 0..40 { server.grant(call, crowd, crowd.people) }
+    }
+    :withdrawals => for _ in 0..5 {
+      withdrawal = passage(crowd.room(), 0, 1).put("person", names[0]).finish()
+      repeat_post(2000, hana, "{server.add_call(crowd)}/withdrawals", withdrawal)
+    }
+    :sessions => for _ in 0..2 {
+      session = passage(crowd.room(), 0, 1).put("title", title).put("members", names).finish()
+      repeat_post(100, hana, "{server.add_call(crowd)}/closed-sessions", session)
+    }
+    :links => {
+      // Each of them has 1,000 pieces.
+      call = server.add_call(Traffic { ..crowd, events: 6000, people: 3 })
+      for name in names[..3] {
+        repeat_post(10, person(name), "{call}/links", `{"expires_in_seconds":3600}`)
+      }
+    }
+  }
+}
+
+// Adds calls of 300 KB until the memory is full, and returns how many.
+fn top_up(edit server: Server) -> Int {
+  var added = 0
+  loop {
+    _ = server.add_call(Traffic { events: 3000, people: 50 }) catch Full(_) { return added }
+    added += 1
+  }
+}
+
+fn main() {
+  with_server("72M", server => {
+    var groups = List<(Kind, List<Url>)>()
+    for kind in Kind.all {
+      add_calls_of(edit server, kind)
+      groups.push((kind, replace(edit server.others, [])))
+    }
+
+    server.fill(Traffic { events: 3000, people: 50 })
+    for (kind, calls) in groups {
+      timed("removing the calls of {kind}", () => {
+        deadline = Clock.monotonic() + 1m
+        server.make_room(calls)
+        var added = 0
+        while added < 4 {
+          if Clock.monotonic() > deadline { panic("the calls of {kind} still take up memory") }
+          _ = tasks.sleep(500ms)
+          added += top_up(edit server)
+        }
+      })
+    }
+  })
+}
