@@ -10,7 +10,8 @@ import ./inputs { Name, Title, WantedPage }
 import ./reserve
 import ./state { Allowance, Call, Role, State, database }
 
-const rows_per_sweep = 2000
+// With 80% of 72 MiB in use, a change may take about 600 KB, and each row takes some to remove.
+const rows_per_sweep = 200
 
 pub fn add_routes(edit router: http.Router<Text>) {
   router.write("POST /calls", create)

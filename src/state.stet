@@ -279,22 +279,30 @@ pub fn State.end_links_of(edit self, maker: Str) {
   }
 }
 
-// A large call has too many rows to remove in one change, so this leaves them to `sweep`.
+// A large call has too many rows to remove in one change, so this leaves most of them to `sweep`. A
+// full store refuses a change that adds data, so the first few make room for the removal's row.
 pub fn State.remove_call(edit self, id: Str, now: Moment) {
   @calls.remove(id)
-  @removals.put(id, Removal { due: now })
+  if @sweep(id, 4) > 0 { @removals.put(id, Removal { due: now }) }
 }
 
-// Removes up to `limit` of a removed call's rows from each table, and returns how many in all.
+// A session or a link can take as much memory as this many other rows.
+const rows_per_large_row = 100
+
+// Removes up to `limit` of a removed call's rows, or fewer large ones, and returns how many. That's
+// 0 only if none were left.
 pub fn State.sweep(edit self, call: Str, limit: Int) -> Int {
   if @calls.has(call) { panic("only a removed call is swept") }
-  @participants.remove_range(:under(call), limit).size
-    + @events.remove_range(:under(call), limit).size
-    + @agenda.remove_range(:under(call), limit).size
-    + @grants.remove_range(:under(call), limit).size
-    + @withdrawals.remove_range(:under(call), limit).size
-    + @sessions.remove_range(:under(call), limit).size
-    + @links.remove_range(:under(call), limit).size
+  var removed: Int = @participants.remove_range(:under(call), limit).size
+  removed += @events.remove_range(:under(call), limit - removed).size
+  removed += @agenda.remove_range(:under(call), limit - removed).size
+  removed += @grants.remove_range(:under(call), limit - removed).size
+  removed += @withdrawals.remove_range(:under(call), limit - removed).size
+  if removed > 0 { return removed }
+
+  large_limit = limit.ceil_div(rows_per_large_row)
+  removed = @sessions.remove_range(:under(call), large_limit).size
+  removed + @links.remove_range(:under(call), large_limit - removed).size
 }
 
 // Returns none if the token has expired, has been revoked or was never issued.

@@ -339,6 +339,6 @@ test "only the media system removes a call" {
 test "a removed call is swept a part at a time, and other calls are left alone" {
   var state = sample_state()
   state.remove_call("call", Moment.epoch())
-  for removed in [7, 4, 2, 0] { expect state.sweep("call", 1) == removed }
+  for removed in [2, 2, 1, 1, 1, 1, 1, 0] { expect state.sweep("call", 2) == removed }
   expect state.participants.all().keys() == [("other call", "stranger")]
 }

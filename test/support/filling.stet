@@ -13,7 +13,10 @@ pub fn send(caller: web.Client, method: Str, path: Url, body: json.Whole = "\{}"
   sent = caller.send(path, web.Request { method, body: :json(body) })
   :response(reply) = sent else panic("the server didn't reply")
   if reply.status == 507 { fail Full {} }
-  if reply.status >= 300 { panic("{method} {path} got {reply.status}: {reply.body.utf8_lossy()}") }
+  if reply.status >= 300 {
+    panic("{method} {path} got {reply.status}: {reply.body.utf8_lossy()}")
+  }
+
   reply.body
 }
 
@@ -29,7 +32,9 @@ pub fn passage(room: Str, from: Int, to: Int) -> json.Writer {
 // A call with one recording, whose people take turns to join and leave.
 pub data Traffic { events: Size, people: Size, has_long_names: Bool = false }
 
-pub fn Traffic.room(self) -> Text { if @has_long_names { "m".repeat(100) } else { "main" } }
+pub fn Traffic.room(self) -> Text {
+  if @has_long_names { "m".repeat(100) } else { "main" }
+}
 
 pub fn Traffic.person(self, i: Int) -> Text {
   if @has_long_names { (i % @people).zero_pad(100) } else { "person{i % @people}@example.com" }
@@ -86,14 +91,16 @@ pub fn Server.add_call(edit self, traffic: Traffic) -> Url {
 // Adds an item to a call, and grants it to this many of its people.
 pub fn Server.grant(self, call: Url, traffic: Traffic, count: Size) {
   item = create(@hana, "{call}/agenda", passage(traffic.room(), 0, 1).put("title", "t").finish())
-  _ = tasks.map_index(count, i => send(@hana, "PUT", "{item}/grants/{traffic.person(i)}"))
+  _ = tasks.map_index(count, max_tasks: 16, i => send(@hana, "PUT", "{item}/grants/{traffic.person(i)}"))
 }
 
 // Adds calls until the first 507, and after five seconds until the next.
 pub fn Server.fill(edit self, traffic: Traffic) {
   for pause in [0s, 5s] {
     _ = tasks.sleep(pause)
-    { loop { _ = @add_call(traffic) } } catch Full(_) {}
+    {
+      loop { _ = @add_call(traffic) }
+    } catch Full(_) {}
   }
 }
 
@@ -115,18 +122,23 @@ pub fn issue_tokens_until_refused() {
 // Removes these calls, and checks that ordinary writes work again within a minute.
 pub fn Server.make_room(self, calls: [Url]) {
   media = client(media_token)
-  for call in calls { check_status("removing a call", status_of(media, "DELETE", call), 204) }
+  for call in calls {
+    check_status("removing a call", status_of(media, "DELETE", call), 204)
+  }
 
   deadline = Clock.monotonic() + 1m
-  timed("making room", () => loop {
-    {
-      _ = create(media, "/calls", `{"title":"Next","hosts":["hana"]}`)
-      _ = send(media, "POST", "/people/newcomer/tokens")
-      _ = create(@hana, "{@call}/agenda", passage("main", 0, 1).put("title", "Item").finish())
-      return
-    } catch Full(_) {}
+  timed(
+    "making room",
+    () => loop {
+      {
+        _ = create(media, "/calls", `{"title":"Next","hosts":["hana"]}`)
+        _ = send(media, "POST", "/people/newcomer/tokens")
+        _ = create(@hana, "{@call}/agenda", passage("main", 0, 1).put("title", "Item").finish())
+        return
+      } catch Full(_) {}
 
-    if Clock.monotonic() > deadline { panic("writes are refused a minute after the removals") }
-    _ = tasks.sleep(100ms)
-  })
+      if Clock.monotonic() > deadline { panic("writes are refused a minute after the removals") }
+      _ = tasks.sleep(100ms)
+    },
+  )
 }
