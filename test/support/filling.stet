@@ -91,7 +91,11 @@ pub fn Server.add_call(edit self, traffic: Traffic) -> Url {
 // Adds an item to a call, and grants it to this many of its people.
 pub fn Server.grant(self, call: Url, traffic: Traffic, count: Size) {
   item = create(@hana, "{call}/agenda", passage(traffic.room(), 0, 1).put("title", "t").finish())
-  _ = tasks.map_index(count, max_tasks: 16, i => send(@hana, "PUT", "{item}/grants/{traffic.person(i)}"))
+  _ = tasks.map_index(
+    count,
+    max_tasks: 16,
+    i => send(@hana, "PUT", "{item}/grants/{traffic.person(i)}"),
+  )
 }
 
 // Adds calls until the first 507, and after five seconds until the next.
