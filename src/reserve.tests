@@ -1,6 +1,7 @@
 // These tests fill a small disk. A scene has no memory limit, so test/'s scripts fill the memory.
-import server/scenarios { Reply, TestClient, main_host, wait }
-import ./scenes { close_passage, live_call, media, person, played, report, with_server }
+import json
+import server/scenarios { Reply, TestClient, main_host, served_routes, wait }
+import ./scenes { add_item, close_passage, live_call, media, person, played, report, with_server }
 
 with scenarios
 
@@ -72,5 +73,94 @@ test "small batches, single events and tokens leave room on the disk to end acce
     var issued = 0
     while is_accepted(media().post("/people/new{issued}/tokens", "")) { issued += 1 }
     server.check_access_can_end()
+  })
+}
+
+// Each kind of ordinary write. An ejection comes along with a batch of other events.
+table Write      | route: Str {
+  call           | "POST /calls"
+  events         | "POST /calls/:call/events"
+  guest_ejection | "POST /calls/:call/events"
+  host           | "PUT /calls/:call/hosts/:person"
+  guest_token    | "POST /people/:person/tokens"
+  host_token     | "POST /people/:person/tokens"
+  item           | "POST /calls/:call/agenda"
+  grant          | "PUT /calls/:call/agenda/:item/grants/:person"
+  member         | "PUT /calls/:call/closed-sessions/:session/members/:person"
+  link           | "POST /calls/:call/links"
+}
+
+// An ordinary write that can't be repeated, since each takes a new session.
+const ending_a_session = "POST /calls/:call/closed-sessions/:session/end"
+
+const ending_access: List<Text> = [
+  "POST /calls/:call/withdrawals",
+  "POST /calls/:call/closed-sessions",
+]
+
+test "every route that adds data is tried below" {
+  with_server(() => {
+    for (method, path) in served_routes() {
+      route = "{method} {path}"
+      expect method is "GET" | "DELETE"
+        or route == ending_a_session
+        or ending_access.has(route)
+        or Write.all.any(write => write.route == route)
+    }
+  })
+}
+
+// `item` and `session` are in the live call, and `count` is how many writes have been sent.
+data Writer { item: Text, session: Text, count: Int = 0 }
+
+// Each has a new idempotency key, which takes room even if the write changes nothing.
+fn Writer.send(edit self, edit server: Server, write: Write) -> Bool {
+  @count += 1
+  (key, name) = ("key{@count}", @count.zero_pad(100))
+  [sfu, hana, ann] = [media(), server.hana, server.ann].map(client => {
+    client.with_header("idempotency-key", key)
+  }) else panic("there are three")
+
+  item = json.object().put("title", "t".repeat(500)).put("room", "main").put("from_ms", 0)
+  match write {
+    :call => server.add_call()
+    :events => server.report_next(joins(5))
+    :guest_ejection => server.report_next(joins(5) + ["ejected {name}"])
+    :host => is_accepted(sfu.put("{server.call}/hosts/{name}", ""))
+    :guest_token => is_accepted(sfu.post("/people/{name}/tokens", ""))
+    :host_token => is_accepted(sfu.post("/people/hal/tokens", ""))
+    :item => is_accepted(hana.post("{server.call}/agenda", item.put("to_ms", 1).finish()))
+    :grant => is_accepted(hana.put("{@item}/grants/gil", ""))
+    :member => is_accepted(hana.put("{@session}/members/gil", ""))
+    :link => is_accepted(ann.post("{server.call}/links", `{"expires_in_seconds":60}`))
+  }
+}
+
+// Sends one kind of write until it's refused, and returns how many were accepted.
+fn Writer.flood(edit self, edit server: Server, write: Write) -> Int {
+  var accepted = 0
+  while @send(edit server, write) { accepted += 1 }
+  accepted
+}
+
+test "whichever writes fill the disk, access can still be ended" {
+  set_time_limit(120s)
+  on_small_disk(400_000, server => {
+    Server { call, hana, .. } = copy server
+    closed = close_passage(hana, call, 700_000, none, ["hana"])
+    var writer = Writer {
+      item: add_item(hana, call, "main", 0, 1),
+      session: "{call}/closed-sessions/{closed.text_at("id")}",
+    }
+
+    expect server.add_call()
+    first = each(Write.all)
+    expect writer.flood(edit server, first) > 0
+    if first != :host_token { server.hana = person("hana") }
+
+    for write in Write.all { _ = writer.flood(edit server, write) }
+    expect hana.post("{writer.session}/end", `{"to_ms":800000}`).status() == 507
+    server.check_access_can_end()
+    expect report(call, "4 600000 ejected hal").status() == 200
   })
 }
