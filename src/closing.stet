@@ -7,6 +7,7 @@ import ./access
 import ./history
 import ./inputs { Name, Title }
 import ./passages { Time }
+import ./reserve
 import ./sessions { Session }
 import ./state { State, database }
 
@@ -70,9 +71,11 @@ fn close(caller: SignedIn<Text>, request: Request, call: Str, new: NewSession) -
   session = Session { title: new.title, room: new.room, from: new.from_ms, to: new.to_ms, members }
 
   set_memory_aside(caller, request, call, session)
+  room = reserve.measure()
   database.write(request, caller, (state, tx) => {
     host = access.host(state, call, tx.user_id)
     check_new(state, host, session)
+    room.spend(edit state, :ending, reserve.rows_for(session.members))
     tx.allow_when_full()
     _ = state.set_aside.remove_range(:all)
     id = tx.new_id()
@@ -142,6 +145,7 @@ fn end(
   session: Str,
   ending: Ending,
 ) -> Response {
+  room = reserve.measure()
   database.write(request, caller, (state, tx) => {
     host = access.host(state, call, tx.user_id)
     var row = access.session_to_change(state, host, session)
@@ -150,6 +154,7 @@ fn end(
     }
 
     row.to = inputs.passage(row.room, row.from, ending.to_ms).to
+    room.spend(edit state, rows: reserve.rows_for(row.members))
     state.sessions.put((host.call, session), row)
     http.json_of(200, describe(session, row))
   })
@@ -162,6 +167,7 @@ fn add_member(
   session: Str,
   person: Name,
 ) -> Response {
+  room = reserve.measure()
   database.write(request, caller, (state, tx) => {
     host = access.host(state, call, tx.user_id)
     var row = access.session_to_change(state, host, session)
@@ -169,6 +175,7 @@ fn add_member(
     row.members.push_unique(member.person)
     row.members.sort()
     check_size(row)
+    room.spend(edit state, rows: reserve.rows_for(row.members))
     state.sessions.put((host.call, session), row)
     http.empty(204)
   })
@@ -181,11 +188,13 @@ fn remove_member(
   session: Str,
   person: Name,
 ) -> Response {
+  room = reserve.measure()
   database.write(request, caller, (state, tx) => {
     host = access.host(state, call, tx.user_id)
     var row = access.session_to_change(state, host, session)
     if not row.members.has(person) { fail error.not_found() }
     row.members.retain(member => member != person)
+    room.spend(edit state, :ending, reserve.rows_for(row.members))
     tx.allow_when_full()
     state.sessions.put((host.call, session), row)
     http.empty(204)

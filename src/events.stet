@@ -72,11 +72,18 @@ data Progress is Json { next_sequence: Int, waiting: Int }
 
 // A repeat is harmless, and saving a key for each report would use up the media system's quota.
 fn receive(media: Staff<Text>, request: Request, call: Str, body: Report) -> Response {
-  may_add = not reserve.is_low() or body.events.any(event => event.kind.value is :ejected(_))
+  ejected = Set.of(body.events.filter_map(event => if event.kind.value is :ejected(it) {
+    some(it.person)
+  } else {
+    none
+  }))
+
+  room = reserve.measure()
   database.write(request, rules.staff(media).ignore_idempotency_key(), (state, tx) => {
     access.only_media(tx)
     var row = error.found(state.calls.get(call))
     earlier = state.events.count_under(call)
+    hosts_before = hosts_among(state, call, ejected)
     spec before = state
     for Reported { sequence, at_ms, kind } in body.events {
       invariant only_ends_grants(before, state)
@@ -90,12 +97,30 @@ fn receive(media: Staff<Text>, request: Request, call: Str, body: Report) -> Res
     }
 
     arrived = state.events.count_under(call)
-    if arrived > earlier and not may_add { fail reserve.refusal() }
+    ended_roles = hosts_before - hosts_among(state, call, ejected)
+
+    // A batch that does nothing but end roles is never refused here.
+    if arrived - earlier > ended_roles {
+      need: reserve.Need = if ended_roles > 0 {
+        :host_ejection
+      } else if ejected.is_empty() {
+        :ordinary
+      } else {
+        :role
+      }
+
+      room.spend(edit state, need, arrived - earlier)
+    }
+
     catch_up(state, call, edit row)
-    state.calls.put(call, row)
+    if state.calls.get(call) != row { state.calls.put(call, row) }  // A repeat saves nothing.
     waiting = arrived - row.known_events
     http.json_of(200, Progress { next_sequence: row.known_events + 1, waiting })
   })
+}
+
+fn hosts_among(state: State, call: Str, people: Set<Name>) -> Int {
+  people.count(person => state.is_host(call, person))
 }
 
 // Nobody gains a role or a part in a grant, and a host's part in one ends just when their role

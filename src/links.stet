@@ -14,6 +14,7 @@ import ./inputs { Name }
 import ./passages { Passage, Time, covers }
 import ./playback
 import ./playlists { Frame, Playlist, plays, shows }
+import ./reserve
 import ./rights
 import ./sharing { Link }
 import ./state { State, database, max_links, max_pieces_per_maker }
@@ -61,6 +62,7 @@ fn create(caller: SignedIn<Text>, request: Request, call: Str, new: NewLink) -> 
   })
 
   token = auth.new_token()
+  room = reserve.measure()
   response = database.write(request, caller, (state, tx) => {
     maker = access.participant(state, call, tx.user_id)
     if state.links.count_by(it => it.maker, maker.person) >= max_links {
@@ -74,6 +76,7 @@ fn create(caller: SignedIn<Text>, request: Request, call: Str, new: NewLink) -> 
       fail error.conflict("your links would hold too many pieces", code: "too_many")
     }
 
+    room.spend(edit state, rows: 1 + shared.size)
     Created(LinkReply { id, expires_at_ms: expires.ms() }).respond()
   })
 

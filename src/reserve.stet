@@ -1,27 +1,88 @@
-// Keeps the last of a full server's memory for ending access.
+// Keeps the last of a full server's memory and disk for ending access, and for removing calls.
 //
-// The store refuses ordinary writes once 75% of the memory limit is in use, and from 77% it refuses
-// a host's even after `allow_when_full`. But the media system is staff, and may go on to 80%, so
-// its new calls and events would leave no room to withdraw or close a passage.
+// The store's own limits don't. It refuses a host's change from 77% of the memory limit, even after
+// `allow_when_full`, but lets the media system go on to 80%, and use up the disk. So each route
+// that adds data calls `measure` before its change, and spends from that `Room` inside it.
 import error
 import runtime
+import ./disk
+import ./state { Spent, State, database }
 
-// What the media system may fill, in thousandths of the limit. The rest of the reserve also has to
-// cover the store's rewriting its journal, which briefly takes nearly 1% of 80 MiB.
-const media_share = 755
+// The percentages that a write may fill. Each need is closer to ending access than the one before,
+// so it's refused later. They all leave half of the disk, which removing calls may take.
+//
+// Something else may fill the disk at once, so a few `extra_rows` get in past those shares.
+pub table Need  | memory: Int | disk: Int | extra_rows: Int {
+  ordinary      | 66          | 25        | 0
+  role          | 68          | 28        | 100  // appointing a host, or a batch of events that has an ejection
+  host_token    | 70          | 31        | 100
+  host_ejection | 72          | 34        | 100  // a batch that ejects a host, and has other events too
+  ending        | 100         | 40        | 2000  // withdrawing, closing or removing a member
+}
 
-// A change can't ask this, so ask just before it.
-pub fn is_low() -> Bool {
-  limit = runtime.read(:memory_limit) else return false
-  rows = runtime.read(:memory_long_lived) else return false
+// About the most that a row takes, or a link's piece.
+const row_bytes = 300
+
+// What a row that lists these people counts as. Each name takes 30 bytes more than its letters.
+pub fn rows_for(names: [Text]) -> Int { 1 + names.sum(name => name.size + 30) / row_bytes }
+
+data Memory { used: Int, limit: Int }
+
+// How full the server was, and how many rows had been spent by then.
+pub type Room { memory: Memory?, disk: disk.Usage?, spent: Int }
+
+pub fn measure() -> Room {
+  // This comes first, so that a write that lands meanwhile is counted twice, and isn't missed.
+  spent = rows_spent(database.state())
+  Room { memory: measure_memory(), disk: disk.measure(), spent }
+}
+
+fn measure_memory() -> Memory? {
+  limit = try runtime.read(:memory_limit)
+  rows = try runtime.read(:memory_long_lived)
 
   // The store also counts the code that a small limit has no room for.
   code = runtime.read(:code_memory) else 0
-  rows + code > limit / 1000 * media_share
+  Memory { used: rows + code, limit }
+}
+
+fn rows_spent(state: State) -> Int { state.spent.all().values().sum(spent => spent.rows) }
+
+pub type Shortage = memory | disk
+
+// Returns what this many more rows would take past a need's share, if anything.
+pub fn Room.shortage(self, need: Need, rows: Int = 0) -> Shortage? {
+  bytes = rows * row_bytes
+  if @memory is some(memory) and memory.used + bytes > memory.limit / 100 * need.memory {
+    :memory
+  } else if @disk is some(usage) and usage.journal + bytes > usage.percent(need.disk) {
+    :disk
+  } else {
+    none
+  }
+}
+
+// Fails with 507 unless there's room for this change, and for those that have got in ahead of it
+// since the room was measured. Call it after the change's other refusals.
+pub fn Room.spend(self, edit state: State, need: Need = :ordinary, rows: Int = 1) {
+  var spent = state.spent.get(need.name) else Spent {}
+  if @shortage(need, rows_spent(state) - @spent + rows) is some(what) {
+    spent.extra_rows += rows
+    if spent.extra_rows > need.extra_rows { fail refusal(what) }
+  } else {
+    spent.extra_rows = 0
+  }
+
+  spent.rows += rows
+  state.spent.put(need.name, spent)
 }
 
 // A client can't tell this from the store's own refusal.
-pub fn refusal() -> error.Error {
-  refused = error.new(507, "the memory that's left is kept for ending access", code: "memory")
+fn refusal(what: Shortage) -> error.Error {
+  refused = match what {
+    :memory => error.new(507, "the memory that's left is kept in reserve", code: "memory")
+    :disk => error.new(507, "the disk that's left is kept in reserve", code: "full")
+  }
+
   error.with_client_message(refused, "there's no room to save it")
 }

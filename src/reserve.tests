@@ -1,7 +1,10 @@
 // These tests fill a small disk. A scene has no memory limit, so test/'s scripts fill the memory.
 import json
+import tasks
 import server/scenarios { Reply, TestClient, main_host, served_routes, wait }
-import ./scenes { add_item, close_passage, live_call, media, person, played, report, with_server }
+import ./scenes {
+  add_item, close_passage, live_call, media, new_call, person, played, report, with_server,
+}
 
 with scenarios
 
@@ -162,5 +165,33 @@ test "whichever writes fill the disk, access can still be ended" {
     expect hana.post("{writer.session}/end", `{"to_ms":800000}`).status() == 507
     server.check_access_can_end()
     expect report(call, "4 600000 ejected hal").status() == 200
+  })
+}
+
+// Each would fit by itself, and together they're more than the whole disk.
+test "writes that are sent at the same time can't all count on the same room" {
+  set_time_limit(120s)
+  on_small_disk(400_000, server => {
+    lines = List.filled_by(100, i => "{i + 1} 0 joined {i.zero_pad(100)} main").join(";")
+    calls = List.filled_by(20, _ => new_call("hana"))
+    accepted = tasks.map(calls, call => is_accepted(report(call, lines)))
+    expect accepted.has(true) and accepted.has(false)
+    expect main_host().edit_disk(disk => disk.free_bytes) > 280_000
+    server.hana = person("hana")
+    server.check_access_can_end()
+  })
+}
+
+test "repeated reports and revocations take nothing from a full disk's reserve" {
+  on_small_disk(400_000, server => {
+    while is_accepted(media().post("/people/hal/tokens", "")) {}
+    free_bytes = main_host().edit_disk(disk => disk.free_bytes)
+    for i in 0..20 {
+      expect report(server.call, "2 0 joined ann main").status() == 200
+      keyed = media().with_header("idempotency-key", "key{i}")
+      expect keyed.delete("/people/gil/tokens").status() == 204
+    }
+
+    expect main_host().edit_disk(disk => disk.free_bytes) == free_bytes
   })
 }

@@ -76,6 +76,7 @@ pub State is saved_state.Stored {
       links,
       removals: _,
       set_aside: _,
+      spent: _,
     } = after
 
     is_media = tx.role == media_role

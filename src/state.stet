@@ -135,6 +135,10 @@ pub TokenIndexes is store.Indexes<Text, Token> {
   }
 }
 
+// How many rows reserve.stet has let in for one need since the server started, and how many of the
+// latest were past that need's share.
+pub data Spent { rows: Int = 0, extra_rows: Int = 0 }
+
 pub type State {
   // By the token's hash.
   pub tokens: store.Table<Text, Token, store.InMemory, TokenIndexes> = store.Table(),
@@ -161,6 +165,8 @@ pub type State {
   pub removals: store.Table<Text, Removal, store.InMemory, RemovalIndexes> = store.Table(),
   // Blocks of memory that closing.stet has set aside, by number. Nothing reads them.
   pub set_aside: store.Table<Int, List<u8>, store.Unsaved> = store.Table(),
+  // By the need's name.
+  pub spent: store.Table<Text, Spent, store.Unsaved> = store.Table(),
 }
 
 pub State is store.Tables
@@ -177,6 +183,14 @@ pub fn State.is_host(self, call: Str, person: Str) -> Bool {
   claim result == (@participants.row((call, person)) == :host)
 
   @participants.get((call, person)) is some(:host)
+}
+
+pub fn State.hosts_any_call(self, person: Str) -> Bool {
+  for row in @participants.all_with_key(it => it.person, person).reversed() {
+    if row.value() == :host and @calls.has(row.key().0) { return true }
+  }
+
+  false
 }
 
 pub fn State.end_grants_of(edit self, call: Str, item: Str) {

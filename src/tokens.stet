@@ -9,6 +9,7 @@ import server/saved_state { Tx }
 import server/verbs { Verbs }
 import ./access
 import ./inputs { Name }
+import ./reserve
 import ./state { State, Token, database }
 
 const lifetime = 720h
@@ -27,9 +28,15 @@ data Issued is Json { person: Text, expires_at_ms: Int }
 // would use up the media system's quota.
 fn issue(media: Staff<Text>, request: Request, person: Name) -> Response {
   token = auth.new_token()
+  room = reserve.measure()
   database
     .write(request, rules.staff(media).ignore_idempotency_key(), (state, tx) => {
       access.only_media(tx)
+      room.spend(edit state) catch refusal {
+        if not state.hosts_any_call(person) { fail refusal }
+        room.spend(edit state, :host_token)
+      }
+
       expires = tx.now + lifetime
       generation = state.generation_of(person)
       state.tokens.insert(codec.hex(token.hash), Token { person, expires, generation })
@@ -40,7 +47,13 @@ fn issue(media: Staff<Text>, request: Request, person: Name) -> Response {
 
 // Their share links end too, since whoever stole a token could have made some.
 fn revoke_all(media: Staff<Text>, request: Request, person: Name) -> Response {
-  database.write(request, media, (state, tx) => {
+  // Revoking can be repeated without end, and each key would take from the reserve.
+  var author = rules.staff(media)
+  if reserve.measure().shortage(:host_token) is not none {
+    author = author.ignore_idempotency_key()
+  }
+
+  database.write(request, author, (state, tx) => {
     access.only_media(tx)
     tx.allow_when_full()
     state.end_tokens_of(person)

@@ -7,6 +7,7 @@ import ./access
 import ./history
 import ./inputs { Name }
 import ./passages { Time }
+import ./reserve
 import ./state { Withdrawal, database }
 
 const max_withdrawals = 2000
@@ -41,6 +42,7 @@ fn withdraw(caller: SignedIn<Text>, request: Request, call: Str, new: NewWithdra
     person: new.person,
   }
 
+  room = reserve.measure()
   database.write(request, caller, (state, tx) => {
     host = access.host(state, call, tx.user_id)
 
@@ -58,6 +60,7 @@ fn withdraw(caller: SignedIn<Text>, request: Request, call: Str, new: NewWithdra
       fail error.conflict("nothing was recorded in that room then", code: "nothing_recorded")
     }
 
+    room.spend(edit state, :ending)
     tx.allow_when_full()
     id = tx.new_id()
     state.withdrawals.insert((host.call, id), withdrawal)

@@ -1,7 +1,9 @@
-// Fills the built server's memory until a new grant gets 507, and then ends access in each way.
+// Fills the built server's memory until a new grant gets 507, and most of its reserve too, and then
+// ends access in each way.
 import exec
 import json { Json }
 import web
+import ./support/filling { create, passage }
 import ./support/running { check_status, client, media_token, person, start, status_of, timed }
 
 data Piece { start_ms: Int, end_ms: Int }
@@ -11,8 +13,16 @@ fn new_call(hosts: List<Text>) -> json.Writer {
   json.object().put("title", "Board").put("hosts", hosts)
 }
 
-// Ann attends from 100 to 200, and each host grants her 10 ms. `items` has each host's.
-data Meeting { call: Text, hana: web.Client, ann: web.Client, items: List<Text>, link: Text }
+// Ann attends from 100 to 200, and each host grants her 10 ms. `items` has each host's. Sessions
+// in the `spare_calls` use up the reserve.
+data Meeting {
+  call: Text,
+  hana: web.Client,
+  ann: web.Client,
+  items: List<Text>,
+  link: Text,
+  spare_calls: List<Text>,
+}
 
 fn hold_meeting() -> Meeting {
   (media, hosts): (web.Client, List<Text>) = (client(media_token), ["hana", "hal", "hugo"])
@@ -40,7 +50,16 @@ fn hold_meeting() -> Meeting {
 
   ann = person("ann")
   made = ann.post("/calls/{call}/links", :json(`{"expires_in_seconds":3600}`)).json()
-  Meeting { call, hana: person("hana"), ann, items, link: made.at("token").text() }
+  spare_calls = List.filled_by(3, _ => spare_call())
+  Meeting { call, hana: person("hana"), ann, items, link: made.at("token").text(), spare_calls }
+}
+
+fn spare_call() -> Text {
+  media = client(media_token)
+  call: Text = media.post("/calls", :json(new_call(most_members()).finish())).json().at("id").text()
+  events = `{"events":[{"sequence":1,"at_ms":0,"type":"recording_started","recording":"r1","room":"main"}]}`
+  _ = media.post("/calls/{call}/events", :json(events))
+  call
 }
 
 // Returns a call that Hana hosts, with as many recording events as it may have. They start as many
@@ -89,6 +108,14 @@ fn Meeting.fill_memory(self) {
   panic("calls are refused while there's still room for a grant")
 }
 
+// Ordinary writes stop at 66% of the limit, and these sessions take it just past 75%, as an earlier
+// release may have. From there the store takes only small changes.
+fn Meeting.use_most_of_reserve(self) {
+  for i in 0..260 {
+    _ = close(@hana, @spare_calls[i / 100], 0, 1, most_members())
+  }
+}
+
 // Checks both Ann's playlist and her link's.
 fn Meeting.check_played(self, wanted: Str) {
   paths: List<Url> = ["/calls/{@call}/playlist", "/shared/{@link}"]
@@ -101,14 +128,8 @@ fn Meeting.check_played(self, wanted: Str) {
 
 // Returns the new session's path.
 fn close(hana: web.Client, call: Str, from: Int, to: Int, take members: List<Text>) -> Url {
-  body = json.object()
-    .put("title", "Pay")
-    .put("room", "main")
-    .put("from_ms", from)
-    .put("to_ms", to)
-    .put("members", members)
-  reply = hana.post("/calls/{call}/closed-sessions", :json(body.finish()))
-  "/calls/{call}/closed-sessions/{reply.json().at("id").text()}"
+  body = passage("main", from, to).put("title", "Pay").put("members", members)
+  create(hana, "/calls/{call}/closed-sessions", body.finish())
 }
 
 // As many members as a session may have, with the longest names.
@@ -131,50 +152,48 @@ fn main() {
   // This is so little that some of the program's code counts against it too.
   var server = start([exec.Variable { name: "STET_MEMORY", value: "72M" }])
   (media, meeting) = (client(media_token), hold_meeting())
-  Meeting { call, hana, ann, items, link } = meeting
+  Meeting { call, hana, ann, items, link, .. } = meeting
   large_calls = [call_of_many_takes(true), call_of_many_takes(false)]
   for large in large_calls { add_most_sessions(hana, large) }
   timed("filling the memory", () => meeting.fill_memory())
+  meeting.use_most_of_reserve()
 
-  passage = `{"room":"main","from_ms":100,"to_ms":150}`
-  check_status("a withdrawal", status_of(hana, "POST", "/calls/{call}/withdrawals", passage), 201)
+  withdrawal = `{"room":"main","from_ms":100,"to_ms":150}`
+  check_status(
+    "a withdrawal",
+    status_of(hana, "POST", "/calls/{call}/withdrawals", withdrawal),
+    201,
+  )
   meeting.check_played("0-10 20-30 40-50 150-200")
   for large in large_calls {
-    status = status_of(hana, "POST", "/calls/{large}/withdrawals", passage)
+    status = status_of(hana, "POST", "/calls/{large}/withdrawals", withdrawal)
     check_status("a withdrawal from a large call", status, 201)
   }
 
-  meeting.fill_memory()
   grant: Url = "/calls/{call}/agenda/{items[0]}/grants/ann"
   check_status("taking back a grant", status_of(hana, "DELETE", grant), 204)
   meeting.check_played("20-30 40-50 150-200")
 
-  meeting.fill_memory()
   check_status("removing a host", status_of(media, "DELETE", "/calls/{call}/hosts/hal"), 204)
   meeting.check_played("40-50 150-200")
 
-  meeting.fill_memory()
   ejection = `{"events":[{"sequence":4,"at_ms":200,"type":"ejected","person":"hugo"}]}`
   check_status("ejecting a host", status_of(media, "POST", "/calls/{call}/events", ejection), 200)
   meeting.check_played("150-200")
 
-  meeting.fill_memory()
   _ = close(hana, call, 190, 200, [])
   meeting.check_played("150-190")
   session = close(hana, call, 180, 190, ["ann", "hana"])
 
-  meeting.fill_memory()
   check_status("removing a member", status_of(hana, "DELETE", "{session}/members/ann"), 204)
   meeting.check_played("150-180")
 
   for large in large_calls {
-    meeting.fill_memory()
     largest = close(hana, large, 100, 150, most_members())
     status = status_of(hana, "DELETE", "{largest}/members/hana")
     check_status("removing a member from the largest session", status, 204)
   }
 
-  meeting.fill_memory()
   check_status("revoking tokens", status_of(media, "DELETE", "/people/ann/tokens"), 204)
   check_status("a revoked token", status_of(ann, "GET", "/calls"), 401)
   check_status("its holder's link", status_of(hana, "GET", "/shared/{link}"), 404)

@@ -81,4 +81,13 @@ fn main() {
       })
     }
   })
+
+  // Two thirds of the first limit is over 80% of the second, as an earlier release may have left
+  // it.
+  with_server("90M", server => {
+    for kind in reverse Kind.all { add_calls_of(edit server, kind) }
+    _ = top_up(edit server)
+    server.restart_with("72M")
+    server.make_room(server.others)
+  })
 }

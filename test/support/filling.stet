@@ -52,16 +52,34 @@ fn Traffic.event(self, i: Int) -> json.RawJson {
 }
 
 // `call` is the live call that Hana and Hal host, and `others` are those to be removed.
-pub data Server { call: Url, hana: web.Client, others: List<Url> = [] }
+pub data Server {
+  process: exec.Child,
+  folder: Text,
+  call: Url,
+  hana: web.Client,
+  others: List<Url> = [],
+}
+
+fn start_in(folder: Str, memory: Str) -> exec.Child {
+  start([
+    exec.Variable { name: "STET_MEMORY", value: memory },
+    exec.Variable { name: "DATA", value: folder },
+  ])
+}
+
+fn Server.stop(edit self) {
+  if exec.stop(@process, :term, 30s) is not :exited(0) { panic("the server didn't stop cleanly") }
+}
+
+pub fn Server.restart_with(edit self, memory: Str) {
+  @stop()
+  @process = start_in(@folder, memory)
+}
 
 // Runs `f` on a new server with this much memory.
 pub fn with_server<E>(memory: Str, f: fn(edit Server) fails E) {
-  var process = start([
-    exec.Variable { name: "STET_MEMORY", value: memory },
-    exec.Variable { name: "DATA", value: "data-{Random.below(1 << 50)}" },
-  ])
-
-  media = client(media_token)
+  folder = "data-{Random.below(1 << 50)}"
+  (process, media) = (start_in(folder, memory), client(media_token))
   call = create(media, "/calls", `{"title":"Live","hosts":["hana","hal"]}`)
   events = `
     {"events":[
@@ -71,9 +89,9 @@ pub fn with_server<E>(memory: Str, f: fn(edit Server) fails E) {
     `
   _ = send(media, "POST", "{call}/events", events)
 
-  var server = Server { call, hana: person("hana") }
+  var server = Server { process, folder, call, hana: person("hana") }
   f(edit server)
-  if exec.stop(process, :term, 30s) is not :exited(0) { panic("the server didn't stop cleanly") }
+  server.stop()
 }
 
 // Returns the path of another call, which Hana hosts. Its events are sent 200 at a time.
