@@ -1,7 +1,9 @@
 // These tests fill a small disk. A scene has no memory limit, so test/'s scripts fill the memory.
 import json
 import tasks
-import server/scenarios { Reply, TestClient, main_host, served_routes, wait }
+import server/scenarios {
+  Reply, TestClient, becomes_true, main_host, send_sigterm, served_routes, start, stored_rows, wait,
+}
 import ./scenes {
   add_item, close_passage, live_call, media, new_call, person, played, report, with_server,
 }
@@ -20,6 +22,7 @@ data Server {
 fn on_small_disk(free_bytes: Int, scene: fn(edit Server)) {
   with_server(() => {
     var server = Server { call: live_call(), hana: person("hana"), ann: person("ann") }
+    wait(2m)  // The store rewrites its journal by itself a minute after it starts.
     main_host().edit_disk(disk => disk.free_bytes = free_bytes)
     scene(edit server)
   })
@@ -66,6 +69,35 @@ fn Server.check_access_can_end(self) {
   expect @withdraw().status() == 201
   expect close_passage(@hana, @call, 30_000, 40_000, ["hana"]).status() == 201
   expect played(@ann, @call) == "r1 0-10000, r1 20000-30000, r1 40000-600000"
+}
+
+fn remove_all(calls: [Text]) {
+  for call in calls { expect media().delete(call).status() == 204 }
+}
+
+fn Server.check_room_comes_back(edit self) {
+  item = `{"title":"Budget","room":"main","from_ms":0,"to_ms":1}`
+  expect becomes_true(1m, () => is_accepted(@hana.post("{@call}/agenda", item)))
+  expect @add_call() and is_accepted(media().post("/people/newcomer/tokens", ""))
+}
+
+test "removing calls from a full disk leaves room to withdraw, and then makes more" {
+  set_time_limit(120s)
+  on_small_disk(8 << 20, server => {
+    server.fill(batch_size: 1000)
+    remove_all(server.others[..5])
+    wait(10s)
+    expect server.withdraw().status() == 201
+    expect played(server.ann, server.call) == "r1 0-10000, r1 20000-600000"
+
+    remove_all(server.others[5..])
+    server.check_room_comes_back()
+    expect server.report_next(joins(1000))
+
+    send_sigterm()
+    start([])
+    expect played(server.ann, server.call) == "r1 0-10000, r1 20000-600000"
+  })
 }
 
 test "small batches, single events and tokens leave room on the disk to end access" {
@@ -193,5 +225,35 @@ test "repeated reports and revocations take nothing from a full disk's reserve" 
     }
 
     expect main_host().edit_disk(disk => disk.free_bytes) == free_bytes
+  })
+}
+
+test "removing just a few calls from a full disk makes room" {
+  set_time_limit(120s)
+  on_small_disk(8 << 20, server => {
+    server.fill(batch_size: 1000)
+    remove_all(server.others[..2])
+    wait(1m)
+    expect server.add_call() and server.report_next(joins(1000))
+  })
+}
+
+test "removing calls doesn't stop withdrawals on a disk that something else has filled" {
+  set_time_limit(120s)
+  on_small_disk(100 << 20, server => {
+    for _ in 0..15 {
+      expect server.add_call() and joins(3000).chunks(1000).all(batch => server.report_next(batch))
+    }
+
+    main_host().edit_disk(disk => disk.free_bytes = 0)
+    remove_all(server.others)
+    wait(1m)
+    server.check_access_can_end()
+
+    // The rows go once there's room to say so.
+    main_host().edit_disk(disk => disk.free_bytes = 3 << 20)
+    server.check_room_comes_back()
+    expect becomes_true(1m, () => stored_rows("removals").is_empty())
+    expect stored_rows("events").size == 4
   })
 }
