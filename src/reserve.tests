@@ -257,3 +257,82 @@ test "removing calls doesn't stop withdrawals on a disk that something else has 
     expect stored_rows("events").size == 4
   })
 }
+
+fn long_names() -> List<Text> { List.filled_by(100, i => i.zero_pad(100)) }
+
+fn Server.add_crowded_call(edit self) -> Bool {
+  @add_call() and @report_next(long_names().map(name => "joined {name} main"))
+}
+
+// What most of a full disk holds. The last two go on into the reserve.
+type Bulk = events | hosts | items | withdrawals | sessions
+
+// Returns whether all of 100 such requests were accepted.
+fn Server.post_many(self, path: Str, body: json.Writer) -> Bool {
+  text = (copy body).put("room", "main").put("from_ms", 0).put("to_ms", 1000).finish()
+  for _ in 0..100 {
+    if not is_accepted(@hana.post(path, text)) { return false }
+  }
+
+  true
+}
+
+fn Server.fill_with(edit self, bulk: Bulk) {
+  titled = json.object().put("title", "t".repeat(500))
+  match bulk {
+    :hosts => loop {
+      created = media().post("/calls", (copy titled).put("hosts", long_names()).finish())
+      if not is_accepted(created) { return }
+      @others.push("/calls/{created.text_at("id")}")
+    }
+    :items => while @add_call() and @post_many("{@others[@others.size - 1]}/agenda", titled) {}
+    else => while @add_crowded_call() {}
+  }
+
+  (route, body) = match bulk {
+    :withdrawals => ("withdrawals", json.object().put("person", long_names()[0]))
+    :sessions => ("closed-sessions", titled.put("members", long_names()))
+    else => return
+  }
+
+  var rounds = 0
+  while @post_many("{@others[rounds % 10]}/{route}", body) { rounds += 1 }
+}
+
+test "whatever calls fill the disk with, removing them makes room" {
+  set_time_limit(120s)
+  on_small_disk(2 << 20, server => {
+    bulk = each(Bulk.all)
+    server.fill_with(bulk)
+    if bulk is :withdrawals | :sessions {
+      remove_all(server.others)
+    } else {
+      // Half of them go one by one, and access can be ended throughout.
+      for call in server.others[..server.others.size / 2] {
+        remove_all([call])
+        wait(300ms)
+        expect server.withdraw().status() == 201
+      }
+    }
+
+    server.check_room_comes_back()
+    wait(1m)
+    expect server.add_call() and server.report_next(joins(500))
+    server.check_access_can_end()
+  })
+}
+
+test "rows that are saved again and again never fill the disk" {
+  set_time_limit(120s)
+  on_small_disk(1 << 20, server => {
+    expect server.add_crowded_call()
+    (call, names) = (server.others[0], long_names())
+    closed = close_passage(server.hana, call, 0, none, names + ["hana"])
+    member = "{call}/closed-sessions/{closed.text_at("id")}/members/{names[0]}"
+    for _ in 0..100 {
+      expect server.hana.delete(member).status() == 204
+      expect server.hana.put(member, "").status() == 204
+      wait(2s)
+    }
+  })
+}
