@@ -2,16 +2,12 @@
 import error
 import json { Json }
 import server/http { Created, Reply, Request, Response, SignedIn, Staff }
-import server/jobs
-import server/saved_state { Tx }
 import server/verbs { Verbs }
 import ./access
+import ./cleanup
 import ./inputs { Name, Title, WantedPage }
 import ./reserve
-import ./state { Allowance, Call, Role, State, database }
-
-// With 80% of 72 MiB in use, a change may take about 600 KB, and each row takes some to remove.
-const rows_per_sweep = 200
+import ./state { Allowance, Call, Role, database }
 
 pub fn add_routes(edit router: http.Router<Text>) {
   router.write("POST /calls", create)
@@ -20,9 +16,7 @@ pub fn add_routes(edit router: http.Router<Text>) {
   router.read("GET /calls/:call/participants", list_participants)
   router.write("PUT /calls/:call/hosts/:person", add_host)
   router.write("DELETE /calls/:call/hosts/:person", remove_host)
-  router.background(
-    () => jobs.when_due(database, state => state.removals.times(it => it.due), sweep)
-  )
+  router.background(() => cleanup.run())
 }
 
 data NewCall is Json { title: Title, hosts: List<Name>, forgiven_drop_ms: Allowance = 30_000 }
@@ -46,18 +40,9 @@ fn remove(media: Staff<Text>, request: Request, call: Str) -> Response {
     access.only_media(tx)
     if not state.calls.has(call) { fail error.not_found() }
     tx.allow_when_full()
-    state.remove_call(call, tx.now)
+    state.remove_call(call)
     http.empty(204)
   })
-}
-
-fn sweep(edit state: State, edit tx: Tx, call: Str) {
-  tx.allow_when_full()
-  if state.sweep(call, rows_per_sweep) == 0 {
-    state.removals.remove(call)
-  } else {
-    _ = state.removals.update(call, removal => { removal.due += 1ms })
-  }
 }
 
 data OwnCall { id: Text, title: Text, role: Role }

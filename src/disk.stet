@@ -8,6 +8,10 @@ pub data Usage { journal: Int, free: Int, size: Int }
 
 pub fn Usage.percent(self, part: Int) -> Int { @size / 100 * part }
 
+// What's left then is only for ending access. It takes something else's files to get here, or those
+// of an earlier release.
+pub fn Usage.is_exhausted(self) -> Bool { @free < max(@percent(5), 128 << 10) }
+
 // Returns none if the file system doesn't say, as ramfs doesn't, or can't be asked just now. The
 // store's own limit then applies.
 pub fn measure() -> Usage? {

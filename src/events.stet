@@ -14,7 +14,7 @@ import ./access
 import ./inputs { Name }
 import ./passages { Time }
 import ./reserve
-import ./state { Call, Event, Happening, State, database, is_maker }
+import ./state { Call, Event, Happening, State, database, is_maker, no_grants_are_counted }
 
 const max_batch = 1000
 const max_events = 100_000
@@ -72,12 +72,7 @@ data Progress is Json { next_sequence: Int, waiting: Int }
 
 // A repeat is harmless, and saving a key for each report would use up the media system's quota.
 fn receive(media: Staff<Text>, request: Request, call: Str, body: Report) -> Response {
-  ejected = Set.of(body.events.filter_map(event => if event.kind.value is :ejected(it) {
-    some(it.person)
-  } else {
-    none
-  }))
-
+  ejected = body.ejected_people()
   room = reserve.measure()
   database.write(request, rules.staff(media).ignore_idempotency_key(), (state, tx) => {
     access.only_media(tx)
@@ -96,27 +91,43 @@ fn receive(media: Staff<Text>, request: Request, call: Str, body: Report) -> Res
       add(edit state, edit tx, call, sequence, event)
     }
 
+    prove every key: (Text, Text) {
+      if before.participants.row(key) == :host and state.participants.row(key) != :host {
+        state.grants.count_by(it => it.host, key) == 0
+      }
+    } by {
+      no_grants_are_counted(state, key.0, key.1)
+    }
+
     arrived = state.events.count_under(call)
     ended_roles = hosts_before - hosts_among(state, call, ejected)
 
     // A batch that does nothing but end roles is never refused here.
     if arrived - earlier > ended_roles {
-      need: reserve.Need = if ended_roles > 0 {
-        :host_ejection
-      } else if ejected.is_empty() {
-        :ordinary
-      } else {
-        :role
-      }
-
-      room.spend(edit state, need, arrived - earlier)
+      room.spend(edit state, need_of(not ejected.is_empty(), ended_roles > 0), arrived - earlier)
     }
 
     catch_up(state, call, edit row)
-    if state.calls.get(call) != row { state.calls.put(call, row) }  // A repeat saves nothing.
+    state.calls.put(call, row)
+    if arrived == earlier { tx.rollback() }  // Even saving the same row again takes disk.
     waiting = arrived - row.known_events
     http.json_of(200, Progress { next_sequence: row.known_events + 1, waiting })
   })
+}
+
+fn Report.ejected_people(self) -> Set<Name> {
+  var people = Set<Name>()
+  for event in @events {
+    if event.kind.value is :ejected(it) { people.add(it.person) }
+  }
+
+  people
+}
+
+table need_of(has_ejection: Bool, ends_a_role: Bool) -> reserve.Need {
+  _     | true  => :host_ejection
+  true  | false => :role
+  false | false => :ordinary
 }
 
 fn hosts_among(state: State, call: Str, people: Set<Name>) -> Int {

@@ -68,13 +68,22 @@ pub fn Room.spend(self, edit state: State, need: Need = :ordinary, rows: Int = 1
   var spent = state.spent.get(need.name) else Spent {}
   if @shortage(need, rows_spent(state) - @spent + rows) is some(what) {
     spent.extra_rows += rows
-    if spent.extra_rows > need.extra_rows { fail refusal(what) }
+    if spent.extra_rows > @max_extra_rows(need) { fail refusal(what) }
   } else {
     spent.extra_rows = 0
   }
 
   spent.rows += rows
   state.spent.put(need.name, spent)
+}
+
+// On a very small disk, they mustn't take what's left for removing calls.
+fn Room.max_extra_rows(self, need: Need) -> Int {
+  if @disk is some(usage) and not usage.is_exhausted() {
+    min(need.extra_rows, usage.percent(5) / row_bytes)
+  } else {
+    need.extra_rows
+  }
 }
 
 // A client can't tell this from the store's own refusal.

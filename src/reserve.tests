@@ -77,8 +77,11 @@ fn remove_all(calls: [Text]) {
 
 fn Server.check_room_comes_back(edit self) {
   item = `{"title":"Budget","room":"main","from_ms":0,"to_ms":1}`
-  expect becomes_true(1m, () => is_accepted(@hana.post("{@call}/agenda", item)))
-  expect @add_call() and is_accepted(media().post("/people/newcomer/tokens", ""))
+  expect becomes_true(1m, () => {
+    is_accepted(@hana.post("{@call}/agenda", item))
+      and @add_call()
+      and is_accepted(media().post("/people/newcomer/tokens", ""))
+  })
 }
 
 test "removing calls from a full disk leaves room to withdraw, and then makes more" {
@@ -193,7 +196,12 @@ test "whichever writes fill the disk, access can still be ended" {
     expect writer.flood(edit server, first) > 0
     if first != :host_token { server.hana = person("hana") }
 
-    for write in Write.all { _ = writer.flood(edit server, write) }
+    // Rewriting the journal frees a little.
+    loop {
+      wait(2s)
+      if Write.all.sum(write => writer.flood(edit server, write)) == 0 { break }
+    }
+
     expect hana.post("{writer.session}/end", `{"to_ms":800000}`).status() == 507
     server.check_access_can_end()
     expect report(call, "4 600000 ejected hal").status() == 200

@@ -116,12 +116,8 @@ pub LinkIndexes is store.Indexes<(Text, Text, Text), Link> {
 }
 
 // A removed call that may still have rows in other tables.
-pub data Removal { due: Moment }
-pub data RemovalIndexes { due: store.Due }
-
-pub RemovalIndexes is store.Indexes<Text, Removal> {
-  fn add_keys(edit self, _call: Text, removal: Removal) { @due.add(removal.due) }
-}
+pub data Removal {}
+pub Removal is store.Row { removed = ["due"] }
 
 // A token works only while its person's generation is the one that it was issued in. So starting a
 // new generation revokes all of their tokens, however many there are.
@@ -162,7 +158,7 @@ pub type State {
   // By call, maker and id.
   pub links: store.Table<(Text, Text, Text), Link, store.InMemory, LinkIndexes> = store.Table(),
   // By call.
-  pub removals: store.Table<Text, Removal, store.InMemory, RemovalIndexes> = store.Table(),
+  pub removals: store.Table<Text, Removal> = store.Table(),
   // Blocks of memory that closing.stet has set aside, by number. Nothing reads them.
   pub set_aside: store.Table<Int, List<u8>, store.Unsaved> = store.Table(),
   // By the need's name.
@@ -235,14 +231,25 @@ fn State.end_grants_by(edit self, call: Str, host: Str) {
     if grant.hosts.is_empty() { @grants.remove(key) } else { @grants.put(key, grant) }
   }
 
-  spec left = @grants.rows_with(it => it.host, (call, host))
-  prove every key: (Text, Text, Text) {
-    if left.has(key) { key.0 == call and is_maker(host, @grants.row(key)) }
+  prove @grants.count_by(it => it.host, (call, host)) == 0 by {
+    no_grants_are_counted(self, call, host)
+  }
+}
+
+// The index of makers has nothing for someone who made none of a call's grants.
+pub proof fn no_grants_are_counted(state: State, call: Text, host: Text) {
+  claim if (every key: (Text, Text, Text) {
+    key.0 != call or not is_maker(host, state.grants.row(key))
+  }) {
+    state.grants.count_by(it => it.host, (call, host)) == 0
   }
 
-  prove every key: (Text, Text, Text) { not left.has(key) }
-  prove if left.size() > 0 { left.has(left.keys()[0]) }
-  prove left.size() == 0
+  found = state.grants.rows_with(it => it.host, (call, host))
+  prove every key: (Text, Text, Text) {
+    if found.has(key) { key.0 == call and is_maker(host, state.grants.row(key)) }
+  }
+
+  prove if found.size() > 0 { found.has(found.keys()[0]) }
 }
 
 // The grant has all of its makers but `host`, and has ended if there are no others.
@@ -294,10 +301,11 @@ pub fn State.end_links_of(edit self, maker: Str) {
 }
 
 // A large call has too many rows to remove in one change, so this leaves most of them to `sweep`. A
-// full store refuses a change that adds data, so the first few make room for the removal's row.
-pub fn State.remove_call(edit self, id: Str, now: Moment) {
+// full store refuses a change that adds data, so one of them goes now, to make room for the
+// removal's row.
+pub fn State.remove_call(edit self, id: Str) {
   @calls.remove(id)
-  if @sweep(id, 4) > 0 { @removals.put(id, Removal { due: now }) }
+  if @sweep(id, 1) > 0 { @removals.put(id, Removal {}) }
 }
 
 // A session or a link can take as much memory as this many other rows.

@@ -333,12 +333,12 @@ test "tokens have no quota, so they're removed one at a time" {
 }
 
 test "only the media system removes a call" {
-  expect who_may(state => state.remove_call("call", Moment.epoch())) == media
+  expect who_may(state => state.remove_call("call")) == media
 }
 
 test "a removed call is swept a part at a time, and other calls are left alone" {
   var state = sample_state()
-  state.remove_call("call", Moment.epoch())
-  for removed in [2, 2, 1, 1, 1, 1, 1, 0] { expect state.sweep("call", 2) == removed }
+  state.remove_call("call")
+  for removed in [2, 2, 2, 1, 1, 1, 1, 1, 1, 0] { expect state.sweep("call", 2) == removed }
   expect state.participants.all().keys() == [("other call", "stranger")]
 }
