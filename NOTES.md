@@ -1,7 +1,9 @@
 # Notes
 
 ## Open questions
-None.
+- Should revoking tokens free their room at once? If tokens alone take up the ordinary share,
+  removing calls can't bring the server back under it, and rule 21 then has to wait for them to
+  expire. The same goes for a day's idempotency keys. Nothing that's still in use is dropped.
 
 ## Rules that must always hold
 1. Nobody gets a moment from a room they weren't in, unless a host granted it or it falls within a
@@ -36,6 +38,9 @@ None.
 19. To a non-member who isn't a host, a session looks just like a withdrawal.
 20. In each room, my pieces and gaps together cover every moment from my first piece to my last,
     exactly once.
+21. However the service's own data filled the server, calls can be removed, and that makes room
+    again.
+22. Ordinary writes and removed calls never leave a host unable to withdraw or close a passage.
 
 ## Other rules
 - Playlists reach only as far as the latest event that counts, so during a call they lag behind it.
@@ -66,6 +71,9 @@ None.
   sessions and memberships stay.
 - A grant that was stored by a release that kept only its last maker has just that one.
 - A host's role and grants end together or not at all, even on a full server.
+- On a full server, a write gets 507 only if it has no other fault, and a repeated report or
+  idempotency key gets its usual answer. Lifting a withdrawal and reopening a session add nothing,
+  so they still work.
 - A withdrawal is refused if no recording has started in its room, or its person isn't a
   participant, since that's probably a misspelling.
 - A link never offers more than it did when it was made, even if its maker is granted more.
