@@ -243,13 +243,6 @@ pub proof fn no_grants_are_counted(state: State, call: Text, host: Text) {
   }) {
     state.grants.count_by(it => it.host, (call, host)) == 0
   }
-
-  found = state.grants.rows_with(it => it.host, (call, host))
-  prove every key: (Text, Text, Text) {
-    if found.has(key) { key.0 == call and is_maker(host, state.grants.row(key)) }
-  }
-
-  prove if found.size() > 0 { found.has(found.keys()[0]) }
 }
 
 // The grant has all of its makers but `host`, and has ended if there are no others.
