@@ -20,17 +20,17 @@ fn add_calls_of(edit server: Server, kind: Kind) {
   match kind {
     :events => _ = server.add_call(Traffic { ..crowd, events: 8000, people: 4000 })
     :hosts => for _ in 0..20 {
-      hosts = List.filled_by(600, i => i.zero_pad(100))
+      hosts = List.filled_by(600, i => Traffic { ..crowd, people: 600 }.person(i))
       body = json.object().put("title", title).put("hosts", hosts).finish()
       server.others.push(create(client(media_token), "/calls", body))
     }
-    :agenda => for _ in 0..8 {
+    :agenda => for _ in 0..11 {
       item = passage(crowd.room(), 0, 1).put("title", title).finish()
       repeat_post(500, hana, "{server.add_call(Traffic { ..crowd, events: 0 })}/agenda", item)
     }
     :grants => {
       call = server.add_call(crowd)
-      for _ in 0..40 { server.grant(call, crowd, crowd.people) }
+      for _ in 0..50 { server.grant(call, crowd, crowd.people) }
     }
     :withdrawals => for _ in 0..5 {
       withdrawal = passage(crowd.room(), 0, 1).put("person", names[0]).finish()

@@ -36,8 +36,9 @@ pub fn Traffic.room(self) -> Text {
   if @has_long_names { "m".repeat(100) } else { "main" }
 }
 
+// Long names differ at the start, since the store saves memory on keys that begin alike.
 pub fn Traffic.person(self, i: Int) -> Text {
-  if @has_long_names { (i % @people).zero_pad(100) } else { "person{i % @people}@example.com" }
+  if @has_long_names { "{i % @people}".pad_end(100, 'x') } else { "person{i % @people}@example.com" }
 }
 
 fn Traffic.event(self, i: Int) -> json.RawJson {
