@@ -10,14 +10,17 @@ import ./state { Spent, State, database }
 
 // The percentages that a write may fill. Each need is closer to ending access than the one before,
 // so it's refused later. They all leave half of the disk, which removing calls may take.
+// - `role` is for appointing a host, or a batch of events that has an ejection.
+// - `host_ejection` is for a batch that ejects a host, and has other events too.
+// - `ending` is for withdrawing, closing or removing a member. The store limits its memory.
 //
 // Something else may fill the disk at once, so a few `extra_rows` get in past those shares.
 pub table Need  | memory: Int | disk: Int | extra_rows: Int {
   ordinary      | 66          | 25        | 0
-  role          | 68          | 28        | 100  // appointing a host, or a batch of events that has an ejection
+  role          | 68          | 28        | 100
   host_token    | 70          | 31        | 100
-  host_ejection | 72          | 34        | 100  // a batch that ejects a host, and has other events too
-  ending        | 100         | 40        | 2000  // withdrawing, closing or removing a member
+  host_ejection | 72          | 34        | 100
+  ending        | 100         | 40        | 2000
 }
 
 // About the most that a row takes, or a link's piece.

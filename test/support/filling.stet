@@ -38,7 +38,11 @@ pub fn Traffic.room(self) -> Text {
 
 // Long names differ at the start, since the store saves memory on keys that begin alike.
 pub fn Traffic.person(self, i: Int) -> Text {
-  if @has_long_names { "{i % @people}".pad_end(100, 'x') } else { "person{i % @people}@example.com" }
+  if @has_long_names {
+    "{i % @people}".pad_end(100, 'x')
+  } else {
+    "person{i % @people}@example.com"
+  }
 }
 
 fn Traffic.event(self, i: Int) -> json.RawJson {
