@@ -176,7 +176,7 @@ fn Model.why_skipped(self, name: Str, instant: Instant) -> Text {
     "withdrawn"
   } else {
     expect @is_closed(instant)
-    if @hosts.has(name) { "closed" } else { "withdrawn" }  // Rule 19.
+    if @hosts.has(name) { "closed" } else { "withdrawn" }  // Rule 10.
   }
 }
 
