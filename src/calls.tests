@@ -15,6 +15,15 @@ test "only the media system creates a call" {
   })
 }
 
+test "a call forgives drops of from nothing up to an hour" {
+  with_server(() => {
+    for (allowance, status) in [(0, 201), (3_600_000, 201), (-1, 400), (3_600_001, 400)] {
+      body = "\{\"title\":\"Board\",\"hosts\":[],\"forgiven_drop_ms\":{allowance}}"
+      expect media().post("/calls", body).status() == status
+    }
+  })
+}
+
 test "people list their own calls, newest first" {
   with_server(() => {
     (first, _, second) = (new_call("hana"), new_call("bo"), new_call("hana"))

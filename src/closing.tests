@@ -2,7 +2,8 @@ import tasks
 import server/scenarios { anonymous, main_host, power_loss, start }
 import ./scenes {
   ClosedMeeting, share, times_in, add_item, times_of, with_session, without_session, report,
-  board_meeting, close_passage, closed_meeting, media, new_call, person, tell, with_server,
+  board_meeting, close_passage, closed_meeting, live_call, media, new_call, person, tell,
+  with_server,
 }
 
 with scenarios
@@ -58,6 +59,20 @@ test "a session may reach past what's known, as one with no end always does" {
     expect close_passage(hana, call, each(800, 253_402_300_800_000), none, [], "side").status()
       == 201
     expect refusal(close_passage(hana, call, 0, none, [], "hall")) == "409 room_not_recorded"
+  })
+}
+
+test "a room can be closed once its recording's start has been reported, even if that waits" {
+  with_server(() => {
+    (call, hana) = (live_call(), person("hana"))
+    expect refusal(close_passage(hana, call, 600_000, none, ["hana"], "b1"))
+      == "409 room_not_recorded"
+    expect report(call, "5 610000 recording_started r2 b1").int_at("waiting") == 1
+    expect close_passage(hana, call, 600_000, none, ["hana"], "b1").status() == 201
+
+    expect report(call, "4 605000 moved ann b1; 6 700000 left ann").int_at("waiting") == 0
+    expect person("ann").get("{call}/playlist").json_at("pieces")
+      == `[{"recording":"r1","start_ms":0,"end_ms":605000,"room":"main","from_ms":0,"to_ms":605000}]`
   })
 }
 

@@ -1,6 +1,9 @@
 import tasks
 import server/scenarios { TestClient, stored_rows }
-import ./scenes { add_item, media, new_call, person, played, report, with_server }
+import ./scenes {
+  add_item, close_passage, live_call, media, new_call, person, played, report, tell, times_of,
+  with_server,
+}
 
 with scenarios
 
@@ -179,5 +182,25 @@ test "a call that has stalled for good can be replaced without a withdrawn passa
     _ = report(call, "1 0 left nobody")
     expect media().delete(stalled).status() == 204
     expect played(ann, call) == "r1 0-20000, r1 30000-40000"
+  })
+}
+
+test "a call that's carried on as a new one forgets its closed sessions and ejections" {
+  with_server(() => {
+    old_call = live_call()
+    expect close_passage(person("hana"), old_call, 500_000, none, ["hana"]).status() == 201
+    expect report(old_call, "4 600000 ejected ann").status() == 200
+
+    call =
+      "/calls/{media().post("/calls", `{"title":"Live","hosts":["hana","hal"]}`).text_at("id")}"
+    tell(call, [
+      "600000 recording_started r2 main",
+      "600000 joined ann main",
+      "610000 dropped ann",
+      "620000 joined ann main",
+      "700000 left ann",
+    ])
+
+    expect times_of("ann", old_call) == "0-500000" and times_of("ann", call) == "600000-700000"
   })
 }

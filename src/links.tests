@@ -1,8 +1,8 @@
 import tasks
 import server/scenarios { anonymous, kill, start, wait }
 import ./scenes {
-  close_passage, closed_meeting, times_in, without_session, add_item, board_meeting, media,
-  new_call, person, pieces_in, report, share, with_server,
+  close_passage, closed_meeting, times_in, without_session, add_item, board_meeting, live_call,
+  media, new_call, person, pieces_in, report, share, with_server,
 }
 
 with scenarios
@@ -49,6 +49,15 @@ test "a link outlasts a crash, and once it expires looks like one that never exi
     expired = anonymous().get(link)
     expect expired.status() == 404 and expired.body == anonymous().get("/shared/unknown").body
     expect ann.get("{call}/links").int_at("links.size") == 0
+  })
+}
+
+test "a link lasts from a second up to 30 days" {
+  with_server(() => {
+    (path, ann) = ("{live_call()}/links", person("ann"))
+    for (seconds, status) in [(1, 201), (2_592_000, 201), (0, 400), (2_592_001, 400)] {
+      expect ann.post(path, "\{\"expires_in_seconds\":{seconds}}").status() == status
+    }
   })
 }
 

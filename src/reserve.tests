@@ -236,6 +236,22 @@ test "repeated reports and revocations take nothing from a full disk's reserve" 
   })
 }
 
+test "a full server gives other refusals first, and still lifts a withdrawal and reopens a session" {
+  on_small_disk(400_000, server => {
+    Server { call, hana, ann, .. } = copy server
+    (withdrawn, closed) = (server.withdraw(), close_passage(hana, call, 30_000, 40_000, ["hana"]))
+    item = `{"title":"Budget","room":"main","from_ms":5,"to_ms":6}`
+    server.fill(batch_size: 25)
+    while is_accepted(hana.post("{call}/agenda", item)) {}
+
+    expect ann.post("{call}/agenda", item).status() == 403
+    expect hana.post("{call}/agenda", item.replace("6", "5")).status() == 400
+    expect hana.delete("{call}/withdrawals/{withdrawn.text_at("id")}").status() == 204
+    expect hana.delete("{call}/closed-sessions/{closed.text_at("id")}").status() == 204
+    expect played(ann, call) == "r1 0-600000"
+  })
+}
+
 test "removing just a few calls from a full disk makes room" {
   set_time_limit(120s)
   on_small_disk(8 << 20, server => {

@@ -1,7 +1,7 @@
 import json
 import server/scenarios { TestClient }
 import ./scenes {
-  add_item, board_meeting, media, new_call, person, played, report, tell, with_server,
+  add_item, board_meeting, live_call, media, new_call, person, played, report, tell, with_server,
 }
 
 with scenarios
@@ -100,5 +100,15 @@ test "whatever fails, an acknowledged withdrawal holds and a retry doesn't save 
     if reply.end is :status(201) { expect played(ann, call) == "a 200-400, a 401-500" }
     expect hana.post("{call}/withdrawals", remark).status() == 201
     expect hana.get("{call}/withdrawals").int_at("withdrawals.size") == 1
+  })
+}
+
+test "withdrawals are listed in the order that they were made" {
+  with_server(() => {
+    (call, hana) = (live_call(), person("hana"))
+    for from in [300, 100, 200] { expect try_withdrawing(hana, call, from, 900) == "withdrawn" }
+    listed = hana.get("{call}/withdrawals")
+    count = listed.int_at("withdrawals.size")
+    expect List.filled_by(count, i => listed.int_at("withdrawals.{i}.from_ms")) == [300, 100, 200]
   })
 }
