@@ -55,14 +55,14 @@ data NewItem is Json { title: Title, room: Name, from_ms: Time, to_ms: Time }
 
 fn add(caller: SignedIn<Text>, request: Request, call: Str, new: NewItem) -> Response {
   item = AgendaItem { title: new.title, passage: inputs.passage(new.room, new.from_ms, new.to_ms) }
-  room = reserve.measure()
+  budget = reserve.measure()
   database.write(request, caller, (state, tx) => {
     host = access.host(state, call, tx.user_id)
     if state.agenda.count_under(host.call) >= max_items {
       fail error.conflict("the call has too many agenda items", code: "too_many")
     }
 
-    room.spend(edit state)
+    budget.spend(edit state)
     id = tx.new_id()
     state.agenda.insert((host.call, id), item)
     Created(describe(state, host.call, id, item)).respond()
@@ -80,7 +80,7 @@ fn remove(caller: SignedIn<Text>, request: Request, call: Str, item: Str) -> Res
 }
 
 fn grant(caller: SignedIn<Text>, request: Request, call: Str, item: Str, person: Name) -> Response {
-  room = reserve.measure()
+  budget = reserve.measure()
   database.write(request, caller, (state, tx) => {
     host = access.host(state, call, tx.user_id)
     grantee = access.participant(state, host.call, person)
@@ -93,7 +93,7 @@ fn grant(caller: SignedIn<Text>, request: Request, call: Str, item: Str, person:
       fail error.conflict("the call has too many grants", code: "too_many")
     }
 
-    room.spend(edit state, rows: reserve.rows_for(row.hosts))
+    budget.spend(edit state, rows: reserve.rows_for(row.hosts))
     http.empty(204)
   })
 }

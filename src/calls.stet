@@ -23,10 +23,10 @@ data NewCall is Json { title: Title, hosts: List<Name>, forgiven_drop_ms: Allowa
 data CallReply is Json { id: Text, title: Text, forgiven_drop_ms: Int }
 
 fn create(media: Staff<Text>, request: Request, new: NewCall) -> Response {
-  room = reserve.measure()
+  budget = reserve.measure()
   database.write(request, media, (state, tx) => {
     access.only_media(tx)
-    room.spend(edit state, rows: 1 + new.hosts.size)
+    budget.spend(edit state, rows: 1 + new.hosts.size)
     id = tx.new_id()
     NewCall { title, hosts, forgiven_drop_ms } = new
     state.calls.insert(id, Call { title, forgiven_drop_ms })
@@ -78,11 +78,11 @@ fn list_participants(
 }
 
 fn add_host(media: Staff<Text>, request: Request, call: Str, person: Name) -> Response {
-  room = reserve.measure()
+  budget = reserve.measure()
   database.write(request, media, (state, tx) => {
     access.only_media(tx)
     if not state.calls.has(call) { fail error.not_found() }
-    room.spend(edit state, :role)
+    budget.spend(edit state, :role)
     state.participants.put((call, person), :host)
     http.empty(204)
   })

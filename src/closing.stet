@@ -14,10 +14,6 @@ import ./state { State, database }
 const max_sessions = 100
 const max_members = 200
 
-// A block has room for this many of the longest names.
-const block_bytes = 1000
-const members_per_block = 5
-
 pub fn add_routes(edit router: http.Router<Text>) {
   router.read("GET /calls/:call/closed-sessions", list)
   router.write("POST /calls/:call/closed-sessions", close)
@@ -70,18 +66,30 @@ fn close(caller: SignedIn<Text>, request: Request, call: Str, new: NewSession) -
   members.dedup()
   session = Session { title: new.title, room: new.room, from: new.from_ms, to: new.to_ms, members }
 
-  set_memory_aside(caller, request, call, session)
-  room = reserve.measure()
+  // A refusal that followed the reserve's changes would be marked as partly done, so they're only
+  // made if none is coming. The write gives it, since a repeat has to get its first reply.
+  if may_close(caller, request, call, session) { reserve.set_aside_for_session(caller, session) }
+
+  budget = reserve.measure()
   database.write(request, caller, (state, tx) => {
     host = access.host(state, call, tx.user_id)
     check_new(state, host, session)
-    room.spend(edit state, :ending, reserve.rows_for(session.members))
-    tx.allow_when_full()
-    _ = state.set_aside.remove_range(:all)
+    budget.spend_on_session(edit state, edit tx, session)
     id = tx.new_id()
     state.sessions.insert((host.call, id), session)
     Created(describe(id, session)).respond()
   })
+}
+
+fn may_close(caller: SignedIn<Text>, request: Request, call: Str, session: Session) -> Bool {
+  database.read(
+    request,
+    state => check_new(state, access.host(state, call, caller.id), session),
+  ) catch _ {
+    return false
+  }
+
+  true
 }
 
 fn check_new(state: State, host: access.Host, session: Session) {
@@ -97,27 +105,6 @@ fn check_new(state: State, host: access.Host, session: Session) {
   check_size(session)
   if not history.may_close_anything(state, host.call, session) {
     fail error.conflict("nothing was recorded in that room then", code: "nothing_recorded")
-  }
-}
-
-// A full store refuses a change that adds more than about 2 KB, even after `allow_when_full`, and a
-// session can take 30 KB. So this takes that much from the store's reserve in small changes, and
-// the change that saves the session gives it back.
-fn set_memory_aside(caller: SignedIn<Text>, request: Request, call: Str, session: Session) {
-  // A refusal that followed these changes would be marked as partly done. It's left to the write,
-  // since a repeat has to get its first reply.
-  database.read(
-    request,
-    state => check_new(state, access.host(state, call, caller.id), session),
-  ) catch _ {
-    return
-  }
-
-  for block in 0..=session.members.size.ceil_div(members_per_block) {
-    database.change(caller, (state, tx) => {
-      tx.allow_when_full()
-      state.set_aside.put(block, List.filled(block_bytes, u8(0)))
-    })
   }
 }
 
@@ -145,7 +132,7 @@ fn end(
   session: Str,
   ending: Ending,
 ) -> Response {
-  room = reserve.measure()
+  budget = reserve.measure()
   database.write(request, caller, (state, tx) => {
     host = access.host(state, call, tx.user_id)
     var row = access.session_to_change(state, host, session)
@@ -154,7 +141,7 @@ fn end(
     }
 
     row.to = inputs.passage(row.room, row.from, ending.to_ms).to
-    room.spend(edit state, rows: reserve.rows_for(row.members))
+    budget.spend(edit state, rows: reserve.rows_for(row.members))
     state.sessions.put((host.call, session), row)
     http.json_of(200, describe(session, row))
   })
@@ -167,7 +154,7 @@ fn add_member(
   session: Str,
   person: Name,
 ) -> Response {
-  room = reserve.measure()
+  budget = reserve.measure()
   database.write(request, caller, (state, tx) => {
     host = access.host(state, call, tx.user_id)
     var row = access.session_to_change(state, host, session)
@@ -175,7 +162,7 @@ fn add_member(
     row.members.push_unique(member.person)
     row.members.sort()
     check_size(row)
-    room.spend(edit state, rows: reserve.rows_for(row.members))
+    budget.spend(edit state, rows: reserve.rows_for(row.members))
     state.sessions.put((host.call, session), row)
     http.empty(204)
   })
@@ -188,14 +175,13 @@ fn remove_member(
   session: Str,
   person: Name,
 ) -> Response {
-  room = reserve.measure()
+  budget = reserve.measure()
   database.write(request, caller, (state, tx) => {
     host = access.host(state, call, tx.user_id)
     var row = access.session_to_change(state, host, session)
     if not row.members.has(person) { fail error.not_found() }
     row.members.retain(member => member != person)
-    room.spend(edit state, :ending, reserve.rows_for(row.members))
-    tx.allow_when_full()
+    budget.spend_on_ending(edit state, edit tx, reserve.rows_for(row.members))
     state.sessions.put((host.call, session), row)
     http.empty(204)
   })

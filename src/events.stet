@@ -72,66 +72,46 @@ data Progress is Json { next_sequence: Int, waiting: Int }
 
 // A repeat is harmless, and saving a key for each report would use up the media system's quota.
 fn receive(media: Staff<Text>, request: Request, call: Str, body: Report) -> Response {
-  ejected = body.ejected_people()
-  room = reserve.measure()
+  budget = reserve.measure()
   database.write(request, rules.staff(media).ignore_idempotency_key(), (state, tx) => {
     access.only_media(tx)
     var row = error.found(state.calls.get(call))
-    earlier = state.events.count_under(call)
-    hosts_before = hosts_among(state, call, ejected)
-    spec before = state
-    for Reported { sequence, at_ms, kind } in body.events {
-      invariant only_ends_grants(before, state)
-
-      if at_ms > (tx.now + max_clock_lead).ms() {
-        fail error.bad_request("event {sequence} is in the future", code: "in_the_future")
-      }
-
-      event = Event { at: at_ms, happening: kind.value.happening() }
-      add(edit state, edit tx, call, sequence, event)
-    }
-
-    prove every key: (Text, Text) {
-      if before.participants.row(key) == :host and state.participants.row(key) != :host {
-        state.grants.count_by(it => it.host, key) == 0
-      }
-    } by {
-      no_grants_are_counted(state, key.0, key.1)
-    }
-
-    arrived = state.events.count_under(call)
-    ended_roles = hosts_before - hosts_among(state, call, ejected)
-
-    // A batch that does nothing but end roles is never refused here.
-    if arrived - earlier > ended_roles {
-      room.spend(edit state, need_of(not ejected.is_empty(), ended_roles > 0), arrived - earlier)
-    }
-
+    batch = store(edit state, edit tx, call, body.events)
+    budget.spend_on_batch(edit state, batch)
     catch_up(state, call, edit row)
     state.calls.put(call, row)
-    if arrived == earlier { tx.rollback() }  // Even saving the same row again takes disk.
-    waiting = arrived - row.known_events
+    if batch.new_events == 0 { tx.rollback() }  // Even saving the same row again takes disk.
+    waiting = state.events.count_under(call) - row.known_events
     http.json_of(200, Progress { next_sequence: row.known_events + 1, waiting })
   })
 }
 
-fn Report.ejected_people(self) -> Set<Name> {
-  var people = Set<Name>()
-  for event in @events {
-    if event.kind.value is :ejected(it) { people.add(it.person) }
+fn store(edit state: State, edit tx: Tx, call: Str, events: [Reported]) -> reserve.StoredBatch {
+  var batch = reserve.StoredBatch { new_events: 0, ended_roles: 0, has_ejection: false }
+  spec before = state
+  for Reported { sequence, at_ms, kind } in events {
+    invariant only_ends_grants(before, state)
+
+    if at_ms > (tx.now + max_clock_lead).ms() {
+      fail error.bad_request("event {sequence} is in the future", code: "in_the_future")
+    }
+
+    event = Event { at: at_ms, happening: kind.value.happening() }
+    outcome = add(edit state, edit tx, call, sequence, event)
+    if outcome is not :repeated { batch.new_events += 1 }
+    if outcome is :ended_a_role { batch.ended_roles += 1 }
+    if kind.value is :ejected(_) { batch.has_ejection = true }
   }
 
-  people
-}
+  prove every key: (Text, Text) {
+    if before.participants.row(key) == :host and state.participants.row(key) != :host {
+      state.grants.count_by(it => it.host, key) == 0
+    }
+  } by {
+    no_grants_are_counted(state, key.0, key.1)
+  }
 
-table need_of(has_ejection: Bool, ends_a_role: Bool) -> reserve.Need {
-  _     | true  => :host_ejection
-  true  | false => :role
-  false | false => :ordinary
-}
-
-fn hosts_among(state: State, call: Str, people: Set<Name>) -> Int {
-  people.count(person => state.is_host(call, person))
+  batch
 }
 
 // Nobody gains a role or a part in a grant, and a host's part in one ends just when their role
@@ -190,13 +170,15 @@ fn fits_in(state: State, call: Str, sequence: Int, at: Time) -> Bool {
   earlier <= at <= later
 }
 
-fn add(edit state: State, edit tx: Tx, call: Str, sequence: Int, event: Event) {
+type Outcome = repeated | added | ended_a_role
+
+fn add(edit state: State, edit tx: Tx, call: Str, sequence: Int, event: Event) -> Outcome {
   claim if (old state).is_valid() { state.is_valid() }
   claim only_ends_grants(old state, state)
 
   key: (Text, Int) = (call, sequence)
   if state.events.get(key) is some(stored) {
-    if stored == event { return }
+    if stored == event { return :repeated }
     fail error.conflict("event {sequence} was reported differently before", code: "event_differs")
   }
 
@@ -220,7 +202,10 @@ fn add(edit state: State, edit tx: Tx, call: Str, sequence: Int, event: Event) {
   // This doesn't wait for the event to count, or a gap before it would leave them a host.
   if event.happening is :movement(person, :eject) and state.is_host(call, person) {
     state.end_role(edit tx, call, person)
+    return :ended_a_role
   }
+
+  :added
 }
 
 fn nearest_before(state: State, call: Str, sequence: Int) -> ((Text, Int), Event)? {

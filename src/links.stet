@@ -62,7 +62,7 @@ fn create(caller: SignedIn<Text>, request: Request, call: Str, new: NewLink) -> 
   })
 
   token = auth.new_token()
-  room = reserve.measure()
+  budget = reserve.measure()
   response = database.write(request, caller, (state, tx) => {
     maker = access.participant(state, call, tx.user_id)
     if state.links.count_by(it => it.maker, maker.person) >= max_links {
@@ -76,7 +76,7 @@ fn create(caller: SignedIn<Text>, request: Request, call: Str, new: NewLink) -> 
       fail error.conflict("your links would hold too many pieces", code: "too_many")
     }
 
-    room.spend(edit state, rows: 1 + shared.size)
+    budget.spend(edit state, rows: 1 + shared.size)
     Created(LinkReply { id, expires_at_ms: expires.ms() }).respond()
   })
 

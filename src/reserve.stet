@@ -2,10 +2,14 @@
 //
 // The store's own limits don't. It refuses a host's change from 77% of the memory limit, even after
 // `allow_when_full`, but lets the media system go on to 80%, and use up the disk. So each route
-// that adds data calls `measure` before its change, and spends from that `Room` inside it.
+// that adds data calls `measure` before its change, and spends from that `Budget` inside it, after
+// its other refusals. A route only says what it adds, and this module decides how far that may go.
 import error
 import runtime
+import server/http { SignedIn }
+import server/saved_state { Tx }
 import ./disk
+import ./sessions { Session }
 import ./state { Spent, State, database }
 
 // The percentages that a write may fill. Each need is closer to ending access than the one before,
@@ -32,44 +36,30 @@ pub fn rows_for(names: [Text]) -> Int { 1 + names.sum(name => name.size + 30) / 
 data Memory { used: Int, limit: Int }
 
 // How full the server was, and how many rows had been spent by then.
-pub type Room { memory: Memory?, disk: disk.Usage?, spent: Int }
+pub type Budget { memory: Memory?, disk: disk.Usage?, spent: Int }
 
-pub fn measure() -> Room {
+pub fn measure() -> Budget {
   // This comes first, so that a write that lands meanwhile is counted twice, and isn't missed.
   spent = rows_spent(database.state())
-  Room { memory: measure_memory(), disk: disk.measure(), spent }
+  Budget { memory: measure_memory(), disk: disk.measure(), spent }
 }
 
 fn measure_memory() -> Memory? {
   limit = try runtime.read(:memory_limit)
   rows = try runtime.read(:memory_long_lived)
 
-  // The store also counts the code that a small limit has no room for.
+  // The store also counts the code that doesn't fit under a small limit.
   code = runtime.read(:code_memory) else 0
   Memory { used: rows + code, limit }
 }
 
 fn rows_spent(state: State) -> Int { state.spent.all().values().sum(spent => spent.rows) }
 
-pub type Shortage = memory | disk
-
-// Returns what this many more rows would take past a need's share, if anything.
-pub fn Room.shortage(self, need: Need, rows: Int = 0) -> Shortage? {
-  bytes = rows * row_bytes
-  if @memory is some(memory) and memory.used + bytes > memory.limit / 100 * need.memory {
-    :memory
-  } else if @disk is some(usage) and usage.journal + bytes > usage.percent(need.disk) {
-    :disk
-  } else {
-    none
-  }
-}
-
-// Fails with 507 unless there's room for this change, and for those that have got in ahead of it
-// since the room was measured. Call it after the change's other refusals.
-pub fn Room.spend(self, edit state: State, need: Need = :ordinary, rows: Int = 1) {
+// Fails with 507 unless there's space for this change, and for those that have got in ahead of it
+// since the budget was measured.
+pub fn Budget.spend(self, edit state: State, need: Need = :ordinary, rows: Int = 1) {
   var spent = state.spent.get(need.name) else Spent {}
-  if @shortage(need, rows_spent(state) - @spent + rows) is some(what) {
+  if @shortage(need, @rows_ahead(state) + rows) is some(what) {
     spent.extra_rows += rows
     if spent.extra_rows > @max_extra_rows(need) { fail refusal(what) }
   } else {
@@ -80,8 +70,79 @@ pub fn Room.spend(self, edit state: State, need: Need = :ordinary, rows: Int = 1
   state.spent.put(need.name, spent)
 }
 
+// A host has to sign in to end access, so their token may go past the ordinary share. Finding out
+// who is a host means reading their calls, so that's only done once it matters.
+pub fn Budget.spend_on_token(self, edit state: State, person: Str) {
+  is_full = @shortage(:ordinary, @rows_ahead(state) + 1) is not none
+  @spend(edit state, if is_full and state.hosts_any_call(person) { :host_token } else { :ordinary })
+}
+
+// Revoking tokens can be repeated without end, and each idempotency key would take from the
+// reserve.
+pub fn Budget.allows_key_for_revoking(self) -> Bool { @shortage(:host_token, 0) is none }
+
+// What storing a batch of events did. `has_ejection` is true even if the ejection was a repeat.
+pub data StoredBatch { new_events: Int, ended_roles: Int, has_ejection: Bool }
+
+pub fn Budget.spend_on_batch(self, edit state: State, batch: StoredBatch) {
+  // A batch that does nothing but end roles is never refused here.
+  if batch.new_events > batch.ended_roles {
+    @spend(edit state, need_of(batch.has_ejection, batch.ended_roles > 0), batch.new_events)
+  }
+}
+
+table need_of(has_ejection: Bool, ends_a_role: Bool) -> Need {
+  _     | true  => :host_ejection
+  true  | false => :role
+  false | false => :ordinary
+}
+
+// A change that ends access may also go past the store's own limit.
+pub fn Budget.spend_on_ending(self, edit state: State, edit tx: Tx, rows: Int = 1) {
+  @spend(edit state, :ending, rows)
+  tx.allow_when_full()
+}
+
+// A block holds this many of the longest names.
+const block_bytes = 1000
+const members_per_block = 5
+
+// A full store refuses a change that adds more than about 2 KB, even after `allow_when_full`, and a
+// session can take 30 KB. So this takes that much from the store's reserve in small changes, and
+// `spend_on_session` gives it back in the change that saves the session.
+pub fn set_aside_for_session(caller: SignedIn<Text>, session: Session) {
+  for block in 0..=session.members.size.ceil_div(members_per_block) {
+    database.change(caller, (state, tx) => {
+      tx.allow_when_full()
+      state.set_aside.put(block, List.filled(block_bytes, u8(0)))
+    })
+  }
+}
+
+pub fn Budget.spend_on_session(self, edit state: State, edit tx: Tx, session: Session) {
+  @spend_on_ending(edit state, edit tx, rows_for(session.members))
+  _ = state.set_aside.remove_range(:all)
+}
+
+// How many rows other changes have spent since the budget was measured.
+fn Budget.rows_ahead(self, state: State) -> Int { rows_spent(state) - @spent }
+
+type Shortage = memory | disk
+
+// Returns what this many more rows would take past a need's share, if anything.
+fn Budget.shortage(self, need: Need, rows: Int) -> Shortage? {
+  bytes = rows * row_bytes
+  if @memory is some(memory) and memory.used + bytes > memory.limit / 100 * need.memory {
+    :memory
+  } else if @disk is some(usage) and usage.journal + bytes > usage.percent(need.disk) {
+    :disk
+  } else {
+    none
+  }
+}
+
 // On a very small disk, they mustn't take what's left for removing calls.
-fn Room.max_extra_rows(self, need: Need) -> Int {
+fn Budget.max_extra_rows(self, need: Need) -> Int {
   if @disk is some(usage) and not usage.is_exhausted() {
     min(need.extra_rows, usage.percent(5) / row_bytes)
   } else {

@@ -159,7 +159,7 @@ pub type State {
   pub links: store.Table<(Text, Text, Text), Link, store.InMemory, LinkIndexes> = store.Table(),
   // By call.
   pub removals: store.Table<Text, Removal> = store.Table(),
-  // Blocks of memory that closing.stet has set aside, by number. Nothing reads them.
+  // Blocks of memory that reserve.stet has set aside, by number. Nothing reads them.
   pub set_aside: store.Table<Int, List<u8>, store.Unsaved> = store.Table(),
   // By the need's name.
   pub spent: store.Table<Text, Spent, store.Unsaved> = store.Table(),

@@ -28,15 +28,11 @@ data Issued is Json { person: Text, expires_at_ms: Int }
 // would use up the media system's quota.
 fn issue(media: Staff<Text>, request: Request, person: Name) -> Response {
   token = auth.new_token()
-  room = reserve.measure()
+  budget = reserve.measure()
   database
     .write(request, rules.staff(media).ignore_idempotency_key(), (state, tx) => {
       access.only_media(tx)
-      room.spend(edit state) catch refusal {
-        if not state.hosts_any_call(person) { fail refusal }
-        room.spend(edit state, :host_token)
-      }
-
+      budget.spend_on_token(edit state, person)
       expires = tx.now + lifetime
       generation = state.generation_of(person)
       state.tokens.insert(codec.hex(token.hash), Token { person, expires, generation })
@@ -47,11 +43,8 @@ fn issue(media: Staff<Text>, request: Request, person: Name) -> Response {
 
 // Their share links end too, since whoever stole a token could have made some.
 fn revoke_all(media: Staff<Text>, request: Request, person: Name) -> Response {
-  // Revoking can be repeated without end, and each key would take from the reserve.
   var author = rules.staff(media)
-  if reserve.measure().shortage(:host_token) is not none {
-    author = author.ignore_idempotency_key()
-  }
+  if not reserve.measure().allows_key_for_revoking() { author = author.ignore_idempotency_key() }
 
   database.write(request, author, (state, tx) => {
     access.only_media(tx)

@@ -42,7 +42,7 @@ fn withdraw(caller: SignedIn<Text>, request: Request, call: Str, new: NewWithdra
     person: new.person,
   }
 
-  room = reserve.measure()
+  budget = reserve.measure()
   database.write(request, caller, (state, tx) => {
     host = access.host(state, call, tx.user_id)
 
@@ -60,8 +60,7 @@ fn withdraw(caller: SignedIn<Text>, request: Request, call: Str, new: NewWithdra
       fail error.conflict("nothing was recorded in that room then", code: "nothing_recorded")
     }
 
-    room.spend(edit state, :ending)
-    tx.allow_when_full()
+    budget.spend_on_ending(edit state, edit tx)
     id = tx.new_id()
     state.withdrawals.insert((host.call, id), withdrawal)
     Created(describe(id, withdrawal)).respond()
