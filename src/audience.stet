@@ -45,17 +45,17 @@ fn show(
       }
     })
 
-    recorded_ms = length_of(scope.whole.outside(scope.gaps))
+    recorded_ms = length_of(scope.whole.outside(scope.left_out))
     Audience { recorded_ms, audience: page.items, next: page.next }
   })
 }
 
-// The recorded moments of a session, as all of its room's time less the gaps. Cutting that one
-// passage is much quicker than working out each person's playlist.
-data Scope { whole: Passage, gaps: List<Passage> }
+// The recorded moments of a session, as all of its room's time less what's left out. Cutting that
+// one passage is much quicker than working out each person's playlist.
+data Scope { whole: Passage, left_out: List<Passage> }
 
 spec fn Scope.has(self, room: Str, time: Int) -> Bool {
-  @whole.has(room, time) and not covers(@gaps, room, time)
+  @whole.has(room, time) and not covers(@left_out, room, time)
 }
 
 fn scope_of(state: State, call: Str, session: Session) -> Scope {
@@ -65,9 +65,9 @@ fn scope_of(state: State, call: Str, session: Session) -> Scope {
   }
 
   whole = Passage { room: session.room, from: 0, to: end_of_time }
-  closed = session.passage() else return Scope { whole, gaps: [whole] }
+  closed = session.passage() else return Scope { whole, left_out: [whole] }
   recorded = entitlements.footage(history.recordings_of(state, call)).inside([closed])
-  Scope { whole, gaps: whole.outside(recorded.pieces.map(piece => piece.passage)) }
+  Scope { whole, left_out: whole.outside(recorded.pieces.map(piece => piece.passage)) }
 }
 
 // Returns the moments that `kept` covers and `cut` doesn't, each of them once.
@@ -78,7 +78,7 @@ fn Scope.select(self, kept: [Passage], cut: [Passage]) -> List<Passage> {
       == (@has(room, time) and covers(kept, room, time) and not covers(cut, room, time))
   }
 
-  @whole.outside(@whole.outside(kept) + cut + @gaps)
+  @whole.outside(@whole.outside(kept) + cut + @left_out)
 }
 
 data Parts { present: List<Passage>, playable: List<Passage> }
@@ -96,7 +96,7 @@ fn parts_for(state: State, viewer: Participant, scope: Scope) -> Parts {
   entitlement = history.entitlement_of(state, viewer)
   Parts {
     present: scope.select(attendance.stays(entitlement.movements), cut: []),
-    playable: scope.select(entitlement.given(), cut: entitlement.withdrawn),
+    playable: scope.select(entitlement.given(), cut: entitlement.withheld()),
   }
 }
 

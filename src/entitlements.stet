@@ -10,10 +10,12 @@ pub data Entitlement {
   forgiven_drop_ms: Int,
   granted: List<Passage>,
   withdrawn: List<Passage>,
+  shut_out: List<Passage>,  // the closed sessions that they aren't a member of
 }
 
 pub spec fn Entitlement.allows(self, room: Text, time: Int) -> Bool {
   not covers(@withdrawn, room, time)
+    and not covers(@shut_out, room, time)
     and (was_present(@movements, room, time)
       or is_forgiven(@movements, @forgiven_drop_ms, room, time)
       or covers(@granted, room, time))
@@ -50,10 +52,13 @@ pub fn Entitlement.playlist(self, all: [Recording]) -> Playlist {
 
   claim is_exact(result, all)
 
-  footage(all).outside(@withdrawn).inside(@given())
+  footage(all).outside(@withheld()).inside(@given())
 }
 
-// Returns what they attended, were forgiven or were granted, before anything is withdrawn.
+// Returns what they attended, were forgiven or were granted, before anything is withheld.
 pub fn Entitlement.given(self) -> List<Passage> {
   attendance.stays(@movements) + attendance.forgiven_drops(@movements, @forgiven_drop_ms) + @granted
 }
+
+// Returns what they may not play, even if it was given to them.
+pub fn Entitlement.withheld(self) -> List<Passage> { @withdrawn + @shut_out }

@@ -5,7 +5,7 @@ fn main_room(from: Time, to: Time) -> Passage { Passage { room: "main", from, to
 
 // The positions that are played for someone who was in the main room from 120 to 160, apart from a
 // short drop. Its recording runs from 100 to 200.
-fn positions(granted: [Passage], withdrawn: [Passage]) -> Text {
+fn positions(granted: [Passage], withdrawn: [Passage], shut_out: [Passage] = []) -> Text {
   steps: List<Step<Movement>> = [
     Step { at: 120, action: :join("main") },
     Step { at: 130, action: :drop },
@@ -18,6 +18,7 @@ fn positions(granted: [Passage], withdrawn: [Passage]) -> Text {
     forgiven_drop_ms: 5,
     granted,
     withdrawn,
+    shut_out,
   }
 
   recording = Recording {
@@ -37,4 +38,8 @@ test "stays, forgiven drops and grants that touch play as one piece" {
 
 test "a withdrawal beats a stay, a forgiven drop and a grant" {
   expect positions([main_room(160, 900)], [main_room(125, 199)]) == "20-25 99-100"
+}
+
+test "being shut out of a session beats a stay, a forgiven drop and a grant" {
+  expect positions([main_room(160, 900)], [], shut_out: [main_room(125, 199)]) == "20-25 99-100"
 }

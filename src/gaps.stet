@@ -21,13 +21,14 @@ spec fn Gap.is_separate_from(self, other: Gap) -> Bool {
   @passage.room != other.passage.room or distance > 0 or (distance == 0 and @reason != other.reason)
 }
 
-// What decides one person's playlist. It has all that's both given and recorded, and is neither
-// withdrawn nor closed. Each list may be in any order, and its passages may overlap.
+// What decides one person's playlist. It has all that's both given and recorded, unless that's
+// withdrawn or they're shut out of it. Each list may be in any order, and its passages may overlap.
 pub data Causes {
   given: List<Passage>,
   recorded: List<Passage>,
   withdrawn: List<Passage>,
-  closed: List<Passage>,
+  shut_out: List<Passage>,
+  is_host: Bool,  // Only a host may tell a session that they're shut out of from a withdrawal.
 }
 
 // The first reason that fits, or none if the moment plays.
@@ -35,7 +36,8 @@ pub spec fn Causes.reason_at(self, room: Str, time: Int) -> Reason? {
   if not covers(@given, room, time) { return :absent }
   if not covers(@recorded, room, time) { return :not_recorded }
   if covers(@withdrawn, room, time) { return :withdrawn }
-  if covers(@closed, room, time) { :closed } else { none }
+  if not covers(@shut_out, room, time) { return none }
+  if @is_host { :closed } else { :withdrawn }
 }
 
 pub spec fn Causes.is_between_pieces(self, room: Str, time: Int) -> Bool {
@@ -58,7 +60,7 @@ pub fn Causes.gaps(self) -> List<Gap> {
 
   // Someone may have 98,000 stays in 2,000 rooms, so each room looks only at its own.
   (given, recorded) = (by_room(@given), by_room(@recorded))
-  (withdrawn, closed) = (by_room(@withdrawn), by_room(@closed))
+  (withdrawn, shut_out) = (by_room(@withdrawn), by_room(@shut_out))
   var found = List<Gap>()
   rooms = recorded.keys()
   for at, room in rooms {
@@ -74,7 +76,8 @@ pub fn Causes.gaps(self) -> List<Gap> {
       given: given.get(room) else [],
       recorded: recorded[room],
       withdrawn: withdrawn.get(room) else [],
-      closed: closed.get(room) else [],
+      shut_out: shut_out.get(room) else [],
+      is_host: @is_host,
     }
 
     prove every time: Int { here.reason_at(room, time) == @reason_at(room, time) }
@@ -121,9 +124,9 @@ fn Causes.gaps_within(self, span: Passage, played: [Passage]) -> List<Gap> {
   absent = span.outside(@given)
   not_recorded = span.outside(absent + @recorded)
 
-  // The rest was withdrawn or closed, and counts as withdrawn where it's both.
+  // The rest is withdrawn, except that a host is told of what's only closed.
   explained = played + absent + not_recorded
-  closed = span.outside(explained + @withdrawn)
+  closed: List<Passage> = if @is_host { span.outside(explained + @withdrawn) } else { [] }
   withdrawn = span.outside(explained + closed)
 
   prove every time: Int {
@@ -161,7 +164,7 @@ fn Causes.played_in(self, room: Str) -> List<Passage> {
   }
 
   whole = Passage { room, from: 0, to: end_of_time }
-  whole.outside(whole.outside(@given) + whole.outside(@recorded) + @withdrawn + @closed)
+  whole.outside(whole.outside(@given) + whole.outside(@recorded) + @withdrawn + @shut_out)
 }
 
 fn add(edit gaps: List<Gap>, parts: [Passage], reason: Reason) {

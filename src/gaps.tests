@@ -11,7 +11,8 @@ test "a moment has the first reason that fits" {
     given: [during(50, 100), during(0, 40)],
     recorded: [during(60, 100), during(0, 30)],
     withdrawn: [during(20, 70)],
-    closed: [during(10, 80)],
+    shut_out: [during(10, 80)],
+    is_host: true,
   }
 
   expect causes.gaps() == [
@@ -23,6 +24,14 @@ test "a moment has the first reason that fits" {
     gap(60, 70, :withdrawn),
     gap(70, 80, :closed),
   ]
+
+  expect Causes { ..causes, is_host: false }.gaps() == [
+    gap(10, 30, :withdrawn),
+    gap(30, 40, :not_recorded),
+    gap(40, 50, :absent),
+    gap(50, 60, :not_recorded),
+    gap(60, 80, :withdrawn),
+  ]
 }
 
 test "passages that touch or overlap make one gap, and those at either end make none" {
@@ -31,7 +40,8 @@ test "passages that touch or overlap make one gap, and those at either end make 
     given: [always],
     recorded: [always, always],
     withdrawn: [during(30, 40), during(0, 10), during(20, 30), during(22, 24)],
-    closed: [during(90, end_of_time), during(41, 60), during(50, 70)],
+    shut_out: [during(90, end_of_time), during(41, 60), during(50, 70)],
+    is_host: true,
   }
 
   expect causes.gaps() == [gap(20, 40, :withdrawn), gap(41, 70, :closed)]
@@ -46,7 +56,8 @@ test "each room has its own gaps, which are listed by start and then by room" {
     given: [during(0, 50), during(0, 50, "b1"), during(0, 10, "Z"), during(30, 50, "Z")],
     recorded: rooms.map(room => during(0, 100, room)),
     withdrawn: rooms.map(room => during(10, 20, room)),
-    closed: [during(5, 6)],
+    shut_out: [during(5, 6)],
+    is_host: true,
   }
 
   expect causes.gaps() == [

@@ -41,8 +41,8 @@ pub fn entitlement_of(state: State, viewer: Participant) -> Entitlement {
     movements: movements_of(state, viewer.call, viewer.person),
     forgiven_drop_ms: state.call(viewer.call).forgiven_drop_ms,
     granted: granted_to(state, viewer),
-    // To anyone but its members, a session is just a withdrawal.
-    withdrawn: withdrawn_from(state, viewer) + closed_to(state, viewer),
+    withdrawn: withdrawn_from(state, viewer),
+    shut_out: closed_to(state, viewer),
   }
 }
 
@@ -56,13 +56,12 @@ pub fn gaps_of(state: State, viewer: Participant) -> List<Gap> {
 
   entitlement = entitlement_of(state, viewer)
   footage = entitlements.footage(recordings_of(state, viewer.call))
-  is_host = state.is_host(viewer.call, viewer.person)
   causes = Causes {
     given: entitlement.given(),
     recorded: footage.pieces.map(piece => piece.passage),
-    // Only a host may tell a session that they're shut out of from a withdrawal.
-    withdrawn: if is_host { withdrawn_from(state, viewer) } else { entitlement.withdrawn },
-    closed: closed_to(state, viewer),
+    withdrawn: entitlement.withdrawn,
+    shut_out: entitlement.shut_out,
+    is_host: state.is_host(viewer.call, viewer.person),
   }
 
   spec call = viewer.call
