@@ -1,13 +1,13 @@
 // Fills the built server's memory until a new grant gets 507, and most of its reserve too, and then
 // ends access in each way.
 import exec
-import json { Json }
+import json
 import web
 import ./support/filling { create, passage }
-import ./support/running { check_status, client, media_token, person, start, status_of, timed }
-
-data Piece { start_ms: Int, end_ms: Int }
-data Playlist is Json { pieces: List<Piece> }
+import ./support/running {
+  check_played, check_status, client, long_name, long_names, media_token, person, start, status_of,
+  stop, timed,
+}
 
 fn new_call(hosts: List<Text>) -> json.Writer {
   json.object().put("title", "Board").put("hosts", hosts)
@@ -68,7 +68,7 @@ fn call_of_many_takes(are_starts: Bool) -> Text {
   media = client(media_token)
   call: Text = media.post("/calls", :json(new_call(["hana"]).finish())).json().at("id").text()
   events = List.filled_by(2000, i => {
-    name = (if are_starts { i } else { 0 }).zero_pad(100)
+    name = long_name(if are_starts { "{i}" } else { "0" })
     event = json.object().put("sequence", i + 1).put("at_ms", i).put("recording", name)
     if are_starts or i == 0 {
       event.put("type", "recording_started").put("room", "main").finish_raw()
@@ -86,7 +86,7 @@ fn call_of_many_takes(are_starts: Bool) -> Text {
 }
 
 fn add_calls_until_refused(host_count: Size) {
-  (media, names) = (client(media_token), List.filled_by(host_count, i => i.zero_pad(100)))
+  (media, names) = (client(media_token), long_names(host_count))
   loop {
     status = status_of(media, "POST", "/calls", new_call(names).finish())
     if status != 201 { return check_status("a call on a full server", status, 507) }
@@ -119,11 +119,7 @@ fn Meeting.use_most_of_reserve(self) {
 // Checks both Ann's playlist and her link's.
 fn Meeting.check_played(self, wanted: Str) {
   paths: List<Url> = ["/calls/{@call}/playlist", "/shared/{@link}"]
-  for path in paths {
-    pieces = @ann.get_json<Playlist>(path).pieces
-    found = pieces.map(piece => "{piece.start_ms}-{piece.end_ms}").join(" ")
-    if found != wanted { panic("expected {wanted} to play, but got {found}") }
-  }
+  for path in paths { check_played(@ann, path, wanted) }
 }
 
 // Returns the new session's path.
@@ -133,7 +129,7 @@ fn close(hana: web.Client, call: Str, from: Int, to: Int, take members: List<Tex
 }
 
 // As many members as a session may have, with the longest names.
-fn most_members() -> List<Text> { List.filled_by(199, i => i.zero_pad(100)) + ["hana"] }
+fn most_members() -> List<Text> { long_names(199) + ["hana"] }
 
 // Gives a call all but one of the sessions that it may have, each as large as it may be.
 fn add_most_sessions(hana: web.Client, call: Str) {
@@ -197,5 +193,5 @@ fn main() {
   check_status("revoking tokens", status_of(media, "DELETE", "/people/ann/tokens"), 204)
   check_status("a revoked token", status_of(ann, "GET", "/calls"), 401)
   check_status("its holder's link", status_of(hana, "GET", "/shared/{link}"), 404)
-  if exec.stop(server, :term, 30s) is not :exited(0) { panic("the server didn't stop cleanly") }
+  stop(edit server)
 }

@@ -4,7 +4,7 @@ import json
 import tasks
 import web
 import ./support/filling { Full, Server, Traffic, create, passage, send, with_server }
-import ./support/running { client, media_token, person, timed }
+import ./support/running { client, long_names, media_token, person, timed }
 
 type Kind = events | hosts | agenda | grants | withdrawals | sessions | links
 
@@ -16,12 +16,11 @@ fn repeat_post(count: Size, caller: web.Client, path: Url, body: json.Whole) {
 
 fn add_calls_of(edit server: Server, kind: Kind) {
   (hana, title) = (copy server.hana, "t".repeat(500))
-  names = List.filled_by(crowd.people, i => crowd.person(i))
+  names = long_names(crowd.people)
   match kind {
     :events => _ = server.add_call(Traffic { ..crowd, events: 8000, people: 4000 })
     :hosts => for _ in 0..20 {
-      hosts = List.filled_by(600, i => Traffic { ..crowd, people: 600 }.person(i))
-      body = json.object().put("title", title).put("hosts", hosts).finish()
+      body = json.object().put("title", title).put("hosts", long_names(600)).finish()
       server.others.push(create(client(media_token), "/calls", body))
     }
     :agenda => for _ in 0..11 {

@@ -1,12 +1,8 @@
 // Fills the built server's memory with calls and then with tokens, ends access, and removes the
 // calls.
-import json { Json }
 import tasks
 import ./support/filling { Server, Traffic, issue_tokens_until_refused, passage, with_server }
-import ./support/running { check_status, client, media_token, person, status_of }
-
-data Piece { start_ms: Int, end_ms: Int }
-data Playlist is Json { pieces: List<Piece> }
+import ./support/running { check_played, check_status, client, media_token, person, status_of }
 
 fn check_access_can_end(server: Server) {
   Server { call, hana, .. } = server
@@ -17,9 +13,8 @@ fn check_access_can_end(server: Server) {
   session = passage("main", 30_000, 40_000).put("title", "Pay").put("members", members).finish()
   check_status("a closing", status_of(hana, "POST", "{call}/closed-sessions", session), 201)
 
-  pieces = client(media_token).get_json<Playlist>("{call}/participants/ann/playlist").pieces
-  found = pieces.map(piece => "{piece.start_ms}-{piece.end_ms}").join(" ")
-  if found != "0-10000 20000-30000 40000-600000" { panic("Ann's playlist is {found}") }
+  playlist: Url = "{call}/participants/ann/playlist"
+  check_played(client(media_token), playlist, "0-10000 20000-30000 40000-600000")
 }
 
 fn main() {

@@ -4,12 +4,15 @@ import exec
 import json { Json }
 import tasks
 import web
-import ./support/running { client, media_token, person, start, timed }
+import ./support/running {
+  Playlist, check_status, client, long_name, long_names, media_token, person, start, status_of,
+  stop, timed,
+}
 
-// Names are as long as they may be.
-const main_room: Text = "m".repeat(100)
-const side_room: Text = "m".repeat(99) + "s"
-const recording: Text = "r".repeat(100)
+// The rooms differ only in their last letter, so that they're as slow as can be to tell apart.
+const main_room: Text = long_name("room")
+const side_room: Text = main_room[..99] + "s"
+const recording: Text = long_name("recording")
 
 const guest_count = 20
 const period = 1000  // The recording rolls for the first 990 ms of each period.
@@ -24,9 +27,6 @@ data Event {
 }
 
 Event is Json { kind as "type" }
-
-data Piece { start_ms: Int, end_ms: Int }
-data Playlist is Json { pieces: List<Piece> }
 
 // Returns 100,000 events, of which 2,000 are the recording's. In each of 1,000 periods Ann makes
 // 49 visits of 10 ms to the main room, except that the first has 39, to leave room for the guests.
@@ -125,27 +125,21 @@ fn check_limits(call: Str) {
   (hana, ann) = (person("hana"), person("ann"))
   agenda = hana.get("/calls/{call}/agenda").json()
   item = agenda.at("items").item(0).at("id").text()
-  statuses = [
-    hana.send("/calls/{call}/agenda/{item}/grants/ann", web.Request { method: "PUT" }).status(),
-    status_of_post(hana, "/calls/{call}/agenda", `{"title":"t","room":"m","from_ms":0,"to_ms":1}`),
-    status_of_post(
-      hana,
-      "/calls/{call}/withdrawals",
-      json.object().put("room", main_room).put("from_ms", 0).put("to_ms", 1).finish(),
-    ),
-    status_of_post(ann, "/calls/{call}/links", `{"expires_in_seconds":1}`),
-  ]
-
-  if not statuses.all(status => status == some(409)) { panic("a limit wasn't enforced") }
-}
-
-fn status_of_post(caller: web.Client, path: Url, body: json.Whole) -> u16? {
-  caller.send(path, web.Request { method: "POST", body: :json(body) }).status()
+  new_item = `{"title":"t","room":"m","from_ms":0,"to_ms":1}`
+  withdrawal = json.object().put("room", main_room).put("from_ms", 0).put("to_ms", 1).finish()
+  for (name, status) in [
+    ("a grant", status_of(hana, "PUT", "/calls/{call}/agenda/{item}/grants/ann")),
+    ("an item", status_of(hana, "POST", "/calls/{call}/agenda", new_item)),
+    ("a withdrawal", status_of(hana, "POST", "/calls/{call}/withdrawals", withdrawal)),
+    ("a link", status_of(ann, "POST", "/calls/{call}/links", `{"expires_in_seconds":1}`)),
+  ] {
+    check_status("{name} past its limit", status, 409)
+  }
 }
 
 // Returns the new session's id. Its 200 members are Ann, Hana and people with the longest names.
 fn close(hana: web.Client, call: Str, from: Int, to: Int?) -> Text {
-  members: List<Text> = long_names() + ["ann", "hana"]
+  members: List<Text> = long_names(198) + ["ann", "hana"]
   var body = json.object()
     .put("title", "t".repeat(500))
     .put("room", main_room)
@@ -155,8 +149,6 @@ fn close(hana: web.Client, call: Str, from: Int, to: Int?) -> Text {
   hana.post("/calls/{call}/closed-sessions", :json(body.finish())).json().at("id").text()
 }
 
-fn long_names() -> List<Text> { List.filled_by(198, i => i.zero_pad(100)) }
-
 data Listener { person: Text, present_ms: Int, playable_ms: Int }
 data Audience is Json { recorded_ms: Int, audience: List<Listener>, next: Text? }
 
@@ -164,7 +156,7 @@ fn check_sessions(call: Str, link: Str) {
   (media, hana, ann) = (client(media_token), person("hana"), person("ann"))
 
   // The call has no room for more events, but a host is a participant too.
-  for name in long_names() {
+  for name in long_names(198) {
     _ = media.request("/calls/{call}/hosts/{name}", web.Request { method: "PUT" })
   }
 
@@ -217,7 +209,7 @@ fn check_joint_grants(call: Str) {
   (media, reader) = (client(media_token), person("ann"))
   _ = media.request("/calls/{call}/hosts/ann", web.Request { method: "PUT" })
   agenda: Url = "/calls/{call}/agenda"
-  for name in long_names()[..2] {
+  for name in long_names(2) {
     host = person(name)
     for Item { id, granted_to } in reader.get_json<Agenda>(agenda).items {
       _ = tasks.map(granted_to, guest => {
@@ -226,7 +218,7 @@ fn check_joint_grants(call: Str) {
     }
   }
 
-  for i, name in long_names()[..2] + ["hana"] {
+  for i, name in long_names(2) + ["hana"] {
     timed("removing a host who made 10,000 grants", () => {
       _ = media.request("/calls/{call}/hosts/{name}", web.Request { method: "DELETE" })
     })
@@ -238,7 +230,7 @@ fn check_joint_grants(call: Str) {
 
 // Another call of 100,000 events, in which Ann goes round 2,000 recorded rooms 49 times.
 fn check_most_rooms() {
-  rooms = List.filled_by(2000, i => i.zero_pad(100))
+  rooms = long_names(2000)
   starts = rooms.map(room => Event { at_ms: 0, kind: "recording_started", recording: room, room })
   visits = List.filled_by(98_000, i => Event {
     at_ms: i,
@@ -292,5 +284,5 @@ fn main() {
   })
 
   check_most_rooms()
-  if exec.stop(server, :term, 30s) is not :exited(0) { panic("the server didn't stop cleanly") }
+  stop(edit server)
 }

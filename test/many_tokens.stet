@@ -4,19 +4,15 @@
 import exec
 import tasks
 import web
-import ./support/running { client, media_token, person, start, timed }
+import ./support/running {
+  check_status, client, media_token, person, start, status_of, stop, timed,
+}
 
 const token_count = 30 * 86_400 / 25
 
 fn send_with_key(media: web.Client, method: Str, key: Str) {
   request = web.Request { method, headers: [("idempotency-key", key)] }
   _ = media.request("/people/kiosk/tokens", request)
-}
-
-fn check_status(caller: web.Client, status: u16) {
-  if caller.send("/calls", web.Request {}).status() != some(status) {
-    panic("expected {status} from GET /calls")
-  }
 }
 
 fn main() {
@@ -27,12 +23,18 @@ fn main() {
   })
 
   last = person("kiosk")
-  check_status(first, 200)
+  check_status("the first token", status_of(first, "GET", "/calls"), 200)
   timed("revoking them", () => send_with_key(media, "DELETE", "revoke"))
 
   _ = exec.stop(server, :kill, 0s)
   server = start()
-  for revoked in [first, last] { check_status(revoked, 401) }
-  for allowed in [other, person("kiosk")] { check_status(allowed, 200) }
-  if exec.stop(server, :term, 30s) is not :exited(0) { panic("the server didn't stop cleanly") }
+  for revoked in [first, last] {
+    check_status("a revoked token", status_of(revoked, "GET", "/calls"), 401)
+  }
+
+  for allowed in [other, person("kiosk")] {
+    check_status("a token that wasn't revoked", status_of(allowed, "GET", "/calls"), 200)
+  }
+
+  stop(edit server)
 }

@@ -3,7 +3,9 @@ import exec
 import json
 import tasks
 import web
-import ./running { check_status, client, media_token, person, start, status_of, timed }
+import ./running {
+  check_status, client, long_name, media_token, person, start, status_of, stop, timed,
+}
 
 // The server has answered 507.
 pub data Full {}
@@ -33,16 +35,11 @@ pub fn passage(room: Str, from: Int, to: Int) -> json.Writer {
 pub data Traffic { events: Size, people: Size, has_long_names: Bool = false }
 
 pub fn Traffic.room(self) -> Text {
-  if @has_long_names { "m".repeat(100) } else { "main" }
+  if @has_long_names { long_name("main") } else { "main" }
 }
 
-// Long names differ at the start, since the store saves memory on keys that begin alike.
 pub fn Traffic.person(self, i: Int) -> Text {
-  if @has_long_names {
-    "{i % @people}".pad_end(100, 'x')
-  } else {
-    "person{i % @people}@example.com"
-  }
+  if @has_long_names { long_name("{i % @people}") } else { "person{i % @people}@example.com" }
 }
 
 fn Traffic.event(self, i: Int) -> json.RawJson {
@@ -72,12 +69,8 @@ fn start_in(folder: Str, memory: Str) -> exec.Child {
   ])
 }
 
-fn Server.stop(edit self) {
-  if exec.stop(@process, :term, 30s) is not :exited(0) { panic("the server didn't stop cleanly") }
-}
-
 pub fn Server.restart_with(edit self, memory: Str) {
-  @stop()
+  stop(edit @process)
   @process = start_in(@folder, memory)
 }
 
@@ -96,7 +89,7 @@ pub fn with_server<E>(memory: Str, f: fn(edit Server) fails E) {
 
   var server = Server { process, folder, call, hana: person("hana") }
   f(edit server)
-  server.stop()
+  stop(edit server.process)
 }
 
 // Returns the path of another call, which Hana hosts. Its events are sent 200 at a time.

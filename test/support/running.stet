@@ -1,6 +1,6 @@
 // What the scripts share: starting the built server, and calling it.
 import exec
-import json
+import json { Json }
 import settings
 import web
 
@@ -20,6 +20,10 @@ pub fn start(variables: [exec.Variable] = []) -> exec.Child {
   server
 }
 
+pub fn stop(edit server: exec.Child) {
+  if exec.stop(server, :term, 30s) is not :exited(0) { panic("the server didn't stop cleanly") }
+}
+
 pub fn client(token: Str) -> web.Client {
   url = settings.url("URL") else panic("URL isn't set")
   web.Client { site: web.site(url), auth: web.bearer_from_secret(token, url) }
@@ -37,6 +41,22 @@ pub fn status_of(caller: web.Client, method: Str, path: Url, body: json.Whole = 
 pub fn check_status(name: Str, found: u16, wanted: u16) {
   if found != wanted { panic("expected {wanted} from {name}, but got {found}") }
 }
+
+pub data Piece { start_ms: Int, end_ms: Int }
+pub data Playlist is Json { pieces: List<Piece> }
+
+// `wanted` has the playlist's positions, as in "0-10 20-30".
+pub fn check_played(viewer: web.Client, path: Url, wanted: Str) {
+  pieces = viewer.get_json<Playlist>(path).pieces
+  found = pieces.map(piece => "{piece.start_ms}-{piece.end_ms}").join(" ")
+  if found != wanted { panic("expected {wanted} to play, but got {found}") }
+}
+
+// Returns a name that's as long as one may be. It's padded at the end so that names differ at the
+// start, since the store saves memory on keys that begin alike.
+pub fn long_name(beginning: Str) -> Text { beginning.pad_end(100, 'x') }
+
+pub fn long_names(count: Size) -> List<Text> { List.filled_by(count, i => long_name("{i}")) }
 
 pub fn timed<E>(name: Str, work: fn() fails E) {
   began = Clock.monotonic()
