@@ -10,6 +10,9 @@ type Kind = events | hosts | agenda | grants | withdrawals | sessions | links
 
 const crowd = Traffic { events: 400, people: 200, has_long_names: true }
 
+// Each of these calls takes 300 KB.
+const filler = Traffic { events: 3000, people: 50 }
+
 fn repeat_post(count: Size, caller: web.Client, path: Url, body: json.Whole) {
   _ = tasks.map_index(count, max_tasks: 4, _ => send(caller, "POST", path, body))
 }
@@ -19,10 +22,7 @@ fn add_calls_of(edit server: Server, kind: Kind) {
   names = long_names(crowd.people)
   match kind {
     :events => _ = server.add_call(Traffic { ..crowd, events: 8000, people: 4000 })
-    :hosts => for _ in 0..20 {
-      body = json.object().put("title", title).put("hosts", long_names(600)).finish()
-      server.others.push(create(client(media_token), "/calls", body))
-    }
+    :hosts => for _ in 0..20 { _ = server.add_empty_call(long_names(600), title) }
     :agenda => for _ in 0..11 {
       item = passage(crowd.room(), 0, 1).put("title", title).finish()
       repeat_post(500, hana, "{server.add_call(Traffic { ..crowd, events: 0 })}/agenda", item)
@@ -49,15 +49,6 @@ fn add_calls_of(edit server: Server, kind: Kind) {
   }
 }
 
-// Adds calls of 300 KB until the memory is full, and returns how many.
-fn top_up(edit server: Server) -> Int {
-  var added = 0
-  loop {
-    _ = server.add_call(Traffic { events: 3000, people: 50 }) catch Full(_) { return added }
-    added += 1
-  }
-}
-
 fn main() {
   with_server("72M", server => {
     var groups = List<(Kind, List<Url>)>()
@@ -66,16 +57,16 @@ fn main() {
       groups.push((kind, replace(edit server.others, [])))
     }
 
-    server.fill(Traffic { events: 3000, people: 50 })
+    server.fill(filler)
     for (kind, calls) in groups {
       timed("removing the calls of {kind}", () => {
         deadline = Clock.monotonic() + 1m
-        server.make_room(calls)
+        server.free_space(calls)
         var added = 0
         while added < 4 {
           if Clock.monotonic() > deadline { panic("the calls of {kind} still take up memory") }
           _ = tasks.sleep(500ms)
-          added += top_up(edit server)
+          added += server.top_up(filler)
         }
       })
     }
@@ -85,8 +76,8 @@ fn main() {
   // it.
   with_server("90M", server => {
     for kind in reverse Kind.all { add_calls_of(edit server, kind) }
-    _ = top_up(edit server)
+    _ = server.top_up(filler)
     server.restart_with("72M")
-    server.make_room(server.others)
+    server.free_space(server.others)
   })
 }

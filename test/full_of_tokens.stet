@@ -24,6 +24,6 @@ fn main() {
     server.hana = person("hana")
     issue_tokens_until_refused()
     check_access_can_end(server)
-    server.make_room(server.others)
+    server.free_space(server.others)
   })
 }

@@ -1,10 +1,10 @@
-// What the scripts that fill the server's memory with calls, and then remove them, share.
+// What the scripts that fill the server's memory share.
 import exec
 import json
 import tasks
 import web
 import ./running {
-  check_status, client, long_name, media_token, person, start, status_of, stop, timed,
+  check_status, client, long_name, long_names, media_token, person, start, status_of, stop, timed,
 }
 
 // The server has answered 507.
@@ -25,6 +25,23 @@ pub fn send(caller: web.Client, method: Str, path: Url, body: json.Whole = "\{}"
 // Returns the path of what was made.
 pub fn create(caller: web.Client, path: Url, body: json.Whole) -> Url {
   "{path}/{json.parse(send(caller, "POST", path, body)).at("id").text()}"
+}
+
+// Calls `write` until the server answers 507, and returns how many times it worked.
+pub fn until_full<E>(write: fn() fails Full | E) -> Int {
+  var done = 0
+  loop {
+    write() catch Full(_) { return done }
+    done += 1
+  }
+}
+
+// Reports a call's events, 200 at a time.
+pub fn report(call: Url, events: [json.RawJson]) {
+  media = client(media_token)
+  for batch in events.chunks(200) {
+    _ = send(media, "POST", "{call}/events", json.object().put("events", copy batch).finish())
+  }
 }
 
 pub fn passage(room: Str, from: Int, to: Int) -> json.Writer {
@@ -92,15 +109,18 @@ pub fn with_server<E>(memory: Str, f: fn(edit Server) fails E) {
   stop(edit server.process)
 }
 
-// Returns the path of another call, which Hana hosts. Its events are sent 200 at a time.
-pub fn Server.add_call(edit self, traffic: Traffic) -> Url {
-  media = client(media_token)
-  call = create(media, "/calls", `{"title":"Other","hosts":["hana"]}`)
+// Returns the path of another call, which has no events yet.
+pub fn Server.add_empty_call(edit self, hosts: [Text], title: Str = "Other") -> Url {
+  body = json.object().put("title", title).put("hosts", copy hosts)
+  call = create(client(media_token), "/calls", body.finish())
   @others.push(call)
-  for batch in List.filled_by(traffic.events + 1, i => traffic.event(i)).chunks(200) {
-    _ = send(media, "POST", "{call}/events", json.object().put("events", copy batch).finish())
-  }
+  call
+}
 
+// Returns the path of another call, with this traffic.
+pub fn Server.add_call(edit self, traffic: Traffic, hosts: [Text] = ["hana"]) -> Url {
+  call = @add_empty_call(hosts)
+  report(call, List.filled_by(traffic.events + 1, i => traffic.event(i)))
   call
 }
 
@@ -114,33 +134,49 @@ pub fn Server.grant(self, call: Url, traffic: Traffic, count: Size) {
   )
 }
 
+// Adds calls until the first 507, and returns how many.
+pub fn Server.top_up(edit self, traffic: Traffic) -> Int {
+  until_full(() => { _ = @add_call(traffic) })
+}
+
 // Adds calls until the first 507, and after five seconds until the next.
 pub fn Server.fill(edit self, traffic: Traffic) {
-  for pause in [0s, 5s] {
-    _ = tasks.sleep(pause)
-    {
-      loop { _ = @add_call(traffic) }
-    } catch Full(_) {}
+  _ = @top_up(traffic)
+  _ = tasks.sleep(5s)
+  _ = @top_up(traffic)
+}
+
+// Adds calls until even the smallest is refused, and so is this new grant. Large ones are quicker.
+pub fn Server.fill_to_the_brim(edit self, grant: Url) {
+  for _ in 0..10 {
+    for hosts in [500, 10, 3, 0].map(count => long_names(count)) {
+      _ = until_full(() => { _ = @add_empty_call(hosts) })
+    }
+
+    _ = send(@hana, "PUT", grant) catch Full(_) { return }
+
+    // The store has just freed some memory, as it does when it has rewritten its journal.
+    check_status("taking the grant back", status_of(@hana, "DELETE", grant), 204)
   }
+
+  panic("calls are refused while there's still space for a grant")
 }
 
 // Issues tokens to new people until five have been refused, a second apart.
 pub fn issue_tokens_until_refused() {
   var issued = 0
   for _ in 0..5 {
-    {
-      loop {
-        _ = send(client(media_token), "POST", "/people/new{issued}/tokens")
-        issued += 1
-      }
-    } catch Full(_) {}
+    _ = until_full(() => {
+      _ = send(client(media_token), "POST", "/people/new{issued}/tokens")
+      issued += 1
+    })
 
     _ = tasks.sleep(1s)
   }
 }
 
 // Removes these calls, and checks that ordinary writes work again within a minute.
-pub fn Server.make_room(self, calls: [Url]) {
+pub fn Server.free_space(self, calls: [Url]) {
   media = client(media_token)
   for call in calls {
     check_status("removing a call", status_of(media, "DELETE", call), 204)
@@ -148,7 +184,7 @@ pub fn Server.make_room(self, calls: [Url]) {
 
   deadline = Clock.monotonic() + 1m
   timed(
-    "making room",
+    "freeing space",
     () => loop {
       {
         _ = create(media, "/calls", `{"title":"Next","hosts":["hana"]}`)
