@@ -31,7 +31,7 @@ test "only a host of the call uses its agenda, and only for its participants" {
     expect ann.get("{call}/agenda").status() == 403
     expect ann.put("{item}/grants/ann", "").status() == 403
     expect ann.delete(item).status() == 403
-    expect ann.put("{item.replace(call, new_call("ann"))}/grants/ann", "").status() == 404
+    expect ann.put("{item.replace(call, new_call(["ann"]))}/grants/ann", "").status() == 404
     expect hana.put("{item}/grants/stranger", "").status() == 404
   })
 }

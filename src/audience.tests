@@ -62,7 +62,7 @@ test "what's playable follows grants, withdrawals, members and overlapping sessi
 
 test "a moment counts once however many recordings hold it, and only once it's recorded" {
   with_server(() => {
-    (call, hana) = (new_call("hana"), person("hana"))
+    (call, hana) = (new_call(["hana"]), person("hana"))
     tell(call, [
       "0 joined hana main",
       "0 recording_started a main",
@@ -85,7 +85,7 @@ test "a moment counts once however many recordings hold it, and only once it's r
 
 test "the audience has the order and the cursors of the participants' list" {
   with_server(() => {
-    (call, hana) = (new_call("hana"), person("hana"))
+    (call, hana) = (new_call(["hana"]), person("hana"))
     guests = List.filled_by(250, i => "guest{i}")
     joins = guests.map(guest => "0 joined {guest} main")
     tell(call, joins + ["0 recording_started a main"])

@@ -26,7 +26,7 @@ test "a call forgives drops of from nothing up to an hour" {
 
 test "people list their own calls, newest first" {
   with_server(() => {
-    (first, _, second) = (new_call("hana"), new_call("bo"), new_call("hana"))
+    (first, _, second) = (new_call(["hana"]), new_call(["bo"]), new_call(["hana"]))
     hana = person("hana")
     page = hana.get("/calls?limit=1")
     expect second.ends_with(page.text_at("calls.0.id")) and page.text_at("calls.0.role") == "host"
@@ -37,7 +37,7 @@ test "people list their own calls, newest first" {
 
 test "only a current host sees who took part" {
   with_server(() => {
-    (call, ann) = (new_call("hana"), person("ann"))
+    (call, ann) = (new_call(["hana"]), person("ann"))
     expect ann.get("{call}/participants").status() == 404
     expect media().put("{call}/hosts/ann", "").status() == 204
     expect ann.get("{call}/participants").json_at("participants")

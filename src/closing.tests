@@ -78,7 +78,7 @@ test "a room can be closed once its recording's start has been reported, even if
 
 // Returns a call that Hana hosts, and its 201 guests.
 fn crowded_call() -> (Text, List<Text>) {
-  (call, guests) = (new_call("hana"), List.filled_by(201, i => "guest{i}"))
+  (call, guests) = (new_call(["hana"]), List.filled_by(201, i => "guest{i}"))
   joins = guests.map(guest => "0 joined {guest} main")
   tell(call, joins + ["0 recording_started a main"])
   (call, guests)
@@ -111,9 +111,11 @@ test "a closed moment plays only for members who attended it, even after a resta
       start([])
     }
 
-    expect times_of("ann", call) == with_session and times_of("hana", call) == with_session
-    expect times_of("hal", call) == without_session
-    expect times_of("gil", call) == "0-100000" and times_of("bo", call) == "250000-300000"
+    expect times_of(person("ann"), call) == with_session
+      and times_of(person("hana"), call) == with_session
+    expect times_of(person("hal"), call) == without_session
+    expect times_of(person("gil"), call) == "0-100000"
+      and times_of(person("bo"), call) == "250000-300000"
 
     playlist = person("ann").get("{call}/playlist")
     expect playlist.json_at("pieces.0")
@@ -129,13 +131,14 @@ test "a grant gives a closed moment only to a member, and a withdrawal still win
     (call, hana) = (closed_meeting().call, person("hana"))
     item = add_item(hana, call, "main", 0, 300_000)
     for name in ["bo", "gil"] { _ = hana.put("{item}/grants/{name}", "") }
-    expect times_of("bo", call) == with_session and times_of("gil", call) == without_session
+    expect times_of(person("bo"), call) == with_session
+      and times_of(person("gil"), call) == without_session
 
     _ = hana.post(
       "{call}/withdrawals",
       `{"room":"main","from_ms":100000,"to_ms":120000,"person":"bo"}`,
     )
-    expect times_of("bo", call) == with_session.replace("100000-150000", "120000-150000")
+    expect times_of(person("bo"), call) == with_session.replace("100000-150000", "120000-150000")
   })
 }
 
@@ -144,9 +147,9 @@ test "where sessions overlap, a person must be a member of each" {
     call = closed_meeting().call
     _ = close_passage(person("hal"), call, 180_000, 220_000, ["hana", "hal"])
     before = "0-100000, 100000-150000 closed"
-    expect times_of("hana", call) == "{before}, 160000-220000 closed, 220000-300000"
-    expect times_of("ann", call) == "{before}, 160000-180000 closed, 220000-300000"
-    expect times_of("hal", call) == "0-100000, 200000-220000 closed, 220000-300000"
+    expect times_of(person("hana"), call) == "{before}, 160000-220000 closed, 220000-300000"
+    expect times_of(person("ann"), call) == "{before}, 160000-180000 closed, 220000-300000"
+    expect times_of(person("hal"), call) == "0-100000, 200000-220000 closed, 220000-300000"
   })
 }
 
@@ -156,9 +159,9 @@ test "a session with no end covers what's still to come, in its own room and cal
     _ = close_passage(hana, call, 400, none, ["hana"])
     _ = close_passage(hana, call, 253_402_300_800_000, none, [])
     _ = report(call, "9 2000 recording_started c main; 10 2000 joined ann main; 11 3000 left ann")
-    expect times_of("hana", call) == "0-400, 400-1000 closed, 2000-3000 closed"
-    expect times_of("ann", call) == "200-400" and times_of("bo", call) == "300-800"
-    expect times_of("ann", other) == "200-500"
+    expect times_of(person("hana"), call) == "0-400, 400-1000 closed, 2000-3000 closed"
+    expect times_of(person("ann"), call) == "200-400" and times_of(person("bo"), call) == "300-800"
+    expect times_of(person("ann"), other) == "200-500"
   })
 }
 
@@ -167,7 +170,7 @@ test "whatever fails, an acknowledged session holds and a retry doesn't save it 
     call = board_meeting()
     hana = person("hana").with_header("idempotency-key", "once")
     reply = simulate(() => close_passage(hana, call, 400, none, []))
-    if reply.end is :status(201) { expect times_of("ann", call) == "200-400" }
+    if reply.end is :status(201) { expect times_of(person("ann"), call) == "200-400" }
     expect close_passage(hana, call, 400, none, []).status() == 201
     expect hana.get("{call}/closed-sessions").int_at("sessions.size") == 1
   })
@@ -177,11 +180,11 @@ test "members are added and removed" {
   with_server(() => {
     (ClosedMeeting { call, session, .. }, hana) = (closed_meeting(), person("hana"))
     expect hana.delete("{session}/members/ann").status() == 204
-    expect times_of("ann", call) == without_session
+    expect times_of(person("ann"), call) == without_session
     expect hana.delete("{session}/members/ann").status() == 404
 
     for _ in 0..2 { expect hana.put("{session}/members/gil", "").status() == 204 }
-    expect times_of("gil", call) == "0-100000, 100000-110000 closed"
+    expect times_of(person("gil"), call) == "0-100000, 100000-110000 closed"
     expect hana.put("{session}/members/zed", "").status() == 404
     expect hana.put("{call}/closed-sessions/unknown/members/gil", "").status() == 404
     expect hana.get("{call}/closed-sessions").json_at("sessions.0.members") == `["bo","gil","hana"]`
@@ -204,7 +207,7 @@ test "reopening gives a passage back to an earlier link, and not to one that was
     ClosedMeeting { call, session, earlier_link } = closed_meeting()
     later_link = share(person("ann"), call)
     expect person("hana").delete(session).status() == 204
-    expect times_of("ann", call) == "0-150000, 160000-300000"
+    expect times_of(person("ann"), call) == "0-150000, 160000-300000"
     expect times_in(anonymous().get(earlier_link)) == "0-150000, 160000-300000"
     expect times_in(anonymous().get(later_link)) == without_session
     expect person("hana").delete(session).status() == 404
@@ -224,9 +227,9 @@ test "other hosts can't change a session until none of its members is a host" {
     expect refusal(ann.delete(session)) == "403 not_a_host"
 
     names = ["hana", "hal", "ann", "gil", "bo"]
-    before = names.map(name => times_of(name, call))
+    before = names.map(name => times_of(person(name), call))
     expect report(call, "13 310000 ejected hana").status() == 200
-    expect names.map(name => times_of(name, call)) == before
+    expect names.map(name => times_of(person(name), call)) == before
     expect refusal(person("hana").delete(session)) == "403 not_a_host"
 
     // It goes by who is a host now.
@@ -251,18 +254,18 @@ test "two hosts who remove each other at the same time don't both succeed" {
 
 test "a session is ended once, after its start" {
   with_server(() => {
-    (call, hana) = (new_call("hana"), person("hana"))
+    (call, hana) = (new_call(["hana"]), person("hana"))
     tell(call, ["0 recording_started r1 main", "0 joined hana main", "0 joined gil main"])
     path =
       "{call}/closed-sessions/{close_passage(hana, call, 50_000, none, ["hana"]).text_at("id")}/end"
     _ = report(call, "4 90000 joined ann main")
-    expect times_of("gil", call) == "0-50000"
+    expect times_of(person("gil"), call) == "0-50000"
 
     expect refusal(hana.post(path, `{"to_ms":50000}`)) == "400 empty_passage"
     ended = hana.post(path, `{"to_ms":70000}`)
     expect ended.status() == 200 and ended.int_at("to_ms") == 70_000
     expect hana.get("{call}/closed-sessions").json_at("sessions.0") == ended.body
-    expect times_of("gil", call) == "0-50000, 70000-90000"
+    expect times_of(person("gil"), call) == "0-50000, 70000-90000"
 
     expect refusal(hana.post(path, each(`{"to_ms":70000}`, `{"to_ms":0}`))) == "409 already_ended"
     expect refusal(hana.post("{closed_meeting().session}/end", `{"to_ms":150000}`))
@@ -278,6 +281,6 @@ test "the largest session can be closed on a full disk" {
     ann = person("ann")
     main_host().edit_disk(disk => disk.free_bytes = 0)
     expect close_passage(hana, call, 0, 300, members).status() == 201
-    expect times_in(ann.get("{call}/playlist")) == "300-500"
+    expect times_of(ann, call) == "300-500"
   })
 }

@@ -9,7 +9,7 @@ with scenarios
 
 test "an event waits for those before it, and a repeat changes nothing" {
   with_server(() => {
-    call = new_call("hana")
+    call = new_call(["hana"])
     expect report(call, "3 30 left ann").body == `{"next_sequence":1,"waiting":1}`
     expect report(call, "1 10 joined ann main").body == `{"next_sequence":2,"waiting":1}`
     expect report(call, "2 20 moved ann side; 1 10 joined ann main").body
@@ -19,7 +19,7 @@ test "an event waits for those before it, and a repeat changes nothing" {
 
 test "joining makes a participant, and leaves a host a host" {
   with_server(() => {
-    call = new_call("hana")
+    call = new_call(["hana"])
     _ = report(call, "1 0 joined hana main; 2 0 joined ann main; 3 0 moved bo main")
     expect person("hana").get("{call}/participants").json_at("participants")
       == `[{"person":"ann","role":"attendee"},{"person":"hana","role":"host"}]`
@@ -28,7 +28,7 @@ test "joining makes a participant, and leaves a host a host" {
 
 test "a batch with a bad event saves nothing" {
   with_server(() => {
-    call = new_call("hana")
+    call = new_call(["hana"])
     _ = report(call, "2 20 recording_started a main; 4 40 recording_stopped a")
     cases = [
       ("2 21 recording_started a main", 409, "event_differs"),
@@ -57,7 +57,7 @@ test "a batch with a bad event saves nothing" {
 
 test "a call has at most 2,000 recording events" {
   with_server(() => {
-    call = new_call("hana")
+    call = new_call(["hana"])
     pauses = List.filled_by(2001, i => "{i + 1} 0 recording_paused a")
     expect pauses.chunks(1000).map(batch => report(call, batch.join(";")).status())
       == [200, 200, 409]
@@ -67,7 +67,7 @@ test "a call has at most 2,000 recording events" {
 
 test "events that are sent at the same time all count" {
   with_server(() => {
-    call = new_call("hana")
+    call = new_call(["hana"])
     statuses = simulate(
       only: [],
       () => tasks.map_index(3, i => report(call, "{i + 1} {i} joined ann main").status()),
@@ -79,7 +79,7 @@ test "events that are sent at the same time all count" {
 // The store keeps 100,000 keys a day for a caller, and one call may have that many events.
 test "a report uses up none of the media system's idempotency keys" {
   with_server(() => {
-    (call, keyed) = (new_call("hana"), media().with_header("idempotency-key", "once"))
+    (call, keyed) = (new_call(["hana"]), media().with_header("idempotency-key", "once"))
     second = `{"events":[{"sequence":2,"at_ms":20,"type":"left","person":"ann"}]}`
     expect keyed.post("{call}/events", second).body == `{"next_sequence":1,"waiting":1}`
     expect stored_rows("kit_keys_used").is_empty()
@@ -94,8 +94,7 @@ const hals_ejection = "4 160000 ejected hal"
 
 // Hana and Hal host it, and its first two events have arrived.
 fn call_with_hal() -> Text {
-  call = new_call("hana")
-  _ = media().put("{call}/hosts/hal", "")
+  call = new_call(["hana", "hal"])
   _ = report(call, "1 0 recording_started r1 main; 2 0 joined hal main")
   call
 }
@@ -153,7 +152,7 @@ test "an ejection ends a role when it arrives and not when it counts, and only i
 
 test "a call's only host can be ejected, and rejoins as an attendee" {
   with_server(() => {
-    call = new_call("hana")
+    call = new_call(["hana"])
     expect report(call, "1 0 ejected hana; 2 1 joined hana main").status() == 200
     expect not can_add_item(person("hana"), call)
   })
@@ -171,11 +170,11 @@ test "an ejected host isn't sent the reply to an earlier write again" {
 // README.md gives these steps.
 test "a call that has stalled for good can be replaced without a withdrawn passage playing" {
   with_server(() => {
-    (stalled, hana, ann) = (new_call("hana"), person("hana"), person("ann"))
+    (stalled, hana, ann) = (new_call(["hana"]), person("hana"), person("ann"))
     _ = report(stalled, "1 0 recording_started r1 main; 2 0 joined ann main; 100000 5 left bo")
     expect report(stalled, "3 40000 left ann").text_at("error") == "out_of_order"
 
-    call = new_call("hana")
+    call = new_call(["hana"])
     _ = report(call, "2 0 recording_started r1 main; 3 0 joined ann main; 4 40000 left ann")
     expect played(ann, call) == ""
     expect hana.post("{call}/withdrawals", a_passage).status() == 201
@@ -191,8 +190,7 @@ test "a call that's carried on as a new one forgets its closed sessions and ejec
     expect close_passage(person("hana"), old_call, 500_000, none, ["hana"]).status() == 201
     expect report(old_call, "4 600000 ejected ann").status() == 200
 
-    call =
-      "/calls/{media().post("/calls", `{"title":"Live","hosts":["hana","hal"]}`).text_at("id")}"
+    call = new_call(["hana", "hal"])
     tell(call, [
       "600000 recording_started r2 main",
       "600000 joined ann main",
@@ -201,6 +199,7 @@ test "a call that's carried on as a new one forgets its closed sessions and ejec
       "700000 left ann",
     ])
 
-    expect times_of("ann", old_call) == "0-500000" and times_of("ann", call) == "600000-700000"
+    expect times_of(person("ann"), old_call) == "0-500000"
+      and times_of(person("ann"), call) == "600000-700000"
   })
 }

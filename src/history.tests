@@ -4,7 +4,7 @@ import json { Json }
 import random { Rng }
 import server/scenarios { Reply, TestClient, anonymous, kill, start, wait }
 import ./model { Closed, Given, Instant, Item, Line, Link, Model, Skip, Withdrawn }
-import ./scenes { close_passage, media, person, report, with_server }
+import ./scenes { close_passage, media, new_call, person, report, with_server }
 
 const names: List<Text> = ["hana", "ann", "bo"]
 const rooms: List<Text> = ["main", "side"]
@@ -50,8 +50,7 @@ fn Stage.improvise(edit self) -> List<Line> {
 fn Stage.begin_call(edit self) -> Model {
   (allowance, hosts): (Int, List<Text>) =
     (@pick([0, 2, 5, 10, 100]), copy names[..1 + @rng.below(names.size)])
-  body = json.object().put("title", "Board").put("hosts", hosts).put("forgiven_drop_ms", allowance)
-  path = "/calls/{media().post("/calls", body.finish()).text_at("id")}"
+  path = new_call(hosts, allowance)
   Model { path, allowance, script: @improvise(), hosts: Set.of(hosts), participants: Set.of(hosts) }
 }
 

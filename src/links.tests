@@ -33,7 +33,7 @@ test "a link to a passage offers the part of it that its maker can play" {
     expect offered_by("/shared/{ann.post("{call}/links", body).text_at("token")}") == "a 450-500"
     expect ann.post("{call}/links", body.replace("main", "side")).text_at("error")
       == "nothing_to_share"
-    expect ann.post("{new_call("hana")}/links", body).status() == 404
+    expect ann.post("{new_call(["hana"])}/links", body).status() == 404
   })
 }
 
@@ -99,7 +99,7 @@ test "a person has at most 200 links in all their calls, and expired ones make r
 
 // Returns a call in which Ann's playlist has 1,000 pieces.
 fn call_of_many_visits() -> Text {
-  call = new_call("hana")
+  call = new_call(["hana"])
   _ = report(call, "1 0 recording_started a main")
   visits = List.filled_by(1000, i => {
     "{2 * i + 2} {2 * i} joined ann main; {2 * i + 3} {2 * i + 1} left ann"

@@ -8,8 +8,12 @@ import ./scenes { add_item, close_passage, media, new_call, person, share, tell,
 
 // One call, with its host and a guest, and a second host who is later shut out.
 fn set_up_customer(name: Str) -> Customer {
-  (call, host, guest, spare) =
-    (new_call(name), person(name), person("{name}-guest"), person("{name}-spare"))
+  (call, host, guest, spare) = (
+    new_call([name], forgiven_drop_ms: 30),
+    person(name),
+    person("{name}-guest"),
+    person("{name}-spare"),
+  )
   _ = media().put("{call}/hosts/{spare.name}", "")
   tell(call, [
     "0 recording_started {name}-recording {name}-room",
@@ -56,7 +60,7 @@ test "no sequence of requests breaks a rule" (seed: request_search.Seed) with sc
 test "attendees can't tell what a host has put on the agenda" with scenarios {
   set_time_limit(5m)
   two_worlds.run(with_server, worlds => {
-    (call, hana, ann) = (new_call("hana"), person("hana"), person("ann"))
+    (call, hana, ann) = (new_call(["hana"]), person("hana"), person("ann"))
     tell(call, ["0 joined ann main"])
     item = `{"title":"Layoffs","room":"main","from_ms":600,"to_ms":900}`
     _ = worlds.secretly(owner: hana, outsiders: [ann], () => hana.post("{call}/agenda", item))

@@ -1,4 +1,4 @@
-import server/scenarios { anonymous, power_loss, start }
+import server/scenarios { TestClient, anonymous, power_loss, start }
 import ./scenes {
   add_item, close_passage, media, new_call, person, played, report, share, tell, with_server,
 }
@@ -7,7 +7,7 @@ with scenarios
 
 test "a playlist follows a breakout room, a pause and a reconnection, and outlasts a power loss" {
   with_server(() => {
-    (call, ann, hana) = (new_call("hana"), person("ann"), person("hana"))
+    (call, ann, hana) = (new_call(["hana"], forgiven_drop_ms: 30), person("ann"), person("hana"))
     tell(call, [
       "1000 recording_started plenary main",
       "1100 joined ann main",
@@ -38,7 +38,7 @@ test "a playlist follows a breakout room, a pause and a reconnection, and outlas
 
 test "a host sees what was recorded, but plays only what they attended" {
   with_server(() => {
-    (call, hana) = (new_call("hana"), person("hana"))
+    (call, hana) = (new_call(["hana"]), person("hana"))
     tell(call, ["0 joined ann side", "5 recording_started a side", "9 recording_stopped a"])
     expect hana.get("{call}/recorded").json_at("recorded")
       == `[{"room":"side","from_ms":5,"to_ms":9}]`
@@ -49,7 +49,7 @@ test "a host sees what was recorded, but plays only what they attended" {
 
 test "a delayed ejection doesn't let anyone play what came after it" {
   with_server(() => {
-    (call, ann) = (new_call("hana"), person("ann"))
+    (call, ann) = (new_call(["hana"]), person("ann"))
     tell(call, ["0 recording_started a main", "0 joined ann main", "40 joined bo main"])
     _ = report(call, "5 100 recording_stopped a; 6 100 left ann")
     expect played(ann, call) == "a 0-40"
@@ -60,7 +60,7 @@ test "a delayed ejection doesn't let anyone play what came after it" {
 
 test "a pause or a stop before a recording's start is ignored" {
   with_server(() => {
-    call = new_call("hana")
+    call = new_call(["hana"])
     tell(call, [
       "0 joined ann main",
       "1 recording_paused a",
@@ -74,7 +74,7 @@ test "a pause or a stop before a recording's start is ignored" {
 
 test "of two recordings of a room, the one that has rolled longer without a pause is played" {
   with_server(() => {
-    call = new_call("hana")
+    call = new_call(["hana"])
     tell(call, [
       "0 joined ann main",
       "0 recording_started a main",
@@ -91,8 +91,7 @@ test "of two recordings of a room, the one that has rolled longer without a paus
 // Hana and Hal host. Ann's first drop is forgiven and her second isn't, and Gil is away for a
 // while.
 fn skipping_meeting() -> Text {
-  created = media().post("/calls", `{"title":"Board","hosts":["hana","hal"]}`)
-  call = "/calls/{created.text_at("id")}"
+  call = new_call(["hana", "hal"])
   tell(call, [
     "0 recording_started r1 main",
     "0 joined hana main",
@@ -120,8 +119,8 @@ data SentGap { room: Text, from_ms: Int, to_ms: Int, reason: Text }
 data SentGaps is Json { gaps: List<SentGap> }
 
 // Someone's gaps, each written as "ROOM FROM-TO REASON".
-fn gaps_of(name: Str, call: Str) -> List<Text> {
-  reply = person(name).get("{call}/gaps")
+fn gaps_of(viewer: TestClient, call: Str) -> List<Text> {
+  reply = viewer.get("{call}/gaps")
   expect reply.status() == 200 and reply.header("cache-control") == "no-store"
   json.decode_strict<SentGaps>(reply.body).gaps
     .map(gap => "{gap.room} {gap.from_ms}-{gap.to_ms} {gap.reason}")
@@ -137,9 +136,10 @@ fn withdraw(call: Str, from: Int, to: Int, name: Text? = none) -> Text {
 test "a pause and an absence are gaps, and a forgiven drop isn't" {
   with_server(() => {
     call = skipping_meeting()
-    expect gaps_of("ann", call) == [the_pause, long_drop]
-    expect gaps_of("gil", call) == ["main 110000-155000 absent", "main 155000-160000 not_recorded"]
-    expect gaps_of("hal", call) == [the_pause]
+    expect gaps_of(person("ann"), call) == [the_pause, long_drop]
+    expect gaps_of(person("gil"), call)
+      == ["main 110000-155000 absent", "main 155000-160000 not_recorded"]
+    expect gaps_of(person("hal"), call) == [the_pause]
   })
 }
 
@@ -147,12 +147,12 @@ test "a withdrawal makes gaps only for its own person, until it's lifted" {
   with_server(() => {
     call = skipping_meeting()
     withdrawal = withdraw(call, 140_000, 210_000, "ann")
-    expect gaps_of("ann", call)
+    expect gaps_of(person("ann"), call)
       == ["main 140000-150000 withdrawn", the_pause, "main 160000-200000 withdrawn", long_drop]
-    expect gaps_of("hal", call) == [the_pause]
+    expect gaps_of(person("hal"), call) == [the_pause]
 
     _ = person("hana").delete(withdrawal)
-    expect gaps_of("ann", call) == [the_pause, long_drop]
+    expect gaps_of(person("ann"), call) == [the_pause, long_drop]
   })
 }
 
@@ -160,7 +160,7 @@ test "a grant fills part of a gap" {
   with_server(() => {
     (call, hana) = (skipping_meeting(), person("hana"))
     _ = hana.put("{add_item(hana, call, "main", 120_000, 130_000)}/grants/gil", "")
-    expect gaps_of("gil", call) == [
+    expect gaps_of(person("gil"), call) == [
       "main 110000-120000 absent",
       "main 130000-155000 absent",
       "main 155000-160000 not_recorded",
@@ -174,14 +174,14 @@ test "a host who isn't a member is told what's closed, unless it's withdrawn fro
     _ = close_passage(person("hana"), call, 20_000, 50_000, ["hana", "ann", "gil"])
     _ = withdraw(call, 30_000, 35_000)
     if each(false, true) { _ = withdraw(call, 20_000, 50_000, "gil") }
-    expect gaps_of("hal", call) == [
+    expect gaps_of(person("hal"), call) == [
       "main 20000-30000 closed",
       "main 30000-35000 withdrawn",
       "main 35000-50000 closed",
       the_pause,
     ]
 
-    expect gaps_of("ann", call) == ["main 30000-35000 withdrawn", the_pause, long_drop]
+    expect gaps_of(person("ann"), call) == ["main 30000-35000 withdrawn", the_pause, long_drop]
   })
 }
 
@@ -196,12 +196,12 @@ test "a non-member who isn't a host is told that a session was withdrawn" {
       _ = close_passage(hana, call, 10_000, 60_000, ["hal", "ann"])
     }
 
-    expect gaps_of("ann", call) == ["main 20000-50000 withdrawn", the_pause, long_drop]
+    expect gaps_of(person("ann"), call) == ["main 20000-50000 withdrawn", the_pause, long_drop]
 
     // Nor does having been a host, or being one elsewhere.
-    _ = new_call("hal")
+    _ = new_call(["hal"])
     _ = media().delete("{call}/hosts/hal")
-    expect gaps_of("hal", call) == ["main 20000-50000 withdrawn", the_pause]
+    expect gaps_of(person("hal"), call) == ["main 20000-50000 withdrawn", the_pause]
   })
 }
 
@@ -210,13 +210,13 @@ test "withdrawals that meet are one gap, and those at a playlist's ends are none
     call = skipping_meeting()
     for from in [0, 80_000, 290_000] { _ = withdraw(call, from, from + 10_000) }
     _ = withdraw(call, 90_000, 100_000, "hal")
-    expect gaps_of("hal", call) == ["main 80000-100000 withdrawn", the_pause]
+    expect gaps_of(person("hal"), call) == ["main 80000-100000 withdrawn", the_pause]
   })
 }
 
 test "time in another room is a gap only between pieces" {
   with_server(() => {
-    call = new_call("hana")
+    call = new_call(["hana"])
     tell(call, [
       "0 recording_started r1 main",
       "0 recording_started r2 b1",
@@ -227,8 +227,8 @@ test "time in another room is a gap only between pieces" {
       "40000 left ann",
     ])
 
-    expect gaps_of("ann", call) == ["main 10000-20000 absent", "b1 20000-30000 absent"]
-    expect gaps_of("hana", call).is_empty()
+    expect gaps_of(person("ann"), call) == ["main 10000-20000 absent", "b1 20000-30000 absent"]
+    expect gaps_of(person("hana"), call).is_empty()
     expect person("zed").get("{call}/gaps").status() == 404
   })
 }
@@ -253,7 +253,7 @@ test "gaps have a playlist's refusals, and a link has no gaps" {
 
 test "a drop that's reported after the reconnection counts, until `joined` is sent again" {
   with_server(() => {
-    call = "/calls/{media().post("/calls", `{"title":"Board","hosts":[]}`).text_at("id")}"
+    call = new_call([])
     tell(call, [
       "0 recording_started r1 main",
       "0 joined ann main",

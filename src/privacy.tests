@@ -28,7 +28,7 @@ const link_to_side_room = `{"expires_in_seconds":3600,"only":{"room":"side","fro
 test "a guest and their link's holder can't tell what happened in another room" {
   set_time_limit(5m)
   two_worlds.run(with_server, except: media_writes, worlds => {
-    (call, hana, ann) = (new_call("hana"), person("hana"), person("ann"))
+    (call, hana, ann) = (new_call(["hana"]), person("hana"), person("ann"))
     tell(call, ["0 recording_started main main", "0 joined ann main"])
     _ = worlds.secretly_either(
       owner: hana,
@@ -49,7 +49,7 @@ test "a guest and their link's holder can't tell what happened in another room" 
 test "a guest and their link's holder can't tell what others were granted or denied" {
   set_time_limit(5m)
   two_worlds.run(with_server, except: media_writes, worlds => {
-    (call, hana, ann) = (new_call("hana"), person("hana"), person("ann"))
+    (call, hana, ann) = (new_call(["hana"]), person("hana"), person("ann"))
     tell(call, [
       "0 recording_started main main",
       "0 recording_started side side",
@@ -74,7 +74,7 @@ test "a guest and their link's holder can't tell what others were granted or den
 test "to a guest who isn't a member, and to their link's holder, a session looks like a withdrawal" {
   set_time_limit(5m)
   two_worlds.run(with_server, except: media_writes, worlds => {
-    (call, hana, ann) = (new_call("hana"), person("hana"), person("ann"))
+    (call, hana, ann) = (new_call(["hana"]), person("hana"), person("ann"))
     tell(call, ["0 recording_started main main", "0 joined ann main", "4 left ann"])
     made = worlds.secretly_either(
       owner: hana,

@@ -213,7 +213,7 @@ test "writes that are sent at the same time can't all count on the same room" {
   set_time_limit(120s)
   on_small_disk(400_000, server => {
     lines = List.filled_by(100, i => "{i + 1} 0 joined {i.zero_pad(100)} main").join(";")
-    calls = List.filled_by(20, _ => new_call("hana"))
+    calls = List.filled_by(20, _ => new_call(["hana"]))
     accepted = tasks.map(calls, call => is_accepted(report(call, lines)))
     expect accepted.has(true) and accepted.has(false)
     expect main_host().edit_disk(disk => disk.free_bytes) > 280_000

@@ -17,10 +17,10 @@ pub fn person(name: Str) -> TestClient {
   as_user(name).with_login(media().post("/people/{name}/tokens", ""))
 }
 
-// Returns the path of a new call, which forgives drops of up to 30 ms.
-pub fn new_call(host: Str) -> Text {
-  hosts: List<Text> = [host]
-  body = json.object().put("title", "{host}'s call").put("hosts", hosts).put("forgiven_drop_ms", 30)
+// Returns the path of a new call. Unless it's given an allowance, it has the server's default.
+pub fn new_call(hosts: [Text], forgiven_drop_ms: Int? = none) -> Text {
+  var body = json.object().put("title", "Call of {hosts.join(", ")}").put("hosts", copy hosts)
+  if forgiven_drop_ms is some(allowance) { body = body.put("forgiven_drop_ms", allowance) }
   "/calls/{media().post("/calls", body.finish()).text_at("id")}"
 }
 
@@ -60,7 +60,7 @@ pub fn played(viewer: TestClient, call: Str) -> Text { pieces_in(viewer.get("{ca
 // Hana hosts and attends all of the main room, which is recording "a". Ann is there from 200 to
 // 500. Bo is in the side room, whose recording "b" starts at 300 and is 500 long.
 pub fn board_meeting() -> Text {
-  call = new_call("hana")
+  call = new_call(["hana"])
   tell(call, [
     "0 recording_started a main",
     "0 joined hana main",
@@ -77,8 +77,7 @@ pub fn board_meeting() -> Text {
 
 // Hana and Hal host. "r1" is recording, Ann has been there from 0, and Gil joins at 600,000.
 pub fn live_call() -> Text {
-  created = media().post("/calls", `{"title":"Live","hosts":["hana","hal"]}`)
-  call = "/calls/{created.text_at("id")}"
+  call = new_call(["hana", "hal"])
   tell(call, ["0 recording_started r1 main", "0 joined ann main", "600000 joined gil main"])
   call
 }
@@ -122,8 +121,7 @@ pub data ClosedMeeting { call: Text, session: Text, earlier_link: Text }
 
 // Hana and Hal host. Hana closes 100,000 to 200,000, with the members Hana, Ann and Bo.
 pub fn closed_meeting() -> ClosedMeeting {
-  created = media().post("/calls", `{"title":"Board","hosts":["hana","hal"]}`)
-  call = "/calls/{created.text_at("id")}"
+  call = new_call(["hana", "hal"])
   tell(call, [
     "0 recording_started r1 main",
     "0 joined hana main",
@@ -158,7 +156,7 @@ pub fn times_in(reply: Reply) -> Text {
     .join(", ")
 }
 
-pub fn times_of(name: Str, call: Str) -> Text { times_in(person(name).get("{call}/playlist")) }
+pub fn times_of(viewer: TestClient, call: Str) -> Text { times_in(viewer.get("{call}/playlist")) }
 
 // What those who attended all of a `closed_meeting` get.
 pub const with_session = "0-100000, 100000-150000 closed, 160000-200000 closed, 200000-300000"

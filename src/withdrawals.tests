@@ -55,7 +55,7 @@ fn try_withdrawing(host: TestClient, call: Str, from: Int, to: Int, room: Str = 
 
 test "a withdrawal has to cover something recorded, or reach past what's known" {
   with_server(() => {
-    (call, hana, t) = (new_call("hana"), person("hana"), 1_700_000_000_000)
+    (call, hana, t) = (new_call(["hana"]), person("hana"), 1_700_000_000_000)
     tell(call, [
       "{t} recording_started r1 main",
       "{t + 60_000} recording_paused r1",
