@@ -5,7 +5,7 @@ import runtime
 import server/scenarios { Reply, anonymous, main_host }
 import ./scenes {
   add_item, board_meeting, close_passage, media, person, pieces_in, played, report, share,
-  with_server,
+  with_server, withdraw_passage,
 }
 
 with scenarios
@@ -23,11 +23,7 @@ test "every way of ending access works on a full disk" {
 
     // The reply, its status, and what the link offers afterward if it still opens.
     (reply, status, offered): (Reply, Int, Text?) = match each(0..8) {
-      0 => (
-        hana.post("{call}/withdrawals", `{"room":"main","from_ms":0,"to_ms":300}`),
-        201,
-        "a 300-500",
-      )
+      0 => (withdraw_passage(hana, call, 0, 300), 201, "a 300-500")
       1 => (hana.delete("{item}/grants/ann"), 204, "a 200-500")
       2 => (hana.delete(item), 204, "a 200-500")
       3 => (media().delete("{call}/hosts/hana"), 204, "a 200-500")

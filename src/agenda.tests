@@ -1,8 +1,8 @@
-import json
 import tasks
-import server/scenarios { TestClient }
+import server/scenarios
 import ./scenes {
-  add_item, board_meeting, live_call, media, new_call, person, played, report, with_server,
+  add_item, board_meeting, live_call, media, new_call, person, played, post_item, report,
+  with_server,
 }
 
 with scenarios
@@ -146,16 +146,11 @@ test "a grant that races with its host's ejection doesn't outlive their role" {
   })
 }
 
-fn post_item(host: TestClient, call: Str, title: Str, from: Int, to: Int) -> scenarios.Reply {
-  body = json.object().put("title", title).put("room", "main").put("from_ms", from).put("to_ms", to)
-  host.post("{call}/agenda", body.finish())
-}
-
 test "items are listed by their start, and oldest first on a tie" {
   with_server(() => {
     (call, hana) = (live_call(), person("hana"))
     for (title, from) in [("A", 300), ("B", 100), ("C", 300), ("D", 200)] {
-      expect post_item(hana, call, title, from, 900).status() == 201
+      expect post_item(hana, call, "main", from, 900, title).status() == 201
     }
 
     agenda = hana.get("{call}/agenda")
@@ -168,7 +163,7 @@ test "a title has 1 to 500 bytes" {
   with_server(() => {
     (call, hana) = (live_call(), person("hana"))
     for (letters, status) in [(250, 201), (251, 400), (0, 400)] {
-      expect post_item(hana, call, "é".repeat(letters), 0, 1).status() == status
+      expect post_item(hana, call, "main", 0, 1, "é".repeat(letters)).status() == status
     }
   })
 }

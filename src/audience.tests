@@ -1,7 +1,7 @@
 import server/scenarios { TestClient, kill, start }
 import ./scenes {
   ClosedMeeting, add_item, close_passage, closed_meeting, new_call, person, report, tell,
-  with_server,
+  with_server, withdraw_passage,
 }
 
 with scenarios
@@ -47,10 +47,7 @@ test "what's playable follows grants, withdrawals, members and overlapping sessi
     (ClosedMeeting { call, session, .. }, hana) = (closed_meeting(), person("hana"))
     item = add_item(hana, call, "main", 0, 300_000)
     for name in ["bo", "gil"] { _ = hana.put("{item}/grants/{name}", "") }
-    _ = hana.post(
-      "{call}/withdrawals",
-      `{"room":"main","from_ms":100000,"to_ms":120000,"person":"bo"}`,
-    )
+    _ = withdraw_passage(hana, call, 100_000, 120_000, only: "bo")
     expect playable_ms(session, "bo") == 70_000 and playable_ms(session, "gil") == 0
     _ = hana.put("{session}/members/gil", "")
     expect playable_ms(session, "gil") == 90_000

@@ -1,18 +1,12 @@
 import tasks
 import server/scenarios { anonymous, main_host, power_loss, start }
 import ./scenes {
-  ClosedMeeting, share, times_in, add_item, times_of, with_session, without_session, report,
-  board_meeting, close_passage, closed_meeting, live_call, media, new_call, person, tell,
-  with_server,
+  ClosedMeeting, add_item, board_meeting, close_passage, closed_meeting, live_call, media, new_call,
+  person, refusal, report, share, tell, times_in, times_of, with_server, with_session,
+  withdraw_passage, without_session,
 }
 
 with scenarios
-
-// A reply's status and its error's code, as in "409 too_many".
-fn refusal(reply: scenarios.Reply) -> Text {
-  expect not reply.contains("x-partly-done")
-  "{reply.status()} {reply.text_at("error")}"
-}
 
 test "closing replies with the session, whose members are sorted and have no repeats" {
   with_server(() => {
@@ -134,10 +128,7 @@ test "a grant gives a closed moment only to a member, and a withdrawal still win
     expect times_of(person("bo"), call) == with_session
       and times_of(person("gil"), call) == without_session
 
-    _ = hana.post(
-      "{call}/withdrawals",
-      `{"room":"main","from_ms":100000,"to_ms":120000,"person":"bo"}`,
-    )
+    _ = withdraw_passage(hana, call, 100_000, 120_000, only: "bo")
     expect times_of(person("bo"), call) == with_session.replace("100000-150000", "120000-150000")
   })
 }

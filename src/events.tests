@@ -2,7 +2,7 @@ import tasks
 import server/scenarios { TestClient, stored_rows }
 import ./scenes {
   add_item, close_passage, live_call, media, new_call, person, played, report, tell, times_of,
-  with_server,
+  with_server, withdraw_passage,
 }
 
 with scenarios
@@ -89,7 +89,6 @@ test "a report uses up none of the media system's idempotency keys" {
 }
 
 const an_item = `{"title":"The rest","room":"main","from_ms":160000,"to_ms":200000}`
-const a_passage = `{"room":"main","from_ms":20000,"to_ms":30000}`
 const hals_ejection = "4 160000 ejected hal"
 
 // Hana and Hal host it, and its first two events have arrived.
@@ -111,14 +110,14 @@ test "an ejected host loses their role and their grants, until the role alone is
     _ = report(call, "3 100000 joined ann main")
     grant = "{add_item(hal, call, "main", 0, 10_000)}/grants/ann"
     expect hal.put(grant, "").status() == 204
-    withdrawal = "{call}/withdrawals/{hal.post("{call}/withdrawals", a_passage).text_at("id")}"
+    withdrawal = "{call}/withdrawals/{withdraw_passage(hal, call, 20_000, 30_000).text_at("id")}"
     expect report(call, "{hals_ejection}; 5 200000 recording_stopped r1").status() == 200
 
     expect not can_add_item(hal, call)
     for refused in [
       hal.delete(withdrawal),
       hal.put(grant, ""),
-      hal.post("{call}/withdrawals", a_passage),
+      withdraw_passage(hal, call, 20_000, 30_000),
     ] {
       expect refused.status() == 403 and refused.text_at("error") == "not_a_host"
     }
@@ -177,7 +176,7 @@ test "a call that has stalled for good can be replaced without a withdrawn passa
     call = new_call(["hana"])
     _ = report(call, "2 0 recording_started r1 main; 3 0 joined ann main; 4 40000 left ann")
     expect played(ann, call) == ""
-    expect hana.post("{call}/withdrawals", a_passage).status() == 201
+    expect withdraw_passage(hana, call, 20_000, 30_000).status() == 201
     _ = report(call, "1 0 left nobody")
     expect media().delete(stalled).status() == 204
     expect played(ann, call) == "r1 0-20000, r1 30000-40000"

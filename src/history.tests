@@ -4,7 +4,9 @@ import json { Json }
 import random { Rng }
 import server/scenarios { Reply, TestClient, anonymous, kill, start, wait }
 import ./model { Closed, Given, Instant, Item, Line, Link, Model, Skip, Withdrawn }
-import ./scenes { close_passage, media, new_call, person, report, with_server }
+import ./scenes {
+  close_passage, media, new_call, person, post_item, report, with_server, withdraw_passage,
+}
 
 const names: List<Text> = ["hana", "ann", "bo"]
 const rooms: List<Text> = ["main", "side"]
@@ -89,10 +91,6 @@ fn Span.instants(self) -> Set<Instant> {
   Set.of(List.filled_by(@to_ms - @from_ms, i => Instant { room: @room, time: @from_ms + i }))
 }
 
-fn Span.fields(self) -> json.Writer {
-  json.object().put("room", @room).put("from_ms", @from_ms).put("to_ms", @to_ms)
-}
-
 // Checks the reply's status, and returns whether the request was carried out.
 fn is_done(reply: Reply, status: Int) -> Bool {
   expect reply.status() == status
@@ -103,7 +101,7 @@ fn is_done(reply: Reply, status: Int) -> Bool {
 fn Stage.grant(edit self, edit call: Model, host: Str) {
   if call.items.is_empty() or @rng.below(2) == 0 {
     span = @span(call)
-    added = @clients[host].post("{call.path}/agenda", span.fields().put("title", "Item").finish())
+    added = post_item(@clients[host], call.path, span.room, span.from_ms, span.to_ms, "Item")
     if not is_done(added, call.status_for(host, 201)) { return }
     call.items.push(Item {
       path: "{call.path}/agenda/{added.text_at("id")}",
@@ -147,7 +145,6 @@ fn Stage.remove_item(edit self, edit call: Model, host: Str) {
 fn Stage.withdraw(edit self, edit call: Model, host: Str) {
   span = @span(call)
   from: Text? = if @rng.below(2) == 0 { @pick(names) } else { none }
-  body = if from is some(name) { span.fields().put("person", name) } else { span.fields() }
   status = if not call.participants.has(from else host) {
     404
   } else if not call.has_started_recording(span.room) {
@@ -158,7 +155,7 @@ fn Stage.withdraw(edit self, edit call: Model, host: Str) {
     201
   }
 
-  reply = @clients[host].post("{call.path}/withdrawals", body.finish())
+  reply = withdraw_passage(@clients[host], call.path, span.from_ms, span.to_ms, span.room, from)
   if is_done(reply, call.status_for(host, status)) {
     path = "{call.path}/withdrawals/{reply.text_at("id")}"
     call.withdrawals.push(Withdrawn { path, instants: span.instants(), person: from })

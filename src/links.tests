@@ -1,8 +1,8 @@
 import tasks
 import server/scenarios { anonymous, kill, start, wait }
 import ./scenes {
-  close_passage, closed_meeting, times_in, without_session, add_item, board_meeting, live_call,
-  media, new_call, person, pieces_in, report, share, with_server,
+  add_item, board_meeting, close_passage, closed_meeting, live_call, media, new_call, person,
+  pieces_in, report, share, times_in, with_server, withdraw_passage, without_session,
 }
 
 with scenarios
@@ -21,7 +21,7 @@ test "a link shrinks with its maker's playlist, and doesn't grow with it" {
     expect offered_by(link) == "a 200-500, b 400-500"
 
     _ = hana.delete(grant)
-    _ = hana.post("{call}/withdrawals", `{"room":"main","from_ms":0,"to_ms":300,"person":"ann"}`)
+    _ = withdraw_passage(hana, call, 0, 300, only: "ann")
     expect offered_by(link) == "a 300-500"
   })
 }
@@ -122,7 +122,7 @@ test "a person's links hold at most 10,000 pieces in all their calls, and ended 
     expect ann.post("{call}/links", for_an_hour).status() == 201
 
     // A link counts the pieces that it started with, whatever it offers now.
-    _ = person("hana").post("{call}/withdrawals", `{"room":"main","from_ms":0,"to_ms":2000}`)
+    _ = withdraw_passage(person("hana"), call, 0, 2000)
     kill()
     start([])
     expect ann.post("{other}/links", for_an_hour).text_at("error") == "too_many"

@@ -1,10 +1,11 @@
 // These tests find every route by themselves, including any that's added later.
-import json
 import server/access_test { Customer }
 import server/request_search
 import server/scenarios { anonymous }
 import server/two_worlds
-import ./scenes { add_item, close_passage, media, new_call, person, share, tell, with_server }
+import ./scenes {
+  add_item, close_passage, media, new_call, person, share, tell, with_server, withdraw_passage,
+}
 
 // One call, with its host and a guest, and a second host who is later shut out.
 fn set_up_customer(name: Str) -> Customer {
@@ -24,8 +25,7 @@ fn set_up_customer(name: Str) -> Customer {
   ])
 
   _ = host.put("{add_item(host, call, "{name}-room", 0, 10)}/grants/{guest.name}", "")
-  withdrawal = json.object().put("room", "{name}-room").put("from_ms", 60).put("to_ms", 70)
-  _ = host.post("{call}/withdrawals", withdrawal.finish())
+  _ = withdraw_passage(host, call, 60, 70, "{name}-room")
   _ = close_passage(host, call, 80, none, [name, spare.name], "{name}-room")
   _ = anonymous().get(share(host, call))
 
@@ -65,7 +65,7 @@ test "attendees can't tell what a host has put on the agenda" with scenarios {
     item = `{"title":"Layoffs","room":"main","from_ms":600,"to_ms":900}`
     _ = worlds.secretly(owner: hana, outsiders: [ann], () => hana.post("{call}/agenda", item))
     _ = ann.post("{call}/links", `{"expires_in_seconds":60}`)
-    _ = ann.post("{call}/withdrawals", `{"room":"main","from_ms":600,"to_ms":900}`)
+    _ = withdraw_passage(ann, call, 600, 900)
     _ = close_passage(ann, call, 600, 900, ["ann"])
   })
 }

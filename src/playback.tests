@@ -1,6 +1,7 @@
 import server/scenarios { TestClient, anonymous, power_loss, start }
 import ./scenes {
   add_item, close_passage, media, new_call, person, played, report, share, tell, with_server,
+  withdraw_passage,
 }
 
 with scenarios
@@ -126,13 +127,6 @@ fn gaps_of(viewer: TestClient, call: Str) -> List<Text> {
     .map(gap => "{gap.room} {gap.from_ms}-{gap.to_ms} {gap.reason}")
 }
 
-// Hana withdraws a passage of the main room. Returns the withdrawal's path.
-fn withdraw(call: Str, from: Int, to: Int, name: Text? = none) -> Text {
-  var body = json.object().put("room", "main").put("from_ms", from).put("to_ms", to)
-  if name is some(it) { body = body.put("person", it) }
-  "{call}/withdrawals/{person("hana").post("{call}/withdrawals", body.finish()).text_at("id")}"
-}
-
 test "a pause and an absence are gaps, and a forgiven drop isn't" {
   with_server(() => {
     call = skipping_meeting()
@@ -145,13 +139,13 @@ test "a pause and an absence are gaps, and a forgiven drop isn't" {
 
 test "a withdrawal makes gaps only for its own person, until it's lifted" {
   with_server(() => {
-    call = skipping_meeting()
-    withdrawal = withdraw(call, 140_000, 210_000, "ann")
+    (call, hana) = (skipping_meeting(), person("hana"))
+    withdrawn = withdraw_passage(hana, call, 140_000, 210_000, only: "ann")
     expect gaps_of(person("ann"), call)
       == ["main 140000-150000 withdrawn", the_pause, "main 160000-200000 withdrawn", long_drop]
     expect gaps_of(person("hal"), call) == [the_pause]
 
-    _ = person("hana").delete(withdrawal)
+    _ = hana.delete("{call}/withdrawals/{withdrawn.text_at("id")}")
     expect gaps_of(person("ann"), call) == [the_pause, long_drop]
   })
 }
@@ -170,10 +164,13 @@ test "a grant fills part of a gap" {
 
 test "a host who isn't a member is told what's closed, unless it's withdrawn from them too" {
   with_server(() => {
-    call = skipping_meeting()
-    _ = close_passage(person("hana"), call, 20_000, 50_000, ["hana", "ann", "gil"])
-    _ = withdraw(call, 30_000, 35_000)
-    if each(false, true) { _ = withdraw(call, 20_000, 50_000, "gil") }
+    (call, hana) = (skipping_meeting(), person("hana"))
+    _ = close_passage(hana, call, 20_000, 50_000, ["hana", "ann", "gil"])
+    expect withdraw_passage(hana, call, 30_000, 35_000).status() == 201
+    if each(false, true) {
+      expect withdraw_passage(hana, call, 20_000, 50_000, only: "gil").status() == 201
+    }
+
     expect gaps_of(person("hal"), call) == [
       "main 20000-30000 closed",
       "main 30000-35000 withdrawn",
@@ -189,7 +186,7 @@ test "a non-member who isn't a host is told that a session was withdrawn" {
   with_server(() => {
     (call, hana) = (skipping_meeting(), person("hana"))
     _ = close_passage(hana, call, 20_000, 50_000, ["hana"])
-    _ = withdraw(call, 30_000, 35_000)
+    expect withdraw_passage(hana, call, 30_000, 35_000).status() == 201
 
     // Being a member of another session doesn't tell Ann of this one.
     if each(false, true) {
@@ -207,9 +204,12 @@ test "a non-member who isn't a host is told that a session was withdrawn" {
 
 test "withdrawals that meet are one gap, and those at a playlist's ends are none" {
   with_server(() => {
-    call = skipping_meeting()
-    for from in [0, 80_000, 290_000] { _ = withdraw(call, from, from + 10_000) }
-    _ = withdraw(call, 90_000, 100_000, "hal")
+    (call, hana) = (skipping_meeting(), person("hana"))
+    for from in [0, 80_000, 290_000] {
+      expect withdraw_passage(hana, call, from, from + 10_000).status() == 201
+    }
+
+    expect withdraw_passage(hana, call, 90_000, 100_000, only: "hal").status() == 201
     expect gaps_of(person("hal"), call) == ["main 80000-100000 withdrawn", the_pause]
   })
 }

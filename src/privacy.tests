@@ -7,6 +7,7 @@ import server/scenarios { TestClient, anonymous }
 import server/two_worlds
 import ./scenes {
   add_item, board_meeting, close_passage, media, new_call, person, report, share, tell, with_server,
+  withdraw_passage,
 }
 
 with scenarios
@@ -22,7 +23,6 @@ const media_writes: List<Text> = [
   "POST /calls/:call/events",
 ]
 
-const side_room = `{"room":"side","from_ms":0,"to_ms":4}`
 const link_to_side_room = `{"expires_in_seconds":3600,"only":{"room":"side","from_ms":0,"to_ms":4}}`
 
 test "a guest and their link's holder can't tell what happened in another room" {
@@ -42,7 +42,7 @@ test "a guest and their link's holder can't tell what happened in another room" 
 
     worlds.also_get([share(ann, call)])
     _ = ann.post("{call}/links", link_to_side_room)
-    _ = ann.post("{call}/withdrawals", side_room)
+    _ = withdraw_passage(ann, call, 0, 4, "side")
   })
 }
 
@@ -60,8 +60,8 @@ test "a guest and their link's holder can't tell what others were granted or den
     grant = "{add_item(hana, call, "main", 1, 4)}/grants/bo"
     withdrawn = worlds.secretly(owner: hana, outsiders: [ann], () => {
       expect hana.put(grant, "").status() == 204
-      expect hana.post("{call}/withdrawals", side_room).status() == 201
-      hana.post("{call}/withdrawals", `{"room":"main","from_ms":1,"to_ms":2,"person":"bo"}`)
+      expect withdraw_passage(hana, call, 0, 4, "side").status() == 201
+      withdraw_passage(hana, call, 1, 2, only: "bo")
     })
 
     worlds.also_get([share(ann, call)])
@@ -80,7 +80,7 @@ test "to a guest who isn't a member, and to their link's holder, a session looks
       owner: hana,
       outsiders: [ann],
       () => close_passage(hana, call, 1, 2, ["hana"]),
-      () => hana.post("{call}/withdrawals", `{"room":"main","from_ms":1,"to_ms":2}`),
+      () => withdraw_passage(hana, call, 1, 2),
     )
 
     worlds.also_get([share(ann, call)])

@@ -5,7 +5,8 @@ import server/scenarios {
   Reply, TestClient, becomes_true, main_host, send_sigterm, served_routes, start, stored_rows, wait,
 }
 import ./scenes {
-  add_item, close_passage, live_call, media, new_call, person, played, report, with_server,
+  add_item, close_passage, live_call, media, new_call, person, played, post_item, report,
+  with_server, withdraw_passage,
 }
 
 with scenarios
@@ -61,12 +62,8 @@ fn Server.fill(edit self, batch_size: Size) {
   }
 }
 
-fn Server.withdraw(self) -> Reply {
-  @hana.post("{@call}/withdrawals", `{"room":"main","from_ms":10000,"to_ms":20000}`)
-}
-
 fn Server.check_access_can_end(self) {
-  expect @withdraw().status() == 201
+  expect withdraw_passage(@hana, @call, 10_000, 20_000).status() == 201
   expect close_passage(@hana, @call, 30_000, 40_000, ["hana"]).status() == 201
   expect played(@ann, @call) == "r1 0-10000, r1 20000-30000, r1 40000-600000"
 }
@@ -76,9 +73,8 @@ fn remove_all(calls: [Text]) {
 }
 
 fn Server.check_room_comes_back(edit self) {
-  item = `{"title":"Budget","room":"main","from_ms":0,"to_ms":1}`
   expect becomes_true(1m, () => {
-    is_accepted(@hana.post("{@call}/agenda", item))
+    is_accepted(post_item(@hana, @call, "main", 0, 1, "Budget"))
       and @add_call()
       and is_accepted(media().post("/people/newcomer/tokens", ""))
   })
@@ -90,7 +86,7 @@ test "removing calls from a full disk leaves room to withdraw, and then makes mo
     server.fill(batch_size: 1000)
     remove_all(server.others[..5])
     wait(10s)
-    expect server.withdraw().status() == 201
+    expect withdraw_passage(server.hana, server.call, 10_000, 20_000).status() == 201
     expect played(server.ann, server.call) == "r1 0-10000, r1 20000-600000"
 
     remove_all(server.others[5..])
@@ -239,13 +235,13 @@ test "repeated reports and revocations take nothing from a full disk's reserve" 
 test "a full server gives other refusals first, and still lifts a withdrawal and reopens a session" {
   on_small_disk(400_000, server => {
     Server { call, hana, ann, .. } = copy server
-    (withdrawn, closed) = (server.withdraw(), close_passage(hana, call, 30_000, 40_000, ["hana"]))
-    item = `{"title":"Budget","room":"main","from_ms":5,"to_ms":6}`
+    withdrawn = withdraw_passage(hana, call, 10_000, 20_000)
+    closed = close_passage(hana, call, 30_000, 40_000, ["hana"])
     server.fill(batch_size: 25)
-    while is_accepted(hana.post("{call}/agenda", item)) {}
+    while is_accepted(post_item(hana, call, "main", 5, 6, "Budget")) {}
 
-    expect ann.post("{call}/agenda", item).status() == 403
-    expect hana.post("{call}/agenda", item.replace("6", "5")).status() == 400
+    expect post_item(ann, call, "main", 5, 6, "Budget").status() == 403
+    expect post_item(hana, call, "main", 5, 5, "Budget").status() == 400
     expect hana.delete("{call}/withdrawals/{withdrawn.text_at("id")}").status() == 204
     expect hana.delete("{call}/closed-sessions/{closed.text_at("id")}").status() == 204
     expect played(ann, call) == "r1 0-600000"
@@ -335,7 +331,7 @@ test "whatever calls fill the disk with, removing them makes room" {
       for call in server.others[..server.others.size / 2] {
         remove_all([call])
         wait(300ms)
-        expect server.withdraw().status() == 201
+        expect withdraw_passage(server.hana, server.call, 10_000, 20_000).status() == 201
       }
     }
 

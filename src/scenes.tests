@@ -82,14 +82,32 @@ pub fn live_call() -> Text {
   call
 }
 
+fn passage_fields(room: Str, from: Int, to: Int?) -> json.Writer {
+  fields = json.object().put("room", room).put("from_ms", from)
+  if to is some(end) { fields.put("to_ms", end) } else { fields }
+}
+
+pub fn post_item(host: TestClient, call: Str, room: Str, from: Int, to: Int, title: Str) -> Reply {
+  host.post("{call}/agenda", passage_fields(room, from, to).put("title", title).finish())
+}
+
 // Returns the new item's path.
 pub fn add_item(host: TestClient, call: Str, room: Str, from: Int, to: Int) -> Text {
-  body = json.object()
-    .put("title", "{host.name}'s item")
-    .put("room", room)
-    .put("from_ms", from)
-    .put("to_ms", to)
-  "{call}/agenda/{host.post("{call}/agenda", body.finish()).text_at("id")}"
+  "{call}/agenda/{post_item(host, call, room, from, to, "{host.name}'s item").text_at("id")}"
+}
+
+// It's withdrawn from everyone, unless `only` names a person.
+pub fn withdraw_passage(
+  host: TestClient,
+  call: Str,
+  from: Int,
+  to: Int,
+  room: Str = "main",
+  only: Text? = none,
+) -> Reply {
+  var body = passage_fields(room, from, to)
+  if only is some(name) { body = body.put("person", name) }
+  host.post("{call}/withdrawals", body.finish())
 }
 
 // Shares a whole playlist for an hour, and returns the path that opens the link.
@@ -105,15 +123,14 @@ pub fn close_passage(
   members: [Text],
   room: Str = "main",
 ) -> Reply {
-  body = json.object()
-    .put("title", "{host.name}'s session")
-    .put("room", room)
-    .put("from_ms", from)
-    .put("members", copy members)
-  host.post(
-    "{call}/closed-sessions",
-    (if to is some(end) { body.put("to_ms", end) } else { body }).finish(),
-  )
+  body = passage_fields(room, from, to).put("title", "{host.name}'s session")
+  host.post("{call}/closed-sessions", body.put("members", copy members).finish())
+}
+
+// A reply's status and its error's code, as in "409 too_many".
+pub fn refusal(reply: Reply) -> Text {
+  expect not reply.contains("x-partly-done")
+  "{reply.status()} {reply.text_at("error")}"
 }
 
 // The paths of a call, of its closed session, and of a link to all that Ann had before that.

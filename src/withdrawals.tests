@@ -1,17 +1,15 @@
-import json
-import server/scenarios { TestClient }
+import server/scenarios
 import ./scenes {
-  add_item, board_meeting, live_call, media, new_call, person, played, report, tell, with_server,
+  add_item, board_meeting, live_call, media, new_call, person, played, refusal, report, tell,
+  with_server, withdraw_passage,
 }
 
 with scenarios
 
-const remark = `{"room":"main","from_ms":400,"to_ms":401}`
-
 test "a withdrawal applies to attendees, hosts and later grants, until it's lifted" {
   with_server(() => {
     (call, hana, ann) = (board_meeting(), person("hana"), person("ann"))
-    withdrawn = hana.post("{call}/withdrawals", remark)
+    withdrawn = withdraw_passage(hana, call, 400, 401)
     _ = hana.put("{add_item(hana, call, "main", 350, 450)}/grants/bo", "")
     expect played(ann, call) == "a 200-400, a 401-500"
     expect played(hana, call) == "a 0-400, a 401-1000"
@@ -28,29 +26,20 @@ test "a withdrawal applies to attendees, hosts and later grants, until it's lift
 test "a passage can be withdrawn from one person, and stays so when its host steps down" {
   with_server(() => {
     (call, hana) = (board_meeting(), person("hana"))
-    _ = hana.post("{call}/withdrawals", `{"room":"main","from_ms":0,"to_ms":300,"person":"ann"}`)
+    _ = withdraw_passage(hana, call, 0, 300, only: "ann")
     _ = media().delete("{call}/hosts/hana")
     expect played(person("ann"), call) == "a 300-500"
     expect played(hana, call) == "a 0-1000"
-    expect hana.post("{call}/withdrawals", remark).status() == 403
+    expect withdraw_passage(hana, call, 400, 401).status() == 403
   })
 }
 
 test "a withdrawal with a misspelled room or person is refused" {
   with_server(() => {
-    (path, hana) = ("{board_meeting()}/withdrawals", person("hana"))
-    expect hana.post(path, remark.replace("main", "Main")).text_at("error") == "room_not_recorded"
-    expect hana.post(path, `{"room":"main","from_ms":0,"to_ms":1,"person":"Ann"}`).status() == 404
+    (call, hana) = (board_meeting(), person("hana"))
+    expect refusal(withdraw_passage(hana, call, 400, 401, "Main")) == "409 room_not_recorded"
+    expect withdraw_passage(hana, call, 0, 1, only: "Ann").status() == 404
   })
-}
-
-// Returns "withdrawn", or the code of the 409 that refused it.
-fn try_withdrawing(host: TestClient, call: Str, from: Int, to: Int, room: Str = "main") -> Text {
-  body = json.object().put("room", room).put("from_ms", from).put("to_ms", to)
-  reply = host.post("{call}/withdrawals", body.finish())
-  if reply.status() == 201 { return "withdrawn" }
-  expect reply.status() == 409
-  reply.text_at("error")
 }
 
 test "a withdrawal has to cover something recorded, or reach past what's known" {
@@ -63,32 +52,32 @@ test "a withdrawal has to cover something recorded, or reach past what's known" 
       "{t + 180_000} joined ann main",
     ])
 
-    expect try_withdrawing(hana, call, 1_700_000_010, 1_700_000_020) == "nothing_recorded"
-    expect try_withdrawing(hana, call, t + 60_000, t + 120_000) == "nothing_recorded"
+    expect refusal(withdraw_passage(hana, call, 1_700_000_010, 1_700_000_020))
+      == "409 nothing_recorded"
+    expect refusal(withdraw_passage(hana, call, t + 60_000, t + 120_000)) == "409 nothing_recorded"
     expect hana.get("{call}/withdrawals").int_at("withdrawals.size") == 0
-    expect try_withdrawing(hana, call, t + 60_000, t + 120_001) == "withdrawn"
-    expect try_withdrawing(hana, call, t + 59_999, t + 120_000) == "withdrawn"
+    expect withdraw_passage(hana, call, t + 60_000, t + 120_001).status() == 201
+    expect withdraw_passage(hana, call, t + 59_999, t + 120_000).status() == 201
 
     _ = report(call, "5 {t + 200_000} recording_paused r1; 6 {t + 300_000} left ann")
-    expect try_withdrawing(hana, call, t + 250_000, t + 300_000) == "nothing_recorded"
-    expect try_withdrawing(hana, call, t + 250_000, t + 300_001) == "withdrawn"
+    expect refusal(withdraw_passage(hana, call, t + 250_000, t + 300_000)) == "409 nothing_recorded"
+    expect withdraw_passage(hana, call, t + 250_000, t + 300_001).status() == 201
   })
 }
 
 test "another room's recording doesn't justify a withdrawal, and other refusals come first" {
   with_server(() => {
     (call, hana) = (board_meeting(), person("hana"))
-    expect try_withdrawing(hana, call, 0, 300, "side") == "nothing_recorded"
-    expect try_withdrawing(hana, call, 0, 300, "hall") == "room_not_recorded"
-    from_stranger = `{"room":"side","from_ms":0,"to_ms":300,"person":"stranger"}`
-    expect hana.post("{call}/withdrawals", from_stranger).status() == 404
-    expect person("ann").post("{call}/withdrawals", from_stranger).status() == 403
+    expect refusal(withdraw_passage(hana, call, 0, 300, "side")) == "409 nothing_recorded"
+    expect refusal(withdraw_passage(hana, call, 0, 300, "hall")) == "409 room_not_recorded"
+    expect withdraw_passage(hana, call, 0, 300, "side", only: "stranger").status() == 404
+    expect withdraw_passage(person("ann"), call, 0, 300, "side", only: "stranger").status() == 403
 
     for _ in 0..2000 {
-      expect try_withdrawing(hana, call, 0, 301, "side") == "withdrawn"
+      expect withdraw_passage(hana, call, 0, 301, "side").status() == 201
     }
 
-    expect try_withdrawing(hana, call, 0, 300, "side") == "too_many"
+    expect refusal(withdraw_passage(hana, call, 0, 300, "side")) == "409 too_many"
   })
 }
 
@@ -96,9 +85,9 @@ test "whatever fails, an acknowledged withdrawal holds and a retry doesn't save 
   with_server(() => {
     (call, ann) = (board_meeting(), person("ann"))
     hana = person("hana").with_header("idempotency-key", "once")
-    reply = simulate(() => hana.post("{call}/withdrawals", remark))
+    reply = simulate(() => withdraw_passage(hana, call, 400, 401))
     if reply.end is :status(201) { expect played(ann, call) == "a 200-400, a 401-500" }
-    expect hana.post("{call}/withdrawals", remark).status() == 201
+    expect withdraw_passage(hana, call, 400, 401).status() == 201
     expect hana.get("{call}/withdrawals").int_at("withdrawals.size") == 1
   })
 }
@@ -106,7 +95,10 @@ test "whatever fails, an acknowledged withdrawal holds and a retry doesn't save 
 test "withdrawals are listed in the order that they were made" {
   with_server(() => {
     (call, hana) = (live_call(), person("hana"))
-    for from in [300, 100, 200] { expect try_withdrawing(hana, call, from, 900) == "withdrawn" }
+    for from in [300, 100, 200] {
+      expect withdraw_passage(hana, call, from, 900).status() == 201
+    }
+
     listed = hana.get("{call}/withdrawals")
     count = listed.int_at("withdrawals.size")
     expect List.filled_by(count, i => listed.int_at("withdrawals.{i}.from_ms")) == [300, 100, 200]
