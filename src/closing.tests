@@ -1,5 +1,5 @@
 import tasks
-import server/scenarios { anonymous, main_host, power_loss, start }
+import server/scenarios { anonymous, power_loss, start }
 import ./scenes {
   ClosedMeeting, add_item, board_meeting, close_passage, closed_meeting, live_call, media, new_call,
   person, refusal, report, share, tell, times_in, times_of, with_server, with_session,
@@ -261,17 +261,5 @@ test "a session is ended once, after its start" {
     expect refusal(hana.post(path, each(`{"to_ms":70000}`, `{"to_ms":0}`))) == "409 already_ended"
     expect refusal(hana.post("{closed_meeting().session}/end", `{"to_ms":150000}`))
       == "409 already_ended"
-  })
-}
-
-test "the largest session can be closed on a full disk" {
-  with_server(() => {
-    (call, hana) = (board_meeting(), person("hana"))
-    members = List.filled_by(200, i => i.zero_pad(100))
-    for name in members { _ = media().put("{call}/hosts/{name}", "") }
-    ann = person("ann")
-    main_host().edit_disk(disk => disk.free_bytes = 0)
-    expect close_passage(hana, call, 0, 300, members).status() == 201
-    expect times_of(ann, call) == "300-500"
   })
 }

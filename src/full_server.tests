@@ -1,17 +1,114 @@
-// These tests fill a small disk. A scene has no memory limit, so test/'s scripts fill the memory.
+// What a full server does. A scene has no memory limit, so these tests take away a disk's free
+// space, pretend that memory is short, or fill a small disk. test/'s scripts fill the built
+// program's memory.
 import json
+import runtime
 import tasks
 import server/scenarios {
-  Reply, TestClient, becomes_true, main_host, send_sigterm, served_routes, start, stored_rows, wait,
+  Reply, TestClient, anonymous, becomes_true, main_host, send_sigterm, served_routes, start,
+  stored_rows, wait,
 }
 import ./scenes {
-  add_item, close_passage, live_call, media, new_call, person, played, post_item, report,
-  with_server, withdraw_passage,
+  add_item, board_meeting, close_passage, live_call, media, new_call, person, pieces_in, played,
+  post_item, report, share, times_of, with_server, withdraw_passage,
 }
 
 with scenarios
 
-// `others` has the calls that fill it, and `sent` is how many events the last of them has.
+// As long as a name may be.
+fn long_name(number: Int) -> Text { number.zero_pad(100) }
+
+fn long_names(count: Size) -> List<Text> { List.filled_by(count, i => long_name(i)) }
+
+test "every way of ending access works on a full disk" {
+  with_server(() => {
+    (call, hana, ann) = (board_meeting(), person("hana"), person("ann"))
+    item = add_item(hana, call, "main", 0, 10)
+    _ = hana.put("{item}/grants/ann", "")
+    link = share(ann, call)
+    link_id = ann.get("{call}/links").text_at("links.0.id")
+
+    main_host().edit_disk(disk => disk.free_bytes = 0)
+    expect hana.put("{item}/grants/bo", "").status() == 507
+
+    // The reply, its status, and what the link offers afterward if it still opens.
+    (reply, status, offered): (Reply, Int, Text?) = match each(0..8) {
+      0 => (withdraw_passage(hana, call, 0, 300), 201, "a 300-500")
+      1 => (hana.delete("{item}/grants/ann"), 204, "a 200-500")
+      2 => (hana.delete(item), 204, "a 200-500")
+      3 => (media().delete("{call}/hosts/hana"), 204, "a 200-500")
+      4 => (report(call, "9 1000 ejected hana"), 200, "a 200-500")
+      5 => (ann.delete("{call}/links/{link_id}"), 204, none)
+      6 => (media().delete("/people/ann/tokens"), 204, none)
+      else => (media().delete(call), 204, none)
+    }
+
+    expect reply.status() == status
+    if offered is some(pieces) {
+      expect played(ann, call) == pieces and pieces_in(anonymous().get(link)) == pieces
+    } else {
+      expect anonymous().get(link).status() == 404
+    }
+  })
+}
+
+test "closing a passage and removing a member work on a full disk" {
+  with_server(() => {
+    (call, hana, ann) = (board_meeting(), person("hana"), person("ann"))
+    (item, link) = (add_item(hana, call, "main", 0, 10), share(ann, call))
+    main_host().edit_disk(disk => disk.free_bytes = 0)
+    expect hana.put("{item}/grants/bo", "").status() == 507
+
+    closed = close_passage(hana, call, 0, 300, ["ann"])
+    expect closed.status() == 201
+    expect played(hana, call) == "a 300-1000" and pieces_in(anonymous().get(link)) == "a 300-500"
+    expect played(ann, call) == "a 200-300, a 300-500"
+
+    expect hana.delete("{call}/closed-sessions/{closed.text_at("id")}/members/ann").status() == 204
+    expect played(ann, call) == "a 300-500"
+  })
+}
+
+test "the largest session can be closed on a full disk" {
+  with_server(() => {
+    (call, hana) = (board_meeting(), person("hana"))
+    members = long_names(200)
+    for name in members { _ = media().put("{call}/hosts/{name}", "") }
+    ann = person("ann")
+    main_host().edit_disk(disk => disk.free_bytes = 0)
+    expect close_passage(hana, call, 0, 300, members).status() == 201
+    expect times_of(ann, call) == "300-500"
+  })
+}
+
+test "new calls and events leave the last of the memory for ending access" {
+  with_server(() => {
+    (call, hana) = (board_meeting(), person("hana"))
+    (new, joined) = (`{"title":"Next","hosts":[]}`, "10 1000 joined cy main")
+    runtime.simulate_memory_shortage(true)
+    refused = hana.post("{call}/agenda", `{"title":"Pay","room":"main","from_ms":0,"to_ms":1}`)
+    expect refused.status() == 507
+    for reply in [media().post("/calls", new), report(call, joined)] {
+      expect reply.status() == 507 and reply.body == refused.body
+    }
+
+    // A report that adds nothing gets its usual answer.
+    expect report(call, "8 1000 recording_stopped a").status() == 200
+    expect report(call, "8 1000 left hana").status() == 409
+
+    // A host can still be appointed and sign in, and another can be ejected.
+    expect media().put("{call}/hosts/hal", "").status() == 204
+    expect person("hal").get("{call}/closed-sessions").status() == 200
+    expect report(call, "9 1000 ejected hana").status() == 200
+    expect hana.get("{call}/closed-sessions").status() == 403
+
+    runtime.simulate_memory_shortage(false)
+    expect media().post("/calls", new).status() == 201 and report(call, joined).status() == 200
+  })
+}
+
+// A server on a small disk. `others` has the calls that fill it, and `sent` is how many events the
+// last of them has.
 data Server {
   call: Text,
   hana: TestClient,
@@ -72,7 +169,7 @@ fn remove_all(calls: [Text]) {
   for call in calls { expect media().delete(call).status() == 204 }
 }
 
-fn Server.check_room_comes_back(edit self) {
+fn Server.check_space_comes_back(edit self) {
   expect becomes_true(1m, () => {
     is_accepted(post_item(@hana, @call, "main", 0, 1, "Budget"))
       and @add_call()
@@ -90,7 +187,7 @@ test "removing calls from a full disk leaves room to withdraw, and then makes mo
     expect played(server.ann, server.call) == "r1 0-10000, r1 20000-600000"
 
     remove_all(server.others[5..])
-    server.check_room_comes_back()
+    server.check_space_comes_back()
     expect server.report_next(joins(1000))
 
     send_sigterm()
@@ -150,7 +247,7 @@ data Writer { item: Text, session: Text, count: Int = 0 }
 // Each has a new idempotency key, which takes room even if the write changes nothing.
 fn Writer.send(edit self, edit server: Server, write: Write) -> Bool {
   @count += 1
-  (key, name) = ("key{@count}", @count.zero_pad(100))
+  (key, name) = ("key{@count}", long_name(@count))
   [sfu, hana, ann] = [media(), server.hana, server.ann].map(client => {
     client.with_header("idempotency-key", key)
   }) else panic("there are three")
@@ -208,7 +305,7 @@ test "whichever writes fill the disk, access can still be ended" {
 test "writes that are sent at the same time can't all count on the same room" {
   set_time_limit(120s)
   on_small_disk(400_000, server => {
-    lines = List.filled_by(100, i => "{i + 1} 0 joined {i.zero_pad(100)} main").join(";")
+    lines = List.filled_by(100, i => "{i + 1} 0 joined {long_name(i)} main").join(";")
     calls = List.filled_by(20, _ => new_call(["hana"]))
     accepted = tasks.map(calls, call => is_accepted(report(call, lines)))
     expect accepted.has(true) and accepted.has(false)
@@ -272,16 +369,14 @@ test "removing calls doesn't stop withdrawals on a disk that something else has 
 
     // The rows go once there's room to say so.
     main_host().edit_disk(disk => disk.free_bytes = 3 << 20)
-    server.check_room_comes_back()
+    server.check_space_comes_back()
     expect becomes_true(1m, () => stored_rows("removals").is_empty())
     expect stored_rows("events").size == 4
   })
 }
 
-fn long_names() -> List<Text> { List.filled_by(100, i => i.zero_pad(100)) }
-
 fn Server.add_crowded_call(edit self) -> Bool {
-  @add_call() and @report_next(long_names().map(name => "joined {name} main"))
+  @add_call() and @report_next(long_names(100).map(name => "joined {name} main"))
 }
 
 // What most of a full disk holds. The last two go on into the reserve.
@@ -301,7 +396,7 @@ fn Server.fill_with(edit self, bulk: Bulk) {
   titled = json.object().put("title", "t".repeat(500))
   match bulk {
     :hosts => loop {
-      created = media().post("/calls", (copy titled).put("hosts", long_names()).finish())
+      created = media().post("/calls", (copy titled).put("hosts", long_names(100)).finish())
       if not is_accepted(created) { return }
       @others.push("/calls/{created.text_at("id")}")
     }
@@ -310,8 +405,8 @@ fn Server.fill_with(edit self, bulk: Bulk) {
   }
 
   (route, body) = match bulk {
-    :withdrawals => ("withdrawals", json.object().put("person", long_names()[0]))
-    :sessions => ("closed-sessions", titled.put("members", long_names()))
+    :withdrawals => ("withdrawals", json.object().put("person", long_names(100)[0]))
+    :sessions => ("closed-sessions", titled.put("members", long_names(100)))
     else => return
   }
 
@@ -335,7 +430,7 @@ test "whatever calls fill the disk with, removing them makes room" {
       }
     }
 
-    server.check_room_comes_back()
+    server.check_space_comes_back()
     wait(1m)
     expect server.add_call() and server.report_next(joins(500))
     server.check_access_can_end()
@@ -346,7 +441,7 @@ test "rows that are saved again and again never fill the disk" {
   set_time_limit(120s)
   on_small_disk(1 << 20, server => {
     expect server.add_crowded_call()
-    (call, names) = (server.others[0], long_names())
+    (call, names) = (server.others[0], long_names(100))
     closed = close_passage(server.hana, call, 0, none, names + ["hana"])
     member = "{call}/closed-sessions/{closed.text_at("id")}/members/{names[0]}"
     for _ in 0..100 {
