@@ -4,9 +4,9 @@ import json { Json }
 import server/http { Created, Reply, Request, Response, SignedIn }
 import server/verbs { Verbs }
 import ./access
-import ./history
 import ./inputs { Name, Title }
-import ./passages { Time }
+import ./passages { Passage, Time }
+import ./refusals
 import ./reserve
 import ./sessions { Session }
 import ./state { State, database }
@@ -94,17 +94,16 @@ fn may_close(caller: SignedIn<Text>, request: Request, call: Str, session: Sessi
 
 fn check_new(state: State, host: access.Host, session: Session) {
   for member in session.members { _ = access.participant(state, host.call, member) }
-  if not history.has_recorded(state, host.call, session.room) {
-    fail error.conflict("no recording has started in that room", code: "room_not_recorded")
-  }
-
+  refusals.check_room(state, host.call, session.room)
   if state.sessions.count_under(host.call) >= max_sessions {
     fail error.conflict("the call has too many closed sessions", code: "too_many")
   }
 
   check_size(session)
-  if not history.may_close_anything(state, host.call, session) {
-    fail error.conflict("nothing was recorded in that room then", code: "nothing_recorded")
+
+  // A session with no end covers whatever is still to be recorded.
+  if session.to is some(to) {
+    refusals.check_times(state, host.call, Passage { room: session.room, from: session.from, to })
   }
 }
 

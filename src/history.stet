@@ -10,7 +10,6 @@ import ./recordings { Recording }
 import ./rights {
   Subject, are_movements_of, events_about, is_about, is_recording_of, is_started_by,
 }
-import ./sessions { Session }
 import ./state { Event, State, Withdrawal }
 import ./timelines { Step, Timeline }
 
@@ -184,12 +183,6 @@ pub fn may_be_recorded(state: State, call: Str, passage: Passage) -> Bool {
       and started_by(state, call, sequence, event) is some(recording)
       and recording.has_any_of(passage)
   })
-}
-
-// A session with no end reaches past what's known.
-pub fn may_close_anything(state: State, call: Str, session: Session) -> Bool {
-  to = session.to else return true
-  may_be_recorded(state, call, Passage { room: session.room, from: session.from, to })
 }
 
 fn movements_of(state: State, call: Str, person: Str) -> Timeline<Movement> {

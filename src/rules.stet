@@ -59,6 +59,12 @@ fn State.is_in_order(self, call: Str, first: Int, second: Int) -> Bool {
     <= (@events.get((call, second)) else return true).at
 }
 
+// A session with no end reaches past what's known.
+fn State.may_close_anything(self, call: Str, session: Session) -> Bool {
+  to = session.to else return true
+  history.may_be_recorded(self, call, Passage { room: session.room, from: session.from, to })
+}
+
 pub State is saved_state.Stored {
   fn check_caller(self, user: saved_state.AppUser, now: Moment) {
     hash = user.key_hash else return
@@ -341,7 +347,7 @@ fn session_rules(before: State, after: State, edit tx: Tx) {
 
   sessions_take_effect = sessions.all_changes(before.sessions, ((call, _), old_row, row) => {
     session = row else return true
-    old_row is not none or history.may_close_anything(before, call, session)
+    old_row is not none or before.may_close_anything(call, session)
   })
 
   kept_sessions_take_effect = tx.keeps_rule(

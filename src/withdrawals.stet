@@ -4,9 +4,9 @@ import json { Json }
 import server/http { Created, Reply, Request, Response, SignedIn }
 import server/verbs { Verbs }
 import ./access
-import ./history
 import ./inputs { Name }
 import ./passages { Time }
+import ./refusals
 import ./reserve
 import ./state { Withdrawal, database }
 
@@ -48,18 +48,12 @@ fn withdraw(caller: SignedIn<Text>, request: Request, call: Str, new: NewWithdra
 
     // A misspelled name would withdraw nothing, and leave the host thinking that it had.
     if withdrawal.person is some(person) { _ = access.participant(state, host.call, person) }
-    if not history.has_recorded(state, host.call, new.room) {
-      fail error.conflict("no recording has started in that room", code: "room_not_recorded")
-    }
-
+    refusals.check_room(state, host.call, new.room)
     if state.withdrawals.count_under(host.call) >= max_withdrawals {
       fail error.conflict("the call has too many withdrawals", code: "too_many")
     }
 
-    if not history.may_be_recorded(state, host.call, withdrawal.passage) {
-      fail error.conflict("nothing was recorded in that room then", code: "nothing_recorded")
-    }
-
+    refusals.check_times(state, host.call, withdrawal.passage)
     budget.spend_on_ending(edit state, edit tx)
     id = tx.new_id()
     state.withdrawals.insert((host.call, id), withdrawal)
