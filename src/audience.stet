@@ -8,7 +8,7 @@ import ./attendance
 import ./entitlements
 import ./history
 import ./inputs { WantedPage }
-import ./passages { Passage, are_parts_of, covers, end_of_time }
+import ./passages { Passage, all_time_in, are_parts_of, covers }
 import ./rights
 import ./sessions { Session }
 import ./state { State, database }
@@ -64,7 +64,7 @@ fn scope_of(state: State, call: Str, session: Session) -> Scope {
       == (session.has(room, time) and rights.is_recorded(state, call, room, time))
   }
 
-  whole = Passage { room: session.room, from: 0, to: end_of_time }
+  whole = all_time_in(session.room)
   closed = session.passage() else return Scope { whole, left_out: [whole] }
   recorded = entitlements.footage(history.recordings_of(state, call)).inside([closed])
   Scope { whole, left_out: whole.outside(recorded.pieces.map(piece => piece.passage)) }

@@ -1,5 +1,5 @@
 // Where a playlist skips, and why.
-import ./passages { Passage, are_parts_of, covers, end_of_time }
+import ./passages { Passage, all_time_in, are_parts_of, covers, none_overlap }
 
 pub type Reason = absent | not_recorded | withdrawn | closed
 
@@ -158,12 +158,12 @@ fn Causes.gaps_within(self, span: Passage, played: [Passage]) -> List<Gap> {
 }
 
 fn Causes.played_in(self, room: Str) -> List<Passage> {
-  claim are_parts_of(result, Passage { room, from: 0, to: end_of_time })
+  claim are_parts_of(result, all_time_in(room))
   claim every time: Int {
     covers(result, room, time) == (@reason_at(room, time) is none)
   }
 
-  whole = Passage { room, from: 0, to: end_of_time }
+  whole = all_time_in(room)
   whole.outside(whole.outside(@given) + whole.outside(@recorded) + @withdrawn + @shut_out)
 }
 
@@ -187,14 +187,6 @@ fn add(edit gaps: List<Gap>, parts: [Passage], reason: Reason) {
       == (explains(old gaps, room, time, other) or (other == reason and covers(parts, room, time)))
   }
 
-  // If two passages overlapped, both would have the later of their starts.
-  prove every gap in gaps {
-    every part in parts { not gap.passage.overlaps(part) }
-  } by {
-    spec start = max(gap.passage.from, part.from)
-    prove (covers(parts, part.room, start) and explains(gaps, part.room, start, gap.reason))
-      or not gap.passage.overlaps(part)
-  }
-
+  proof none_overlap(gaps.map(gap => gap.passage), parts)
   gaps.append(parts.map(passage => Gap { passage, reason }))
 }

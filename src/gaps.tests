@@ -1,4 +1,4 @@
-import ./passages { Time }
+import ./passages { Time, end_of_time }
 
 fn during(from: Time, to: Time, room: Str = "main") -> Passage { Passage { room, from, to } }
 

@@ -8,6 +8,8 @@ pub type Time = Int where 0 <= it <= end_of_time
 // What happened in a room from one time up to, but not including, another.
 pub data Passage { room: Text, from: Time, to: Time } where from < to
 
+pub fn all_time_in(room: Str) -> Passage { Passage { room, from: 0, to: end_of_time } }
+
 pub spec fn Passage.has(self, room: Str, time: Int) -> Bool {
   @room == room and @from <= time < @to
 }
@@ -32,6 +34,21 @@ pub fn Passage.overlaps(self, other: Passage) -> Bool {
   }
 
   @from < other.to and other.from < @to and @room == other.room
+}
+
+// If two passages overlapped, both would have the later of their starts.
+pub proof fn none_overlap(firsts: [Passage], seconds: [Passage]) {
+  require every room: Text, time: Int {
+    not (covers(firsts, room, time) and covers(seconds, room, time))
+  }
+
+  claim every first in firsts {
+    every second in seconds { not first.overlaps(second) }
+  } by {
+    spec start = max(first.from, second.from)
+    prove (covers(firsts, first.room, start) and covers(seconds, first.room, start))
+      or not first.overlaps(second)
+  }
 }
 
 // Returns the parts of this passage that none of `others` covers. Those may be in any order, and

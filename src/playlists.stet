@@ -1,8 +1,8 @@
 // Playlists, and the ways to narrow one without moving a frame.
-import ./passages { Passage, Time, are_parts_of, covers }
+import ./passages { Passage, Time, are_parts_of, covers, end_of_time, none_overlap }
 
 // A number of milliseconds from the start of a recording.
-pub type Position = Int where 0 <= it <= 253_402_300_800_000
+pub type Position = Int where 0 <= it <= end_of_time
 
 // A passage that a recording holds with no pause in it, starting at `position`.
 pub data Piece { recording: Text, position: Position, passage: Passage, is_closed: Bool = false }
@@ -71,15 +71,7 @@ pub fn Playlist.of(takes: [Piece]) -> Playlist {
     }
 
     parts = piece.passage.outside(passages[..at])
-
-    // If two passages overlapped, both would have the later of their starts.
-    prove every kept in pieces {
-      every part in parts { not kept.passage.overlaps(part) }
-    } by {
-      prove covers(parts, part.room, max(kept.passage.from, part.from))
-        or not kept.passage.overlaps(part)
-    }
-
+    proof none_overlap(pieces.map(kept => kept.passage), parts)
     pieces.append(piece.cut_to(parts))
   }
 
@@ -112,16 +104,7 @@ pub fn Playlist.marked(self, closed: [Passage]) -> Playlist {
   open_pieces = @outside(closed).pieces.map(piece => Piece { ..piece, is_closed: false })
   closed_pieces = @inside(closed).pieces.map(piece => Piece { ..piece, is_closed: true })
 
-  // If two passages overlapped, both would have the later of their starts.
-  prove every first in open_pieces {
-    every second in closed_pieces { not first.passage.overlaps(second.passage) }
-  } by {
-    spec start = max(first.passage.from, second.passage.from)
-    prove (shows(open_pieces, first.passage.room, start)
-        and shows(closed_pieces, first.passage.room, start))
-      or not first.passage.overlaps(second.passage)
-  }
-
+  proof none_overlap(open_pieces.map(it => it.passage), closed_pieces.map(it => it.passage))
   in_order(open_pieces + closed_pieces)
 }
 
