@@ -314,14 +314,15 @@ pub fn withdrawals_for(state: State, viewer: Participant) -> List<((Text, Text),
     }
   }
 
-  rows = state.withdrawals.all().under(viewer.call).to_list()
+  var rows = state.withdrawals.all().under(viewer.call).to_list()
   prove every id: Text {
     if state.withdrawals.row((viewer.call, id)) is some(withdrawal) {
       any (key, found) in rows { key.1 == id and found == withdrawal }
     }
   }
 
-  rows.filter(((_, withdrawal)) => withdrawal.person is none or withdrawal.person == viewer.person)
+  rows.retain(((_, withdrawal)) => withdrawal.person is none or withdrawal.person == viewer.person)
+  rows
 }
 
 fn withdrawn_from(state: State, viewer: Participant) -> List<Passage> {
