@@ -35,15 +35,10 @@ None.
     withdraw or close a passage.
 
 ## Other rules
-- Playlists reach only as far as the latest event that counts, so during a call they lag behind it.
 - Events with the same time take effect in the order of their numbers.
 - A person is in at most one room, even on two devices.
-- A drop is forgiven if it ends with the person joining the same room within the call's allowance.
-  No part of a longer drop is.
-- Someone who is ejected and then let back in gets the time that they're present, but no later drop
-  in that call is forgiven.
 - Only `joined` connects someone. Moving a person who has left, dropped or been ejected puts them in
-  no room, and means that their drop isn't forgiven.
+  no room.
 - A repeated drop doesn't restart the allowance. Drops that ended before an ejection stay forgiven.
 - A stopped recording can't be resumed, and its name can't be used for another start in that call.
   A pause, resume or stop that comes before a recording's start is ignored.
@@ -53,9 +48,7 @@ None.
   granted another that ran at the same time gets both, as pieces of different recordings.
 - A batch of events is refused whole if one of them differs from an earlier report of its number,
   has a time that's out of order, or is more than five minutes ahead of the server's clock.
-- A participant is anyone who has joined the call or been its host. Only they can be granted items.
-- A host gets a room that they weren't in only by a grant, which they may give themselves.
-- A withdrawal beats a grant, even a later one, until a host lifts the withdrawal.
+- Only a participant can be granted an item, named in a withdrawal or made a member of a session.
 - An ejection ends the role of even a call's only host. A repeat of it ends nothing, and nor does
   one in a refused batch or one that a release without this rule stored.
 - When someone stops being a host, their role and their part in each grant end together or not at
@@ -64,8 +57,6 @@ None.
 - On a full server, a write gets 507 only if it has no other fault, and a repeated report or
   idempotency key gets its usual answer. Lifting a withdrawal and reopening a session add nothing,
   so they still work.
-- A withdrawal is refused if no recording has started in its room, or its person isn't a
-  participant, since that's probably a misspelling.
 - A link that would offer nothing is refused. If its maker loses a passage and gets it back, so does
   the link.
 - A new link leaves closed moments out for good, and its refusals and piece limits go by what's
@@ -74,6 +65,7 @@ None.
 - Revoking a person's tokens ends their links, as a token's expiry doesn't, and undoes nothing else.
   So grants that a thief made stay until a host takes them back, or the role ends.
 - Whoever closes a passage is a member only if they're named.
+- Agenda items and sessions that start together are listed oldest first.
 - A session's `end` may be in the past, which opens what came after it, and is accepted even if the
   session then covers nothing recorded.
 - A change to a session is refused for `not_a_host`, then an unknown session, then `not_a_member`,

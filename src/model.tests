@@ -1,5 +1,5 @@
-// A slow model of one call, written from NOTES.md. It acts the call out one millisecond at a time,
-// and uses none of the server's code.
+// A slow model of one call, written from README.md and NOTES.md. It acts the call out one
+// millisecond at a time, and uses none of the server's code.
 
 // One millisecond in one room.
 pub data Instant { room: Text, time: Int }
