@@ -139,6 +139,7 @@ fn Causes.gaps_within(self, span: Passage, played: [Passage]) -> List<Gap> {
       == (span.has(span.room, time) and @reason_at(span.room, time) == :not_recorded)
   }
 
+  // The prover can do without this step, but it shows that each list has just its own reason.
   prove every time: Int {
     covers(closed, span.room, time)
       == (span.has(span.room, time) and @reason_at(span.room, time) == :closed)

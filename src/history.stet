@@ -315,12 +315,6 @@ pub fn withdrawals_for(state: State, viewer: Participant) -> List<((Text, Text),
   }
 
   var rows = state.withdrawals.all().under(viewer.call).to_list()
-  prove every id: Text {
-    if state.withdrawals.row((viewer.call, id)) is some(withdrawal) {
-      any (key, found) in rows { key.1 == id and found == withdrawal }
-    }
-  }
-
   rows.retain(((_, withdrawal)) => withdrawal.person is none or withdrawal.person == viewer.person)
   rows
 }
